@@ -1,0 +1,3 @@
+# Split Belt Treadmill
+
+A UDP server that simulates a two-belt treadmill and a person walking on it.

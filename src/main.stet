@@ -1,0 +1,58 @@
+// The server: it reads the options, and answers each datagram.
+//
+// It listens only on this machine. On an open network a sender's address can be forged, and replies
+// are larger than requests.
+import cli
+import io
+import net
+import serving
+import tasks
+import ./limits { Jolt, Limits, Speed, Tilt }
+import ./protocol { Reply }
+
+const host: Host = "127.0.0.1"
+const usual_limits = Limits {}
+
+// Simulates a split-belt treadmill and its walker, for a game to drive over UDP.
+data Options is cli.Cli {
+  port: net.Port = 7400,                           // where to listen, on this machine
+  max_speed: Speed = usual_limits.max_speed,       // the fastest a belt may run, in mm/s
+  max_split: Speed = usual_limits.max_split,       // how far the belts may differ, in mm/s
+  max_jolt: Jolt = usual_limits.max_jolt,          // the largest sudden change, in mm/s
+  max_uphill: Tilt = usual_limits.max_uphill,      // in hundredths of a degree
+  max_downhill: Tilt = usual_limits.max_downhill,  // in hundredths of a degree
+}
+
+fn Options.limits(self) -> Limits {
+  Limits {
+    max_speed: @max_speed,
+    max_split: @max_split,
+    max_jolt: @max_jolt,
+    max_uphill: @max_uphill,
+    max_downhill: @max_downhill,
+  }
+}
+
+// Returns true if it was canceled, and false if the socket failed.
+fn serve(socket: net.Socket, limits: Limits) -> Bool {
+  loop {
+    var datagram = List<u8>()
+    match Udp.receive(socket, edit datagram, protocol.max_request_size) {
+      :ok(_, sender) => if protocol.answer(datagram, _ => Reply { limits }) is some(reply) {
+        _ = Udp.reply(socket, sender, reply)  // If it's lost, the game asks again.
+      }
+      :refused | :timed_out => {}
+      :closed | :canceled | :malformed => return tasks.is_canceled()
+    }
+  }
+}
+
+fn main() -> u8 {
+  options = cli.read<Options>("treadmill") catch e { return cli.report(e) }
+  _serving = serving.begin()
+  socket = net.listen_udp(host, options.port) catch e { return io.report(1, "treadmill: {e}") }
+  Console.line("listening on 127.0.0.1:{options.port}")
+  was_told_to_stop =
+    tasks.cancel_when(() => serve(socket, options.limits()), () => { _ = Signal.wait_for_term() })
+  if was_told_to_stop { 0 } else { io.report(1, "treadmill: the socket failed") }
+}

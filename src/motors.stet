@@ -1,0 +1,76 @@
+// The belts and the deck. Nothing outside this module can move them, and it keeps to the
+// therapist's limits whatever it's asked for.
+import ./limits { Limits, Slope, Speed }
+import ./sides { Pair, Side, both }
+
+// A gentle change of speed in one tick, in mm/s. That's 0.5 m/s².
+pub const gentle = 5
+
+pub type Motors {
+  pub readonly limits: Limits,
+  pub readonly speeds: Pair<Speed> = Pair { left: 0, right: 0 },
+  pub readonly slope: Slope = 0,
+}
+  claim @speeds.left <= @limits.max_speed and @speeds.right <= @limits.max_speed
+  claim (@speeds.left - @speeds.right).abs() <= @limits.max_split
+  claim -@limits.max_downhill <= @slope <= @limits.max_uphill
+  claim every method { @limits == old @limits }
+
+pub fn Motors.new(limits: Limits) -> Motors {
+  claim result.limits == limits and result.is_at_rest()
+
+  Motors { limits }
+}
+
+pub fn Motors.is_at_rest(self) -> Bool { @speeds.left == 0 and @speeds.right == 0 }
+
+// What the motors are asked to do in one tick.
+pub data Demand {
+  speeds: Pair<Speed> = Pair { left: 0, right: 0 },
+  is_sudden: Pair<Bool> = both(false),
+  slope: Slope = 0,
+}
+
+fn toward(from: Int, goal: Int, at_most: Int) -> Int { goal.clamp(from - at_most, from + at_most) }
+
+// Where the demand is over a limit, it's the faster belt that gives way.
+fn allowed_speed(limits: Limits, speeds: Pair<Speed>, side: Side) -> Speed {
+  min(min(speeds.at(side), limits.max_speed), speeds.at(side.other()) + limits.max_split)
+}
+
+// Runs for one tick. A belt changes suddenly only if that's demanded and its foot has just lifted.
+pub fn Motors.run(edit self, demand: Demand, has_lifted: Pair<Bool>) {
+  claim every side: Side {
+    spec change = (@speeds.at(side) - (old @speeds).at(side)).abs()
+    change <= gentle
+      or (change <= @limits.max_jolt and has_lifted.at(side) and demand.is_sudden.at(side))
+  }
+
+  claim (@slope - old @slope).abs() <= 1
+
+  before = @speeds
+  goals: Pair<Speed> = Pair {
+    left: allowed_speed(@limits, demand.speeds, :left),
+    right: allowed_speed(@limits, demand.speeds, :right),
+  }
+
+  @speeds = Pair {
+    left: toward(before.left, goals.left, gentle),
+    right: toward(before.right, goals.right, gentle),
+  }
+
+  if has_lifted.left and demand.is_sudden.left {
+    @speeds.left = jump(@limits, before.left, goals.left, beside: @speeds.right)
+  }
+
+  if has_lifted.right and demand.is_sudden.right {
+    @speeds.right = jump(@limits, before.right, goals.right, beside: @speeds.left)
+  }
+
+  @slope = toward(@slope, demand.slope.clamp(-@limits.max_downhill, @limits.max_uphill), 1)
+}
+
+// Gets as near to the goal as the limits allow, while the other belt runs at `beside`.
+fn jump(limits: Limits, from: Speed, goal: Speed, beside: Speed) -> Speed {
+  toward(beside, toward(from, goal, max(limits.max_jolt, gentle)), limits.max_split)
+}
