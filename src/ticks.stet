@@ -1,0 +1,3 @@
+// The simulation advances in ticks, and every count of time outside main is in them.
+pub const tick_ms = 10
+pub const per_second = 1000 / tick_ms
