@@ -1,0 +1,102 @@
+// Works out the steps and the walker's position from the two plates and the belts' speeds.
+import ./contact { Contact, Event }
+import ./limits { Speed }
+import ./plate { Reading, far_end }
+import ./sides { Pair, Side, both }
+import ./steps { StepLog }
+import ./ticks { tick_ms }
+
+// How much of the gap to a new measurement each estimate closes in a tick.
+const center_smoothing = 0.01
+const offset_smoothing = 0.04
+const pace_smoothing = 0.02
+const foot_smoothing = 0.25
+
+pub type Gait {
+  pub readonly contacts: Pair<Contact> = both(Contact.new()),
+  pub readonly steps: StepLog = StepLog.new(),
+  feet: Pair<F64> = both(0.0),  // where each foot is or last stood, in mm
+  center: F64 = 0.0,
+  offset: F64 = 0.0,  // how far the pressure has lately been ahead of the center
+  pace: F64 = 0.0,    // the recent speed of the belts underfoot, in mm a tick
+}
+
+pub fn Gait.new() -> Gait { Gait {} }
+
+// The walker's distance forward of the deck's middle, in mm.
+pub fn Gait.position(self) -> Int { @center.round().to_int_clamped(-far_end, far_end) }
+
+fn mm_per_tick(speed: Speed) -> F64 { F64(speed * tick_ms) / 1000.0 }
+
+// Takes one tick's readings, and returns which feet have just lifted.
+pub fn Gait.observe(
+  edit self,
+  readings: Pair<Reading>,
+  speeds: Pair<Speed>,
+  time: Size,
+) -> Pair<Bool> {
+  // A foot is said to have lifted only when its own plate has been empty for a while.
+  claim every side: Side {
+    spec plate = @contacts.at(side)
+    plate.recent[0] == readings.at(side).force
+      and result.at(side) == ((old @contacts).at(side).is_down and not plate.is_down)
+      and if result.at(side) {
+        every force in plate.recent { force <= contact.empty }
+      }
+  }
+
+  // Each heel strike adds one step, and nothing else does.
+  claim @steps.count == old @steps.count + landings(old @contacts, @contacts)
+
+  left = @follow_foot(:left, readings.left, speeds.left)
+  right = @follow_foot(:right, readings.right, speeds.right)
+  if left == :heel_strike { @steps.record(:left, time, @step_length(:left, speeds)) }
+  if right == :heel_strike { @steps.record(:right, time, @step_length(:right, speeds)) }
+  @follow_center(readings, speeds)
+  Pair { left: left == :liftoff, right: right == :liftoff }
+}
+
+pub spec fn landings(before: Pair<Contact>, after: Pair<Contact>) -> Int {
+  (if after.left.is_down and not before.left.is_down { 1 } else { 0 })
+    + (if after.right.is_down and not before.right.is_down { 1 } else { 0 })
+}
+
+fn Gait.follow_foot(edit self, side: Side, reading: Reading, speed: Speed) -> Event? {
+  event = @contacts.at(side).feel(reading.force)
+  edit foot = @feet.at(side)
+  if event == :heel_strike {
+    foot = F64(reading.place)
+  } else if @contacts.at(side).is_down {
+    foot -= mm_per_tick(speed)
+    if reading.force >= contact.heavy { foot += (F64(reading.place) - foot) * foot_smoothing }
+  }
+
+  event
+}
+
+// The belts carried both feet while the strike was being confirmed, so that's undone.
+fn Gait.step_length(self, side: Side, speeds: Pair<Speed>) -> i32 {
+  carried = mm_per_tick(speeds.at(side)) - mm_per_tick(speeds.at(side.other()))
+  length = @feet.at(side) - @feet.at(side.other()) + carried * F64(contact.strike_ticks)
+  i32(length.round().to_int_clamped(-2 * far_end, 2 * far_end))
+}
+
+// The center of pressure swings by a whole step, so it only corrects the position slowly.
+// Meanwhile, a belt that's faster than the walker's recent pace is taken to carry them back.
+fn Gait.follow_center(edit self, readings: Pair<Reading>, speeds: Pair<Speed>) {
+  var force = 0.0, moment = 0.0, motion = 0.0
+  for side in Side.all {
+    load = readings.at(side).force
+    if @contacts.at(side).is_down and load > contact.empty {
+      force += F64(load)
+      moment += F64(load) * @feet.at(side)
+      motion += F64(load) * mm_per_tick(speeds.at(side))
+    }
+  }
+
+  if force == 0.0 { return }
+  carried = motion / force
+  @pace += (carried - @pace) * pace_smoothing
+  @offset += (moment / force - @center - @offset) * offset_smoothing
+  @center += @pace - carried + @offset * center_smoothing
+}
