@@ -1,4 +1,5 @@
-// The server: it reads the options, and answers each datagram.
+// The server: it reads the options, keeps the treadmill up with the clock, and answers each
+// datagram.
 //
 // It listens only on this machine. On an open network a sender's address can be forged, and replies
 // are larger than requests.
@@ -8,9 +9,16 @@ import net
 import serving
 import tasks
 import ./limits { Jolt, Limits, Speed, Tilt }
-import ./protocol { Reply }
+import ./protocol
+import ./ticks
+import ./treadmill { Treadmill }
 
 const host: Host = "127.0.0.1"
+const tick = ticks.tick_ms * 1ms
+
+// Nobody sees the treadmill between requests, so this only keeps it from falling far behind.
+const longest_wait = 100ms
+
 const usual_limits = Limits {}
 
 // Simulates a split-belt treadmill and its walker, for a game to drive over UDP.
@@ -33,14 +41,31 @@ fn Options.limits(self) -> Limits {
   }
 }
 
+fn reply_to(socket: net.Socket, sender: net.Peer, datagram: [u8], edit machine: Treadmill) {
+  caller = sender.endpoint() else panic("a UDP sender has an address")
+  reply = protocol.answer(datagram, request => machine.handle("{caller}", request)) else return
+  _ = Udp.reply(socket, sender, reply)  // If it's lost, the game asks again.
+}
+
 // Returns true if it was canceled, and false if the socket failed.
-fn serve(socket: net.Socket, limits: Limits) -> Bool {
+fn serve(socket: net.Socket, edit machine: Treadmill) -> Bool {
+  var next_tick = Clock.monotonic() + tick
   loop {
     var datagram = List<u8>()
-    match Udp.receive(socket, edit datagram, protocol.max_request_size) {
-      :ok(_, sender) => if protocol.answer(datagram, _ => Reply { limits }) is some(reply) {
-        _ = Udp.reply(socket, sender, reply)  // If it's lost, the game asks again.
-      }
+    received = tasks.limit_waits(
+      longest_wait,
+      () => Udp.receive(socket, edit datagram, protocol.max_request_size),
+    )
+
+    // The treadmill catches up first, so a late request can't hide the silence before it.
+    now = Clock.monotonic()
+    while next_tick <= now {
+      machine.tick()
+      next_tick += tick
+    }
+
+    match received {
+      :ok(_, sender) => reply_to(socket, sender, datagram, edit machine)
       :refused | :timed_out => {}
       :closed | :canceled | :malformed => return tasks.is_canceled()
     }
@@ -52,7 +77,8 @@ fn main() -> u8 {
   _serving = serving.begin()
   socket = net.listen_udp(host, options.port) catch e { return io.report(1, "treadmill: {e}") }
   Console.line("listening on 127.0.0.1:{options.port}")
+  var machine = Treadmill.new(options.limits())
   was_told_to_stop =
-    tasks.cancel_when(() => serve(socket, options.limits()), () => { _ = Signal.wait_for_term() })
+    tasks.cancel_when(() => serve(socket, edit machine), () => { _ = Signal.wait_for_term() })
   if was_told_to_stop { 0 } else { io.report(1, "treadmill: the socket failed") }
 }

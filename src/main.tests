@@ -1,5 +1,7 @@
 // These tests run the real main on a simulated network and clock.
-import server/scenarios { checkpoint, send_sigterm, udp_connect_to, write_bytes }
+import json
+import server/scenarios { checkpoint, send_sigterm, udp_connect_to, wait, write_bytes }
+import ./protocol { Reply }
 
 with scenarios
 
@@ -46,5 +48,36 @@ test "a shutdown is prompt" {
     since = checkpoint()
     send_sigterm()
     expect since.exit_codes() == [0] and checkpoint().at - since.at < 1000
+  })
+}
+
+fn ask(client: Str, datagram: Str) -> Reply { json.decode<Reply>(send(client, datagram)) }
+
+// Sends a request in the first session. `fields` are the rest of its JSON.
+fn order(seq: Int, fields: Str) -> Reply { ask("game", "\{\"session\":1,\"seq\":{seq},{fields}}") }
+
+test "a game drives the belts, and its silence frees the treadmill" {
+  with_server([], () => {
+    expect ask("game", `{"type":"join"}`).session == 1
+    expect ask("game", `{"type":"poll","session":1}`).error == :malformed
+    expect order(1, `"type":"speed","left":400,"right":200`).error is none
+    expect ask("rival", `{"type":"leave","session":1,"seq":2}`).error == :no_session
+    wait(900ms)
+    status = order(2, `"type":"poll"`).status else panic("no status")
+    expect status.left == 400 and status.right == 200
+
+    wait(1500ms)
+    expect ask("rival", `{"type":"join"}`).error == :busy
+    wait(400ms)
+    expect ask("rival", `{"type":"join"}`).session == 2
+  })
+}
+
+test "of games that join at once, one gets the treadmill" {
+  with_server([], () => {
+    replies =
+      simulate(only: [], () => tasks.map(["game", "rival"], name => ask(name, `{"type":"join"}`)))
+    expect replies.count(reply => reply.session == 1) == 1
+    expect replies.count(reply => reply.error == :busy) == 1
   })
 }

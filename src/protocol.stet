@@ -1,18 +1,44 @@
 // The messages. Each datagram is one JSON object, and each request gets one reply.
+import format
 import json { Json }
-import ./limits { Limits }
+import ./limits { Limits, Slope, Speed }
 
 pub const max_request_size = 1024
 
-pub type Command = limits
+pub data SpeedOrder { left: Int, right: Int }
+pub data SlopeOrder { slope: Int }
 
-pub data Request { command: Command }
-pub Request is Json { command as "type" }
+pub type Command = limits | join | poll | speed(SpeedOrder) | slope(SlopeOrder) | leave
+pub Command is Json { tag = :member("type") }
 
-pub type Refusal = malformed
+pub data Request is Json {
+  command: format.Flat<Command>,
+  session: Size = 0,
+  seq: Size = 0,  // higher for each new request in a session
+}
+  where command.value is :limits | :join or (session > 0 and seq > 0),
+    "needs a session and a seq, from 1 up"
+
+pub type Refusal =
+  | malformed
+  | busy
+  | no_session
+  | stale
+  | over_speed_limit
+  | over_split_limit
+  | over_slope_limit
+
+pub data Status { time: Size, left: Speed, right: Speed, slope: Slope }
 
 // A reply has no "type", so it's never taken for a request.
-pub data Reply is Json { error: Refusal? = none, detail: Text? = none, limits: Limits? = none }
+pub data Reply is Json {
+  seq: Size? = none,
+  error: Refusal? = none,
+  detail: Text? = none,
+  session: Size? = none,
+  limits: Limits? = none,
+  status: Status? = none,
+}
 
 // Returns none for a datagram that isn't meant as a request. Those get no reply, or two servers
 // could answer each other's errors forever.

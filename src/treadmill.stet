@@ -1,0 +1,148 @@
+// The whole machine, and the one game that may drive it. Time passes only in `tick`.
+import ./limits { Limits, top_speed }
+import ./motors { Demand, Motors, gentle }
+import ./plan { Plan }
+import ./protocol { Command, Refusal, Reply, Request, Status }
+import ./sides { Side, both }
+import ./ticks
+
+// A game that sends nothing new for this long loses its session.
+const patience = ticks.per_second
+
+type Game {
+  caller: Text,
+  session: Size,
+  last_seq: Size = 0,
+  last_refusal: Refusal? = none,  // of that request, in case it's repeated
+  plan: Plan = Plan.new(),
+}
+
+pub type Treadmill {
+  motors: Motors,
+  game: Game? = none,
+  sessions: Size = 0,
+  age: Size = 0,      // in ticks
+  silence: Size = 0,  // the ticks since a game joined or sent a new request
+}
+  // A second of silence ends the session, and after five the belts are at rest.
+  claim if @silence >= patience { @game is none }
+  claim if @silence >= 5 * ticks.per_second { @motors.is_at_rest() }
+  claim if @silence >= patience {
+    max(@motors.speeds.left, @motors.speeds.right)
+      <= max(top_speed - gentle * (@silence - patience), 0)
+  }
+
+  claim every method { @motors.limits == old @motors.limits }
+  claim every method except [tick] { @motors == old @motors }
+
+pub fn Treadmill.new(limits: Limits) -> Treadmill {
+  claim result.motors.limits == limits
+
+  Treadmill { motors: Motors.new(limits) }
+}
+
+pub fn Treadmill.tick(edit self) {
+  claim @silence == old @silence + 1
+
+  // With no game, both belts slow down, and do it gently.
+  claim if @game is none {
+    every side: Side {
+      @motors.speeds.at(side) == max((old @motors).speeds.at(side) - gentle, 0)
+    }
+  }
+
+  @age += 1
+  @silence += 1
+  if @silence >= patience { @game = none }
+  demand = if @game is some(game) { game.plan.demand() } else { Demand {} }
+  @motors.run(demand, both(false))
+}
+
+// Whether a request is from the game in charge, and newer than all that it has sent.
+spec fn is_news(game: Game?, caller: Str, request: Request) -> Bool {
+  game is some(holder)
+    and holder.caller == caller
+    and holder.session == request.session
+    and holder.last_seq < request.seq
+}
+
+pub fn Treadmill.handle(edit self, caller: Str, request: Request) -> Reply {
+  // Nothing else has any effect, apart from joining a free treadmill. So a repeated or late
+  // request, or a stranger's, can't even keep the belts running.
+  spec is_joining =
+    request.command.value is :join and old @game is none and old @motors.is_at_rest()
+  claim is_joining or is_news(old @game, caller, request) or identical(self, old self)
+
+  // Once a request has been carried out, neither it nor an earlier one is news.
+  claim identical(self, old self)
+    or is_joining
+    or @game is none
+    or (@game is some(game) and game.last_seq == request.seq)
+  claim if is_joining {
+    @game is some(game) and game.session == @sessions and @sessions == old @sessions + 1
+  }
+
+  match request.command.value {
+    :limits => Reply { limits: @motors.limits }
+    :join => @join(caller)
+    :poll | :speed(_) | :slope(_) | :leave => @obey(caller, request)
+  }
+}
+
+// A game that joins again, as when the reply was lost, gets the session that it already has.
+fn Treadmill.join(edit self, caller: Str) -> Reply {
+  if @game is none and @motors.is_at_rest() {
+    @sessions += 1
+    @game = Game { caller, session: @sessions }
+    @silence = 0
+  }
+
+  if @game is some(game) and game.caller == caller {
+    Reply { session: game.session, limits: @motors.limits }
+  } else {
+    Reply { error: :busy }
+  }
+}
+
+fn Treadmill.obey(edit self, caller: Str, request: Request) -> Reply {
+  seq = request.seq
+  edit game = @game else return Reply { seq, error: :no_session }
+  if game.caller != caller or game.session != request.session {
+    return Reply { seq, error: :no_session }
+  }
+
+  if seq < game.last_seq { return Reply { seq, error: :stale } }
+  if seq == game.last_seq {
+    return Reply { seq, error: game.last_refusal, status: @status() }
+  }
+
+  game.last_seq = seq
+  game.last_refusal = game.carry_out(request.command.value, @motors.limits)
+  reply = Reply { seq, error: game.last_refusal, status: @status() }
+  @silence = 0
+  if request.command.value is :leave { @game = none }
+  reply
+}
+
+fn Game.carry_out(edit self, command: Command, limits: Limits) -> Refusal? {
+  {
+    match command {
+      :speed(order) => @plan.set_speeds(order, limits)
+      :slope(order) => @plan.set_slope(order, limits)
+      :limits | :join | :poll | :leave => {}
+    }
+  } catch refusal {
+    return refusal
+  }
+
+  none
+}
+
+fn Treadmill.status(self) -> Status {
+  Status {
+    time: @age * ticks.tick_ms,
+    left: @motors.speeds.left,
+    right: @motors.speeds.right,
+    slope: @motors.slope,
+  }
+}

@@ -1,0 +1,108 @@
+import format
+import ./limits { Speed }
+import ./protocol { SlopeOrder, SpeedOrder }
+
+// A treadmill with a game that has joined it.
+type Lab { machine: Treadmill, session: Size = 1, seq: Size = 0 }
+
+fn request(command: Command, session: Size = 0, seq: Size = 0) -> Request {
+  Request { command: format.Flat(command), session, seq }
+}
+
+fn speed(left: Int, right: Int) -> Command { :speed(SpeedOrder { left, right }) }
+
+fn new_lab(limits: Limits = Limits {}) -> Lab {
+  var machine = Treadmill.new(limits)
+  expect machine.handle("game", request(:join)).session == 1
+  Lab { machine }
+}
+
+fn Lab.send(edit self, command: Command) -> Reply {
+  @seq += 1
+  @machine.handle("game", request(command, @session, @seq))
+}
+
+fn Lab.wait(edit self, count: Int) {
+  for _ in 0..count { @machine.tick() }
+}
+
+// Lets time pass while the game keeps in touch.
+fn Lab.play(edit self, count: Int) {
+  for _ in 0..count {
+    @machine.tick()
+    expect @send(:poll).error is none
+  }
+}
+
+fn Lab.speeds(self) -> (Speed, Speed) {
+  (@machine.motors.speeds.left, @machine.motors.speeds.right)
+}
+
+fn walking_at(left: Int, right: Int) -> Lab {
+  var lab = new_lab()
+  expect lab.send(speed(left, right)).error is none
+  lab.play(600)
+  lab
+}
+
+test "a request that's over a limit is refused, and the earlier one stands" {
+  var lab = walking_at(1500, 800)
+  expect lab.send(:slope(SlopeOrder { slope: -300 })).error is none
+  expect lab.send(speed(1501, 1500)).error == :over_speed_limit
+  expect lab.send(speed(0, -1)).error == :over_speed_limit
+  expect lab.send(speed(Int.max_value(), Int.min_value())).error == :over_speed_limit
+  expect lab.send(speed(799, 1500)).error == :over_split_limit
+  expect lab.send(:slope(SlopeOrder { slope: 601 })).error == :over_slope_limit
+  expect lab.send(:slope(SlopeOrder { slope: -301 })).error == :over_slope_limit
+  lab.play(400)
+  expect lab.speeds() == (1500, 800) and lab.machine.motors.slope == -300
+}
+
+test "after a second of silence the belts slow to rest, and the deck levels" {
+  var lab = walking_at(1500, 1000)
+  _ = lab.send(:slope(SlopeOrder { slope: 200 }))
+  lab.wait(99)
+  expect lab.speeds() == (1500, 1000)
+  lab.wait(100)
+  expect lab.speeds() == (1000, 500)
+  expect lab.send(speed(1500, 1500)).error == :no_session
+  lab.wait(200)
+  expect lab.speeds() == (0, 0) and lab.machine.motors.slope == 0
+}
+
+test "a repeated request gets the same verdict, and a late one isn't carried out" {
+  var lab = new_lab()
+  expect lab.machine.handle("game", request(speed(300, 300), 1, 5)).error is none
+  expect lab.machine.handle("game", request(speed(900, 900), 1, 5)).error is none
+  expect lab.machine.handle("game", request(speed(900, 900), 1, 4)).error == :stale
+  for _ in 0..2 {
+    expect lab.machine.handle("game", request(speed(9000, 0), 1, 6)).error == :over_speed_limit
+  }
+
+  lab.wait(90)
+  expect lab.speeds() == (300, 300)
+}
+
+test "repeats and strangers don't keep the belts running" {
+  var lab = walking_at(1000, 1000)
+  for _ in 0..300 {
+    _ = lab.machine.handle("game", request(:poll, 1, lab.seq))
+    expect lab.machine.handle("rival", request(:poll, 1, lab.seq + 1)).error == :no_session
+    if lab.speeds() != (0, 0) { _ = lab.machine.handle("game", request(:join)) }
+    lab.wait(1)
+  }
+
+  expect lab.speeds() == (0, 0)
+}
+
+test "the next game may join once the belts are at rest" {
+  var lab = walking_at(500, 500)
+  expect lab.machine.handle("game", request(:join)).session == 1
+  expect lab.machine.handle("rival", request(:join)).error == :busy
+  expect lab.send(:leave).error is none
+  lab.wait(99)
+  expect lab.machine.handle("game", request(:join)).error == :busy
+  lab.wait(1)
+  expect lab.machine.handle("game", request(:join)).session == 2
+  expect lab.send(speed(500, 500)).error == :no_session
+}
