@@ -8,10 +8,13 @@ import io
 import net
 import serving
 import tasks
+import ./deck { Setup }
 import ./limits { Jolt, Limits, Speed, Tilt }
+import ./plate { Noise }
 import ./protocol
 import ./ticks
 import ./treadmill { Treadmill }
+import ./walker { Body, Kilograms, Limp }
 
 const host: Host = "127.0.0.1"
 const tick = ticks.tick_ms * 1ms
@@ -20,6 +23,7 @@ const tick = ticks.tick_ms * 1ms
 const longest_wait = 100ms
 
 const usual_limits = Limits {}
+const usual_setup = Setup {}
 
 // Simulates a split-belt treadmill and its walker, for a game to drive over UDP.
 data Options is cli.Cli {
@@ -29,6 +33,14 @@ data Options is cli.Cli {
   max_jolt: Jolt = usual_limits.max_jolt,          // the largest sudden change, in mm/s
   max_uphill: Tilt = usual_limits.max_uphill,      // in hundredths of a degree
   max_downhill: Tilt = usual_limits.max_downhill,  // in hundredths of a degree
+  mass: Kilograms = usual_setup.body.mass,         // the walker's, in kg
+  limp: Limp = usual_setup.body.limp,              // how much longer the left step is, in mm
+  noise: Noise = usual_setup.noise,                // in the force readings, in newtons
+  seed: Int = usual_setup.seed,                    // for the noise and the walker's unevenness
+}
+
+fn Options.setup(self) -> Setup {
+  Setup { body: Body { mass: @mass, limp: @limp }, noise: @noise, seed: @seed }
 }
 
 fn Options.limits(self) -> Limits {
@@ -77,7 +89,7 @@ fn main() -> u8 {
   _serving = serving.begin()
   socket = net.listen_udp(host, options.port) catch e { return io.report(1, "treadmill: {e}") }
   Console.line("listening on 127.0.0.1:{options.port}")
-  var machine = Treadmill.new(options.limits())
+  var machine = Treadmill.new(options.limits(), options.setup())
   was_told_to_stop =
     tasks.cancel_when(() => serve(socket, edit machine), () => { _ = Signal.wait_for_term() })
   if was_told_to_stop { 0 } else { io.report(1, "treadmill: the socket failed") }

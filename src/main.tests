@@ -1,7 +1,7 @@
 // These tests run the real main on a simulated network and clock.
 import json
 import server/scenarios { checkpoint, send_sigterm, udp_connect_to, wait, write_bytes }
-import ./protocol { Reply }
+import ./protocol { Reply, Status }
 
 with scenarios
 
@@ -79,5 +79,31 @@ test "of games that join at once, one gets the treadmill" {
       simulate(only: [], () => tasks.map(["game", "rival"], name => ask(name, `{"type":"join"}`)))
     expect replies.count(reply => reply.session == 1) == 1
     expect replies.count(reply => reply.error == :busy) == 1
+  })
+}
+
+// Polls twice a second with these seqs, and returns the last reply's status.
+fn keep_polling(first_seq: Int, last_seq: Int, seen_step: Int = 0) -> Status {
+  var status: Status? = none
+  for seq in first_seq..=last_seq {
+    wait(500ms)
+    status = order(seq, "\"type\":\"poll\",\"seen_step\":{seen_step}").status
+  }
+
+  status else panic("no status")
+}
+
+test "a game reads the walker's limp from the steps" {
+  with_server(["--limp", "100"], () => {
+    _ = ask("game", `{"type":"join"}`)
+    _ = order(1, `"type":"speed","left":1000,"right":1000`)
+    status = keep_polling(2, 40, seen_step: 20)
+    expect status.steps.map(step => step.number) == [21, 22, 23, 24, 25, 26, 27, 28]
+    for step in status.steps {
+      expect (step.length - if step.side is :left { 650 } else { 550 }).abs() < 30
+      expect step.symmetry is some(symmetry) and 50 < symmetry < 120
+    }
+
+    expect status.position.abs() < 50
   })
 }

@@ -2,8 +2,11 @@
 import format
 import json { Json }
 import ./limits { Limits, Slope, Speed }
+import ./sides { Side }
+import ./steps { Step }
 
 pub const max_request_size = 1024
+pub const steps_per_reply = 8  // so that a reply fits in one packet
 
 pub data SpeedOrder { left: Int, right: Int }
 pub data SlopeOrder { slope: Int }
@@ -14,7 +17,8 @@ pub Command is Json { tag = :member("type") }
 pub data Request is Json {
   command: format.Flat<Command>,
   session: Size = 0,
-  seq: Size = 0,  // higher for each new request in a session
+  seq: Size = 0,        // higher for each new request in a session
+  seen_step: Size = 0,  // the reply has the steps after this one
 }
   where command.value is :limits | :join or (session > 0 and seq > 0),
     "needs a session and a seq, from 1 up"
@@ -28,7 +32,16 @@ pub type Refusal =
   | over_split_limit
   | over_slope_limit
 
-pub data Status { time: Size, left: Speed, right: Speed, slope: Slope }
+pub data Status {
+  time: Size,
+  left: Speed,
+  right: Speed,
+  slope: Slope,
+  position: Int,
+  feet_down: List<Side>,
+  last_step: Size,
+  steps: List<Step>,
+}
 
 // A reply has no "type", so it's never taken for a request.
 pub data Reply is Json {

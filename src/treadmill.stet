@@ -1,9 +1,11 @@
 // The whole machine, and the one game that may drive it. Time passes only in `tick`.
+import ./deck { Deck, Setup }
+import ./gait { Gait, landings }
 import ./limits { Limits, top_speed }
 import ./motors { Demand, Motors, gentle }
 import ./plan { Plan }
 import ./protocol { Command, Refusal, Reply, Request, Status }
-import ./sides { Side, both }
+import ./sides { Side }
 import ./ticks
 
 // A game that sends nothing new for this long loses its session.
@@ -12,6 +14,7 @@ const patience = ticks.per_second
 type Game {
   caller: Text,
   session: Size,
+  steps_before: Size,  // these were taken in other games
   last_seq: Size = 0,
   last_refusal: Refusal? = none,  // of that request, in case it's repeated
   plan: Plan = Plan.new(),
@@ -19,6 +22,8 @@ type Game {
 
 pub type Treadmill {
   motors: Motors,
+  deck: Deck,
+  gait: Gait = Gait.new(),
   game: Game? = none,
   sessions: Size = 0,
   age: Size = 0,      // in ticks
@@ -33,16 +38,17 @@ pub type Treadmill {
   }
 
   claim every method { @motors.limits == old @motors.limits }
-  claim every method except [tick] { @motors == old @motors }
+  claim every method except [tick] { @motors == old @motors and identical(@gait, old @gait) }
 
-pub fn Treadmill.new(limits: Limits) -> Treadmill {
+pub fn Treadmill.new(limits: Limits, setup: Setup) -> Treadmill {
   claim result.motors.limits == limits
 
-  Treadmill { motors: Motors.new(limits) }
+  Treadmill { motors: Motors.new(limits), deck: Deck.new(setup) }
 }
 
 pub fn Treadmill.tick(edit self) {
   claim @silence == old @silence + 1
+  claim @gait.steps.count == old @gait.steps.count + landings(old @gait.contacts, @gait.contacts)
 
   // With no game, both belts slow down, and do it gently.
   claim if @game is none {
@@ -54,8 +60,10 @@ pub fn Treadmill.tick(edit self) {
   @age += 1
   @silence += 1
   if @silence >= patience { @game = none }
+  readings = @deck.advance(@motors)
+  has_lifted = @gait.observe(readings, @motors.speeds, @age * ticks.tick_ms)
   demand = if @game is some(game) { game.plan.demand() } else { Demand {} }
-  @motors.run(demand, both(false))
+  @motors.run(demand, has_lifted)
 }
 
 // Whether a request is from the game in charge, and newer than all that it has sent.
@@ -93,7 +101,7 @@ pub fn Treadmill.handle(edit self, caller: Str, request: Request) -> Reply {
 fn Treadmill.join(edit self, caller: Str) -> Reply {
   if @game is none and @motors.is_at_rest() {
     @sessions += 1
-    @game = Game { caller, session: @sessions }
+    @game = Game { caller, session: @sessions, steps_before: @gait.steps.count }
     @silence = 0
   }
 
@@ -112,13 +120,14 @@ fn Treadmill.obey(edit self, caller: Str, request: Request) -> Reply {
   }
 
   if seq < game.last_seq { return Reply { seq, error: :stale } }
+  seen_step = max(request.seen_step, game.steps_before)
   if seq == game.last_seq {
-    return Reply { seq, error: game.last_refusal, status: @status() }
+    return Reply { seq, error: game.last_refusal, status: @status(seen_step) }
   }
 
   game.last_seq = seq
   game.last_refusal = game.carry_out(request.command.value, @motors.limits)
-  reply = Reply { seq, error: game.last_refusal, status: @status() }
+  reply = Reply { seq, error: game.last_refusal, status: @status(seen_step) }
   @silence = 0
   if request.command.value is :leave { @game = none }
   reply
@@ -138,11 +147,15 @@ fn Game.carry_out(edit self, command: Command, limits: Limits) -> Refusal? {
   none
 }
 
-fn Treadmill.status(self) -> Status {
+fn Treadmill.status(self, seen_step: Size) -> Status {
   Status {
     time: @age * ticks.tick_ms,
     left: @motors.speeds.left,
     right: @motors.speeds.right,
     slope: @motors.slope,
+    position: @gait.position(),
+    feet_down: Side.all.filter(side => @gait.contacts.at(side).is_down),
+    last_step: @gait.steps.count,
+    steps: @gait.steps.after(seen_step, protocol.steps_per_reply),
   }
 }

@@ -11,8 +11,8 @@ fn request(command: Command, session: Size = 0, seq: Size = 0) -> Request {
 
 fn speed(left: Int, right: Int) -> Command { :speed(SpeedOrder { left, right }) }
 
-fn new_lab(limits: Limits = Limits {}) -> Lab {
-  var machine = Treadmill.new(limits)
+fn new_lab(limits: Limits = Limits {}, setup: Setup = Setup {}) -> Lab {
+  var machine = Treadmill.new(limits, setup)
   expect machine.handle("game", request(:join)).session == 1
   Lab { machine }
 }
@@ -105,4 +105,41 @@ test "the next game may join once the belts are at rest" {
   lab.wait(1)
   expect lab.machine.handle("game", request(:join)).session == 2
   expect lab.send(speed(500, 500)).error == :no_session
+}
+
+fn Lab.status(edit self, seen_step: Size = 0) -> Status {
+  @seq += 1
+  reply = @machine.handle("game", Request { ..request(:poll, @session, @seq), seen_step })
+  reply.status else panic("no status")
+}
+
+test "a walker who stands still takes no steps, however noisy the plates" {
+  var lab = new_lab(setup: Setup { noise: 30 })
+  lab.play(30_000)
+  status = lab.status()
+  expect status.last_step == 0 and status.feet_down == [:left, :right]
+  expect status.position.abs() <= 2
+}
+
+test "a game that loses most of its replies still gets each step once" {
+  var lab = walking_at(1200, 1200), numbers = List<Int>()
+  for round in 0..300 {
+    lab.wait(20)
+    status = lab.status(seen_step: numbers.size)
+    if round % 10 == 9 { numbers += status.steps.map(step => step.number) }
+  }
+
+  expect numbers.size > 100
+  expect numbers == List.filled_by(lab.status().last_step, at => at + 1)
+}
+
+test "step numbers carry on in the next game, which isn't shown the earlier steps" {
+  var lab = walking_at(800, 800)
+  lab.wait(600)
+  earlier = lab.machine.gait.steps.count
+  lab.session = lab.machine.handle("game", request(:join)).session else panic("not free")
+  expect earlier > 0 and lab.status().steps.is_empty()
+  _ = lab.send(speed(800, 800))
+  lab.play(300)
+  expect lab.status().steps.first()?.number == earlier + 1
 }
