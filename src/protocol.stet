@@ -8,7 +8,7 @@ import ./steps { Step }
 pub const max_request_size = 1024
 pub const steps_per_reply = 8  // so that a reply fits in one packet
 
-pub data SpeedOrder { left: Int, right: Int }
+pub data SpeedOrder { left: Int, right: Int, at_liftoff: Bool = false }
 pub data SlopeOrder { slope: Int }
 
 pub type Command = limits | join | poll | speed(SpeedOrder) | slope(SlopeOrder) | leave

@@ -1,4 +1,5 @@
 // The whole machine, and the one game that may drive it. Time passes only in `tick`.
+import ./contact
 import ./deck { Deck, Setup }
 import ./gait { Gait, landings }
 import ./limits { Limits, top_speed }
@@ -50,6 +51,18 @@ pub fn Treadmill.tick(edit self) {
   claim @silence == old @silence + 1
   claim @gait.steps.count == old @gait.steps.count + landings(old @gait.contacts, @gait.contacts)
 
+  // A belt changes suddenly only as its foot's liftoff is detected, on a plate that reads as empty.
+  claim every side: Side {
+    spec change = (@motors.speeds.at(side) - (old @motors).speeds.at(side)).abs()
+    spec plate = @gait.contacts.at(side)
+    if change > gentle {
+      change <= @motors.limits.max_jolt
+        and (old @gait).contacts.at(side).is_down
+        and not plate.is_down
+        and every force in plate.recent { force <= contact.empty }
+    }
+  }
+
   // With no game, both belts slow down, and do it gently.
   claim if @game is none {
     every side: Side {
@@ -62,7 +75,7 @@ pub fn Treadmill.tick(edit self) {
   if @silence >= patience { @game = none }
   readings = @deck.advance(@motors)
   has_lifted = @gait.observe(readings, @motors.speeds, @age * ticks.tick_ms)
-  demand = if @game is some(game) { game.plan.demand() } else { Demand {} }
+  demand = if edit @game is some(game) { game.plan.advance(has_lifted) } else { Demand {} }
   @motors.run(demand, has_lifted)
 }
 

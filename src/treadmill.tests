@@ -143,3 +143,57 @@ test "step numbers carry on in the next game, which isn't shown the earlier step
   lab.play(300)
   expect lab.status().steps.first()?.number == earlier + 1
 }
+
+fn at_liftoff(left: Int, right: Int) -> Command {
+  :speed(SpeedOrder { left, right, at_liftoff: true })
+}
+
+// Plays on, and returns each change of speed that wasn't gentle, as its belt and its size.
+fn Lab.jolts(edit self, count: Int) -> List<(Side, Int)> {
+  var jolts = List<(Side, Int)>()
+  for _ in 0..count {
+    before = @machine.motors.speeds
+    @play(1)
+    for side in Side.all {
+      change = @machine.motors.speeds.at(side) - before.at(side)
+      if change.abs() > 5 {
+        expect not @machine.deck.walker.feet.at(side).is_planted
+        jolts.push((side, change))
+      }
+    }
+  }
+
+  jolts
+}
+
+test "each belt takes its new speed when its own foot lifts" {
+  var lab = walking_at(900, 900)
+  expect lab.send(at_liftoff(1300, 700)).error is none
+  jolts = lab.jolts(150)
+  expect jolts.size == 2 and jolts.has((:left, 400)) and jolts.has((:right, -200))
+  expect lab.jolts(500).is_empty() and lab.speeds() == (1300, 700)
+}
+
+test "a change that's too large for one jolt is finished gently" {
+  var lab = walking_at(600, 600)
+  _ = lab.send(at_liftoff(1300, 600))
+  expect lab.jolts(300) == [(:left, 500)] and lab.speeds() == (1300, 600)
+}
+
+test "a later request replaces one that's waiting for a liftoff" {
+  var lab = walking_at(900, 900)
+  _ = lab.send(at_liftoff(1300, 1300))
+  _ = lab.send(speed(800, 800))
+  expect lab.jolts(300).is_empty() and lab.speeds() == (800, 800)
+}
+
+test "if no foot lifts for three seconds, the change is made gently" {
+  var lab = new_lab()
+  for _ in 0..299 {
+    _ = lab.send(at_liftoff(400, 400))
+    lab.wait(1)
+  }
+
+  expect lab.speeds() == (0, 0)
+  expect lab.jolts(200).is_empty() and lab.speeds() == (400, 400)
+}
