@@ -1,18 +1,19 @@
 // What a game has asked for, and so what to demand of the motors at each tick.
+import ./challenge { Challenge, Stride }
 import ./limits { Limits, Slope, Speed }
-import ./motors { Demand }
-import ./protocol { Refusal, SlopeOrder, SpeedOrder }
-import ./sides { Pair, both }
-import ./ticks
-
-// This is longer than any stride, so if no liftoff has come by then, the walker is standing.
-const longest_wait = 3 * ticks.per_second
+import ./motors { Demand, Motors }
+import ./protocol { ChallengeOrder, Refusal, SlopeOrder, SpeedOrder }
+import ./sides { Pair, Side, both }
+import ./steps { StepLog }
+import ./ticks { longest_stride }
 
 type BeltPlan {
   speed: Speed = 0,
   next_speed: Speed? = none,  // to jump to at the next liftoff
   waited: Size = 0,           // in ticks, for that liftoff
 }
+
+fn BeltPlan.requested(self) -> Speed { @next_speed else @speed }
 
 // Newer requests don't restart the wait, or a stream of them could put it off forever.
 fn BeltPlan.request(edit self, speed: Speed, at_liftoff: Bool) {
@@ -23,23 +24,17 @@ fn BeltPlan.request(edit self, speed: Speed, at_liftoff: Bool) {
 fn BeltPlan.advance(edit self, has_lifted: Bool) -> Bool {
   speed = @next_speed else return false
   @waited += 1
-  if has_lifted or @waited >= longest_wait { self = BeltPlan { speed } }
+  if has_lifted or @waited >= longest_stride { self = BeltPlan { speed } }
   has_lifted
 }
 
-pub type Plan { belts: Pair<BeltPlan> = both(BeltPlan {}), slope: Slope = 0 }
+pub type Plan {
+  belts: Pair<BeltPlan> = both(BeltPlan {}),
+  slope: Slope = 0,
+  pub readonly challenge: Challenge? = none,
+}
 
 pub fn Plan.new() -> Plan { Plan {} }
-
-// The motors would keep to the limits anyway. Checking here lets the game know.
-fn checked_speeds(limits: Limits, left: Int, right: Int) -> Pair<Speed> fails Refusal {
-  if not (0 <= left <= limits.max_speed and 0 <= right <= limits.max_speed) {
-    fail :over_speed_limit
-  }
-
-  if (left - right).abs() > limits.max_split { fail :over_split_limit }
-  Pair { left, right }
-}
 
 pub fn Plan.set_speeds(edit self, order: SpeedOrder, limits: Limits) {
   claim succeeds
@@ -48,9 +43,10 @@ pub fn Plan.set_speeds(edit self, order: SpeedOrder, limits: Limits) {
       and (order.left - order.right).abs() <= limits.max_split)
   claim if fails { self == old self }
 
-  speeds = checked_speeds(limits, order.left, order.right)
-  @belts.left.request(speeds.left, order.at_liftoff)
-  @belts.right.request(speeds.right, order.at_liftoff)
+  if protocol.speed_refusal(limits, order.left, order.right) is some(refusal) { fail refusal }
+  @belts.left.request(order.left, order.at_liftoff)
+  @belts.right.request(order.right, order.at_liftoff)
+  if order.left == 0 and order.right == 0 and edit @challenge is some(latest) { latest.cancel() }
 }
 
 pub fn Plan.set_slope(edit self, order: SlopeOrder, limits: Limits) {
@@ -64,16 +60,45 @@ pub fn Plan.set_slope(edit self, order: SlopeOrder, limits: Limits) {
   @slope = order.slope
 }
 
+pub fn Plan.add_challenge(edit self, seq: Size, order: ChallengeOrder, limits: Limits) {
+  claim if fails { self == old self }
+
+  if @challenge is some(latest) and not latest.is_over() { fail Refusal.challenge_in_progress }
+  requested = Pair { left: @belts.left.requested(), right: @belts.right.requested() }
+  @challenge = Challenge.new(seq, order, requested, limits)
+}
+
 // Moves on by one tick.
-pub fn Plan.advance(edit self, has_lifted: Pair<Bool>) -> Demand {
+pub fn Plan.advance(edit self, has_lifted: Pair<Bool>, motors: Motors, steps: StepLog) -> Demand {
+  // A belt departs from the game's speed only for a running challenge, which its liftoff ends.
+  claim every side: Side {
+    result.speeds.at(side) == @belts.at(side).speed or is_challenged(@challenge, side)
+  }
+
+  claim every side: Side {
+    if is_challenged(old @challenge, side) and has_lifted.at(side) {
+      not is_challenged(@challenge, side) and result.is_sudden.at(side)
+    }
+  }
+
   is_sudden = Pair {
     left: @belts.left.advance(has_lifted.left),
     right: @belts.right.advance(has_lifted.right),
   }
 
-  Demand {
-    speeds: Pair { left: @belts.left.speed, right: @belts.right.speed },
-    is_sudden,
-    slope: @slope,
+  planned = Pair { left: @belts.left.speed, right: @belts.right.speed }
+  var demand = Demand { speeds: planned, is_sudden, slope: @slope }
+  if edit @challenge is some(latest) {
+    if latest.advance(Stride { has_lifted, planned, motors, steps }) {
+      demand.is_sudden.at(latest.side) = true
+    }
+
+    if latest.held_speed() is some(speed) { demand.speeds.at(latest.side) = speed }
   }
+
+  demand
+}
+
+spec fn is_challenged(latest: Challenge?, side: Side) -> Bool {
+  latest is some(one) and one.state is :running and one.side == side
 }

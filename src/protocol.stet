@@ -10,8 +10,17 @@ pub const steps_per_reply = 8  // so that a reply fits in one packet
 
 pub data SpeedOrder { left: Int, right: Int, at_liftoff: Bool = false }
 pub data SlopeOrder { slope: Int }
+pub data ChallengeOrder { side: Side, change: Int, after_step: Size = 0 }
 
-pub type Command = limits | join | poll | speed(SpeedOrder) | slope(SlopeOrder) | leave
+pub type Command =
+  | limits
+  | join
+  | poll
+  | speed(SpeedOrder)
+  | slope(SlopeOrder)
+  | challenge(ChallengeOrder)
+  | leave
+
 pub Command is Json { tag = :member("type") }
 
 pub data Request is Json {
@@ -31,6 +40,26 @@ pub type Refusal =
   | over_speed_limit
   | over_split_limit
   | over_slope_limit
+  | over_jolt_limit
+  | not_walking
+  | challenge_in_progress
+
+// The motors would keep to the limits anyway. Refusing a request lets the game know.
+pub fn speed_refusal(limits: Limits, one: Int, other: Int) -> Refusal? {
+  if not (0 <= one <= limits.max_speed and 0 <= other <= limits.max_speed) {
+    :over_speed_limit
+  } else if (one - other).abs() > limits.max_split {
+    :over_split_limit
+  } else {
+    none
+  }
+}
+
+pub type ChallengeState = waiting | running | done | canceled | over_limits
+
+// `seq` is that of the request, and `step` is the number of the step that landed on the changed
+// belt.
+pub data ChallengeReport { seq: Size, state: ChallengeState, step: Int? }
 
 pub data Status {
   time: Size,
@@ -41,6 +70,7 @@ pub data Status {
   feet_down: List<Side>,
   last_step: Size,
   steps: List<Step>,
+  challenge: ChallengeReport?,  // the game's latest
 }
 
 // A reply has no "type", so it's never taken for a request.

@@ -75,7 +75,12 @@ pub fn Treadmill.tick(edit self) {
   if @silence >= patience { @game = none }
   readings = @deck.advance(@motors)
   has_lifted = @gait.observe(readings, @motors.speeds, @age * ticks.tick_ms)
-  demand = if edit @game is some(game) { game.plan.advance(has_lifted) } else { Demand {} }
+  demand = if edit @game is some(game) {
+    game.plan.advance(has_lifted, @motors, @gait.steps)
+  } else {
+    Demand {}
+  }
+
   @motors.run(demand, has_lifted)
 }
 
@@ -106,7 +111,7 @@ pub fn Treadmill.handle(edit self, caller: Str, request: Request) -> Reply {
   match request.command.value {
     :limits => Reply { limits: @motors.limits }
     :join => @join(caller)
-    :poll | :speed(_) | :slope(_) | :leave => @obey(caller, request)
+    :poll | :speed(_) | :slope(_) | :challenge(_) | :leave => @obey(caller, request)
   }
 }
 
@@ -151,6 +156,7 @@ fn Game.carry_out(edit self, command: Command, limits: Limits) -> Refusal? {
     match command {
       :speed(order) => @plan.set_speeds(order, limits)
       :slope(order) => @plan.set_slope(order, limits)
+      :challenge(order) => @plan.add_challenge(@last_seq, order, limits)
       :limits | :join | :poll | :leave => {}
     }
   } catch refusal {
@@ -170,5 +176,6 @@ fn Treadmill.status(self, seen_step: Size) -> Status {
     feet_down: Side.all.filter(side => @gait.contacts.at(side).is_down),
     last_step: @gait.steps.count,
     steps: @gait.steps.after(seen_step, protocol.steps_per_reply),
+    challenge: @game?.plan.challenge.map(latest => latest.report()),
   }
 }

@@ -1,6 +1,6 @@
 import format
 import ./limits { Speed }
-import ./protocol { SlopeOrder, SpeedOrder }
+import ./protocol { ChallengeOrder, ChallengeReport, SlopeOrder, SpeedOrder }
 
 // A treadmill with a game that has joined it.
 type Lab { machine: Treadmill, session: Size = 1, seq: Size = 0 }
@@ -196,4 +196,73 @@ test "if no foot lifts for three seconds, the change is made gently" {
 
   expect lab.speeds() == (0, 0)
   expect lab.jolts(200).is_empty() and lab.speeds() == (400, 400)
+}
+
+fn challenge(side: Side, change: Int, after_step: Size = 0) -> Command {
+  :challenge(ChallengeOrder { side, change, after_step })
+}
+
+fn Lab.report(edit self) -> ChallengeReport { @status().challenge else panic("no challenge") }
+
+test "a challenge changes one belt for one footfall, and moves the walker" {
+  side = each(Side.all)
+  change = each(-500, 500)
+  var lab = walking_at(900, 900), footfalls = 0, shift = 0
+  seq = lab.send(challenge(side, change)).seq
+  expect lab.report().state == :waiting
+  for _ in 0..300 {
+    was_planted = lab.machine.deck.walker.feet.at(side).is_planted
+    lab.play(1)
+    speeds = lab.machine.motors.speeds
+    expect speeds.at(side.other()) == 900 and [900, 900 + change].has(speeds.at(side))
+    has_landed = lab.machine.deck.walker.feet.at(side).is_planted and not was_planted
+    if has_landed and speeds.at(side) != 900 { footfalls += 1 }
+    shift = max(shift, -change.sign() * lab.status().position)
+  }
+
+  expect footfalls == 1 and lab.speeds() == (900, 900) and shift > 80
+  expect lab.report().state == :done and lab.report().seq == seq
+}
+
+test "a challenge can wait for a numbered step, and names the step that landed on it" {
+  var lab = walking_at(1000, 1000)
+  _ = lab.send(challenge(:left, 300, after_step: 21))  // a right step, after which the left lifts
+  expect lab.jolts(1500) == [(:left, 300), (:left, -300)]
+  expect lab.report().step == 22
+}
+
+test "a challenge is refused if it's over a limit, if there's another, or if the belts are stopped" {
+  var lab = walking_at(1400, 800)
+  expect lab.send(challenge(:right, 501)).error == :over_jolt_limit
+  expect lab.send(challenge(:right, Int.min_value())).error == :over_jolt_limit
+  expect lab.send(challenge(:left, 101)).error == :over_speed_limit
+  expect lab.send(challenge(:right, -101)).error == :over_split_limit
+  expect lab.send(challenge(:right, -100)).error is none
+  expect lab.send(challenge(:left, -100)).error == :challenge_in_progress
+  _ = lab.send(speed(0, 0))
+  expect lab.send(challenge(:left, 100)).error == :not_walking
+}
+
+test "a challenge that no longer fits when its moment comes is dropped" {
+  var lab = walking_at(1000, 1000)
+  _ = lab.send(challenge(:left, 400, after_step: 15))
+  _ = lab.send(speed(1200, 1200))
+  expect lab.jolts(1000).is_empty() and lab.report().state == :over_limits
+}
+
+test "a stop cancels a challenge, whether it's waiting or running" {
+  state = each(protocol.ChallengeState.waiting, :running)
+  var lab = walking_at(1000, 1000)
+  _ = lab.send(challenge(:left, 400))
+  while lab.report().state != state { lab.play(1) }
+
+  _ = lab.send(speed(0, 0))
+  expect lab.jolts(300).is_empty() and lab.speeds() == (0, 0) and lab.report().state == :canceled
+}
+
+test "a challenge that brings the walker to a stand still ends" {
+  var lab = walking_at(300, 0)
+  _ = lab.send(challenge(:left, -300))
+  expect lab.jolts(700) == [(:left, -300)]
+  expect lab.speeds() == (300, 0) and lab.report().state == :done
 }
