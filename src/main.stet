@@ -3,6 +3,8 @@
 //
 // It listens only on this machine. On an open network a sender's address can be forged, and replies
 // are larger than requests.
+must only panic explicitly
+
 import cli
 import io
 import net

@@ -1,6 +1,6 @@
 // The belts and the deck. Nothing outside this module can move them, and it keeps to the
 // therapist's limits whatever it's asked for.
-import ./limits { Limits, Slope, Speed }
+import ./limits { Limits, Slope, Speed, top_slope, top_speed }
 import ./sides { Pair, Side, both }
 
 // A gentle change of speed in one tick, in mm/s. That's 0.5 m/s².
@@ -31,7 +31,11 @@ pub data Demand {
   slope: Slope = 0,
 }
 
-fn toward(from: Int, goal: Int, at_most: Int) -> Int { goal.clamp(from - at_most, from + at_most) }
+fn toward(from: Int, goal: Int, at_most: Speed) -> Int {
+  require -top_slope <= from <= top_speed  // It is a slope or a speed.
+
+  goal.clamp(from - at_most, from + at_most)
+}
 
 // Where the demand is over a limit, it's the faster belt that gives way.
 fn allowed_speed(limits: Limits, speeds: Pair<Speed>, side: Side) -> Speed {

@@ -27,7 +27,7 @@ pub type Treadmill {
   gait: Gait = Gait.new(),
   game: Game? = none,
   sessions: Size = 0,
-  age: Size = 0,      // in ticks
+  time: Size = 0,     // in ms since the start
   silence: Size = 0,  // the ticks since a game joined or sent a new request
 }
   // A second of silence ends the session, and after five the belts are at rest.
@@ -70,11 +70,11 @@ pub fn Treadmill.tick(edit self) {
     }
   }
 
-  @age += 1
+  @time = Size.of(@time + ticks.tick_ms) else panic("the server runs for under two million years")
   @silence += 1
   if @silence >= patience { @game = none }
   readings = @deck.advance(@motors)
-  has_lifted = @gait.observe(readings, @motors.speeds, @age * ticks.tick_ms)
+  has_lifted = @gait.observe(readings, @motors.speeds, @time)
   demand = if edit @game is some(game) {
     game.plan.advance(has_lifted, @motors, @gait.steps)
   } else {
@@ -168,7 +168,7 @@ fn Game.carry_out(edit self, command: Command, limits: Limits) -> Refusal? {
 
 fn Treadmill.status(self, seen_step: Size) -> Status {
   Status {
-    time: @age * ticks.tick_ms,
+    time: @time,
     left: @motors.speeds.left,
     right: @motors.speeds.right,
     slope: @motors.slope,

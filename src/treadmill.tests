@@ -1,6 +1,8 @@
 import format
+import random
 import ./limits { Speed }
 import ./protocol { ChallengeOrder, ChallengeReport, SlopeOrder, SpeedOrder }
+import ./walker { Body }
 
 // A treadmill with a game that has joined it.
 type Lab { machine: Treadmill, session: Size = 1, seq: Size = 0 }
@@ -265,4 +267,79 @@ test "a challenge that brings the walker to a stand still ends" {
   _ = lab.send(challenge(:left, -300))
   expect lab.jolts(700) == [(:left, -300)]
   expect lab.speeds() == (300, 0) and lab.report().state == :done
+}
+
+// What a careless or hostile game might do. Its numbers run a little past every limit.
+fn any_command(edit rng: random.Rng, limits: Limits) -> Command {
+  one = rng.between(0, limits.max_speed + 50)
+  other = if rng.chance(0.2) {
+    one
+  } else {
+    one + rng.between(-limits.max_split - 50, limits.max_split + 50)
+  }
+
+  match rng.below(12) {
+    0 => speed(0, 0)
+    1 => :slope(SlopeOrder { slope: rng.between(-1600, 1600) })
+    2..=3 => speed(one, other)
+    4..=7 => at_liftoff(one, other)
+    else =>
+      challenge(Side.all[rng.below(2)], rng.between(-limits.max_jolt - 50, limits.max_jolt + 50))
+  }
+}
+
+// Judges by the walker's real feet, which the treadmill can't see. Returns the number of jolts.
+fn check_rough_game(limits: Limits, setup: Setup, seconds: Int) -> Int {
+  var lab = new_lab(limits, setup), rng = random.new(setup.seed)
+  var landings = List<Side>(), jolts = 0, quiet_until = 0
+  for tick in 0..(seconds + 10) * 100 {
+    if rng.chance(0.0005) { quiet_until = tick + rng.below(600) }
+    if quiet_until <= tick < seconds * 100 {
+      command = if rng.chance(0.015) { any_command(edit rng, limits) } else { :poll }
+      if lab.send(command).error == :no_session
+          and lab.machine.handle("game", request(:join)).session is some(session) {
+        lab.session = session
+      }
+    }
+
+    before = lab.machine.motors
+    feet_before = lab.machine.deck.walker.feet
+    lab.wait(1)
+    after = lab.machine.motors
+    for side in Side.all {
+      is_planted = lab.machine.deck.walker.feet.at(side).is_planted
+      if is_planted and not feet_before.at(side).is_planted { landings.push(side) }
+      change = (after.speeds.at(side) - before.speeds.at(side)).abs()
+      if change > 5 {
+        expect not is_planted and change <= limits.max_jolt
+        jolts += 1
+      }
+    }
+
+    expect max(after.speeds.left, after.speeds.right) <= limits.max_speed
+    expect (after.speeds.left - after.speeds.right).abs() <= limits.max_split
+    expect -limits.max_downhill <= after.slope <= limits.max_uphill
+    expect lab.machine.deck.walker.position.abs() < 1.0
+  }
+
+  expect lab.speeds() == (0, 0)
+  expect lab.machine.gait.steps.after(0, 1000).map(step => step.side) == landings
+  jolts
+}
+
+test "no game jolts a planted foot, breaks a limit or loses a step" (limits: Limits, setup: Setup) {
+  _ = check_rough_game(limits, setup, seconds: 30)
+}
+
+test "nor does it with the widest limits and the noisiest plates" {
+  limits = Limits {
+    max_speed: 2000,
+    max_split: 2000,
+    max_jolt: 1000,
+    max_uphill: 1500,
+    max_downhill: 1500,
+  }
+
+  body = Body { mass: each(30, 200), limp: each(-200, 200) }
+  expect check_rough_game(limits, Setup { body, noise: 30, seed: each(1..4) }, seconds: 400) > 100
 }

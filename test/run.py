@@ -1,0 +1,90 @@
+#!/usr/bin/env python3
+"""Checks the built server on real sockets and a real clock, while a stranger floods it."""
+import json
+import os
+import socket
+import subprocess
+import threading
+import time
+
+PROGRAM, PORT = os.environ["PROGRAM"], int(os.environ["PORT"])
+
+
+def connect():
+    client = socket.socket(socket.AF_INET, socket.SOCK_DGRAM)
+    client.connect(("127.0.0.1", PORT))
+    client.settimeout(0.05)
+    return client
+
+
+def ask(client, **request):
+    """Sends the largest datagram allowed, and repeats it if the flood crowds it out."""
+    for _ in range(100):
+        client.send(json.dumps(request).ljust(1024).encode())
+        try:
+            while True:
+                datagram = client.recv(65536)
+                assert len(datagram) <= 1200, datagram
+                reply = json.loads(datagram)
+                if reply.get("seq") == request.get("seq"):
+                    return reply
+        except socket.timeout:
+            pass
+    raise AssertionError(f"no reply to {request}")
+
+
+def flood(until):
+    client = connect()
+    junk = [
+        b"\xff" * 65000,
+        b"[" * 1024,
+        b'{"type":"poll","x":' + b"[" * 500 + b"]" * 500 + b"}",
+        b'{"type":"speed","session":1,"seq":72057594037927936,"left":0,"right":0}',
+        b'{"type":"join"}',
+    ]
+    while time.monotonic() < until:
+        for datagram in junk:
+            client.send(datagram)
+        time.sleep(0.0005)
+
+
+def check_walk():
+    game, steps = connect(), []
+    assert ask(game, type="join")["session"] == 1
+    assert "error" not in ask(game, type="speed", session=1, seq=1, left=800, right=800)
+    assert "error" not in ask(
+        game, type="challenge", session=1, seq=2, side="left", change=300, after_step=4
+    )
+
+    until = time.monotonic() + 7
+    flooder = threading.Thread(target=flood, args=[until])
+    flooder.start()
+    seq = 2
+    while time.monotonic() < until:
+        time.sleep(0.05)
+        seq += 1
+        status = ask(game, type="poll", session=1, seq=seq, seen_step=len(steps))["status"]
+        steps += status["steps"]
+    flooder.join()
+
+    assert len(steps) >= 8, steps
+    assert [step["number"] for step in steps] == list(range(1, status["last_step"] + 1)), steps
+    assert status["challenge"]["state"] == "done", status
+    assert (status["left"], status["right"]) == (800, 800), status
+
+    # A second of silence, and 1.6 s to slow down.
+    time.sleep(2.8)
+    assert ask(game, type="poll", session=1, seq=seq + 1)["error"] == "no_session"
+    assert ask(connect(), type="join")["session"] == 2
+
+
+assert subprocess.run([PROGRAM, "--max-speed", "2001"], capture_output=True).returncode == 2
+
+server = subprocess.Popen([PROGRAM, "--port", str(PORT)], stdout=subprocess.PIPE)
+try:
+    assert server.stdout.readline().startswith(b"listening")
+    check_walk()
+    server.terminate()
+    assert server.wait(10) == 0
+finally:
+    server.kill()
