@@ -107,3 +107,32 @@ test "a game reads the walker's limp from the steps" {
     expect status.position.abs() < 50
   })
 }
+
+test "a challenge that the network repeats happens once" {
+  with_server([], () => {
+    _ = ask("game", `{"type":"join"}`)
+    _ = order(1, `"type":"speed","left":800,"right":800`)
+    _ = keep_polling(2, 9)
+    stumble = `"type":"challenge","side":"right","change":400`
+    for _ in 0..2 { expect order(10, stumble).error is none }
+
+    done = keep_polling(11, 17).challenge
+    expect done?.seq == 10 and done?.state == :done
+    expect order(10, stumble).error == :stale
+    expect keep_polling(18, 24).challenge == done
+  })
+}
+
+test "a status has the speeds, the walker, the unseen steps and the challenge" {
+  with_server(["--noise", "0"], () => {
+    _ = ask("game", `{"type":"join"}`)
+    _ = order(1, `"type":"speed","left":800,"right":800`)
+    _ = order(2, `"type":"challenge","side":"right","change":400,"after_step":4`)
+    _ = keep_polling(3, 10)
+    expect send("game", `{"type":"poll","session":1,"seq":11,"seen_step":4}`)
+      == `{"seq":11,"status":{"time":4090,"left":800,"right":1200,"slope":0,"position":-246,`
+        + `"feet_down":["right"],"last_step":5,`
+        + `"steps":[{"number":5,"side":"right","time":3510,"length":542,"symmetry":16}],`
+        + `"challenge":{"seq":2,"state":"running","step":5}}}`
+  })
+}

@@ -63,6 +63,12 @@ pub fn Treadmill.tick(edit self) {
     }
   }
 
+  // Time can end a session, but only by silence, and it never makes an old request news again.
+  claim (@game is none) == (old @game is none or @silence >= patience)
+  claim if @game is some(game) {
+    is_held_by(old @game, game.caller, game.session, game.last_seq)
+  }
+
   // With no game, both belts slow down, and do it gently.
   claim if @game is none {
     every side: Side {
@@ -92,6 +98,13 @@ spec fn is_news(game: Game?, caller: Str, request: Request) -> Bool {
     and holder.last_seq < request.seq
 }
 
+spec fn is_held_by(game: Game?, caller: Str, session: Int, last_seq: Int) -> Bool {
+  game is some(holder)
+    and holder.caller == caller
+    and holder.session == session
+    and holder.last_seq == last_seq
+}
+
 pub fn Treadmill.handle(edit self, caller: Str, request: Request) -> Reply {
   // Nothing else has any effect, apart from joining a free treadmill. So a repeated or late
   // request, or a stranger's, can't even keep the belts running.
@@ -100,10 +113,11 @@ pub fn Treadmill.handle(edit self, caller: Str, request: Request) -> Reply {
   claim is_joining or is_news(old @game, caller, request) or identical(self, old self)
 
   // Once a request has been carried out, neither it nor an earlier one is news.
-  claim identical(self, old self)
-    or is_joining
-    or @game is none
-    or (@game is some(game) and game.last_seq == request.seq)
+  claim if is_news(old @game, caller, request) and request.command.value is not :limits | :join {
+    @game is none or is_held_by(@game, caller, request.session, request.seq)
+  }
+
+  claim if request.command.value is :limits | :join { is_joining or identical(self, old self) }
   claim if is_joining {
     @game is some(game) and game.session == @sessions and @sessions == old @sessions + 1
   }
