@@ -13,3 +13,21 @@
 4. Each step that's detected gets one number, and no number is skipped or used again.
 5. A request that the network repeats or delays is never carried out twice, or after a newer one, and nobody else can steer my game's treadmill.
 6. A challenge is brief: it lasts for one footfall.
+
+## Other rules
+- A change at liftoff jumps as far as the limits on jolts and on the split allow, and ramps the rest of the way. If that foot doesn't lift for three seconds, all of it is ramped.
+- A `speed` request replaces one that's still waiting for a liftoff.
+- A challenge is checked against the requested speeds when it arrives, and against the real ones when its moment comes. If it no longer fits, it's dropped as `over_limits`, and not weakened.
+- Asking for a speed of 0 on both belts cancels a challenge. Other speed requests don't, and the challenged belt takes its new speed when the challenge ends.
+- If the two belts would be too far apart, as can happen partway through a change, the faster one gives way.
+- What a game has scheduled can still happen in the second before its silence is noticed. After that it's dropped.
+- When a session ends, the deck also returns to level.
+- Any new `seq` keeps a session alive, even if its request is over a limit. A repeat, a malformed request, `limits` and `join` don't.
+- A repeat of the latest `seq` gets the same verdict as before, with a fresh status. A repeated `leave` gets `no_session`.
+- A game that joins again from the same socket gets the session that it already has, and its `seq` carries on.
+- Step numbers carry on from game to game, and a game sees only the steps since it joined. The latest 1,000 are kept.
+- A step has no `symmetry` if either step's length isn't positive, or if the step before it was by the same foot or over two seconds earlier.
+- A step's `time` is when it was detected, which is a few ticks after the heel touched. Times count from the server's start.
+- The walker steps whenever either belt moves, and stands on both feet otherwise.
+- A datagram that's too long, or isn't a JSON object with a `type` in text, gets no reply.
+- Nothing is saved, so a restart numbers steps and sessions from 1 again. A shutdown doesn't wait for the simulated belts to stop.
