@@ -1,7 +1,7 @@
 import format
 import random
 import ./limits { Speed }
-import ./protocol { ChallengeOrder, ChallengeReport, SlopeOrder, SpeedOrder }
+import ./protocol { ChallengeOrder, ChallengeReport, ChallengeState, SlopeOrder, SpeedOrder }
 import ./walker { Body }
 
 // A treadmill with a game that has joined it.
@@ -253,7 +253,7 @@ test "a challenge that no longer fits when its moment comes is dropped" {
 }
 
 test "a stop cancels a challenge, whether it's waiting or running" {
-  state = each(protocol.ChallengeState.waiting, :running)
+  state = each(ChallengeState.waiting, :running)
   var lab = walking_at(1000, 1000)
   _ = lab.send(challenge(:left, 400))
   while lab.report().state != state { lab.play(1) }
@@ -267,6 +267,103 @@ test "a challenge that brings the walker to a stand still ends" {
   _ = lab.send(challenge(:left, -300))
   expect lab.jolts(700) == [(:left, -300)]
   expect lab.speeds() == (300, 0) and lab.report().state == :done
+}
+
+// Plays until the challenge is in this state, and returns the jolts on the way.
+fn Lab.jolts_until(edit self, state: ChallengeState) -> List<(Side, Int)> {
+  var jolts = List<(Side, Int)>()
+  for _ in 0..300 {
+    jolts += @jolts(1)
+    if @report().state == state { return jolts }
+  }
+
+  panic("the challenge never became {state}")
+}
+
+// Plays out a running challenge, all through which the left belt is this much the faster, and
+// returns the jolts.
+fn Lab.jolts_at_split(edit self, split: Int) -> List<(Side, Int)> {
+  var jolts = List<(Side, Int)>()
+  while @report().state == :running {
+    (left, right) = @speeds()
+    expect left - right == split
+    jolts += @jolts(1)
+  }
+
+  jolts
+}
+
+test "a challenge rides on a ramp, and its end takes off only what it added" {
+  var lab = walking_at(500, 500)
+  _ = lab.send(speed(1500, 1500))
+  _ = lab.send(challenge(:left, -50))
+  expect lab.jolts_until(:running) == [(:left, -50 + 5)]  // The 5 is that tick's ramp.
+  expect lab.jolts_at_split(-50) == [(:left, 50)]
+  expect lab.jolts(300).is_empty() and lab.speeds() == (1500, 1500) and lab.report().state == :done
+}
+
+test "a challenge from rest has its full size when its step lands" {
+  var lab = new_lab()
+  _ = lab.send(speed(1000, 1000))
+  _ = lab.send(challenge(:left, 200))
+  while lab.report().step is none { lab.play(1) }
+
+  (left, right) = lab.speeds()
+  expect left - right == 200
+  lab.play(300)
+  expect lab.speeds() == (1000, 1000) and lab.report().state == :done
+}
+
+test "a ramp that's asked for during a challenge moves both belts" {
+  var lab = walking_at(1000, 1000)
+  _ = lab.send(challenge(:right, 100))
+  expect lab.jolts_until(:running) == [(:right, 100)]
+  _ = lab.send(speed(600, 600))
+  expect lab.jolts_at_split(-100) == [(:right, -100)] and lab.speeds() == (600, 600)
+}
+
+fn sizes_on(side: Side, jolts: [(Side, Int)]) -> List<Int> {
+  jolts.filter(jolt => jolt.0 == side).map(jolt => jolt.1)
+}
+
+test "a change at liftoff is made in a challenge's opening jump" {
+  var lab = walking_at(600, 600)
+  lab.play(each(0, 70))  // Either foot may lift first.
+  _ = lab.send(at_liftoff(800, 800))
+  _ = lab.send(challenge(:left, 200))
+  jolts = lab.jolts(400)
+  expect sizes_on(:left, jolts) == [400, -200] and sizes_on(:right, jolts) == [200]
+  expect lab.speeds() == (800, 800) and lab.report().state == :done
+}
+
+test "if the two are too much for one jump, the challenge is dropped and the change is made" {
+  var lab = walking_at(600, 600)
+  lab.play(each(0, 70))
+  _ = lab.send(at_liftoff(1000, 1000))
+  expect lab.send(challenge(:left, 200)).error is none
+  jolts = lab.jolts(400)
+  expect sizes_on(:left, jolts) == [400] and sizes_on(:right, jolts) == [400]
+  expect lab.speeds() == (1000, 1000) and lab.report().state == :over_limits
+}
+
+test "the limit on speed wins over a running challenge" {
+  var lab = walking_at(1200, 1200)
+  _ = lab.send(challenge(:left, 300))
+  _ = lab.jolts_until(:running)
+  _ = lab.send(speed(1400, 1400))
+  for tick in 1..=40 {
+    lab.play(1)
+    expect lab.speeds() == (1500, 1200 + 5 * tick)
+  }
+
+  expect lab.jolts_until(:done) == [(:left, -100)] and lab.speeds() == (1400, 1400)
+}
+
+test "a challenge at steady speeds jumps there and back" {
+  var lab = walking_at(900, 900)
+  _ = lab.send(challenge(:right, -500))
+  expect lab.jolts_until(:running) == [(:right, -500)] and lab.speeds() == (900, 400)
+  expect lab.jolts_at_split(500) == [(:right, 500)] and lab.speeds() == (900, 900)
 }
 
 // What a careless or hostile game might do. Its numbers run a little past every limit.
