@@ -12,7 +12,7 @@ type Change = Int where -top_jolt <= it <= top_jolt
 pub type Challenge {
   seq: Size,
   pub readonly side: Side,
-  change: Change,
+  pub readonly change: Change,
   after_step: Size,
   pub readonly state: ChallengeState = :waiting,
   speed: Speed = 0,  // the belt's, while it runs
@@ -38,7 +38,9 @@ pub fn Challenge.new(
   requested: Pair<Speed>,
   limits: Limits,
 ) -> Challenge {
-  claim if succeeds { result.state is :waiting }
+  claim if succeeds {
+    result.state is :waiting and result.side == order.side and result.change == order.change
+  }
 
   if requested.left == 0 and requested.right == 0 { fail Refusal.not_walking }
   if not (-limits.max_jolt <= order.change <= limits.max_jolt) { fail Refusal.over_jolt_limit }

@@ -68,6 +68,18 @@ pub fn Plan.add_challenge(edit self, seq: Size, order: ChallengeOrder, limits: L
   @challenge = Challenge.new(seq, order, requested, limits)
 }
 
+// Whether the game has asked for a change at this belt's next liftoff.
+pub spec fn Plan.awaits_liftoff(self, side: Side) -> Bool { @belts.at(side).next_speed is not none }
+
+// The size of the challenge that's waiting or running on this belt, or else 0.
+pub spec fn Plan.challenge_size(self, side: Side) -> Int {
+  if @challenge is some(latest) and latest.side == side and not latest.is_over() {
+    latest.change.abs()
+  } else {
+    0
+  }
+}
+
 // Moves on by one tick.
 pub fn Plan.advance(edit self, has_lifted: Pair<Bool>, motors: Motors, steps: StepLog) -> Demand {
   // A belt departs from the game's speed only for a running challenge, which its liftoff ends.

@@ -63,6 +63,15 @@ pub fn Treadmill.tick(edit self) {
     }
   }
 
+  // Unless the game asked for a change at liftoff, a jump is no larger than its challenge, plus one
+  // tick's ramp.
+  claim every side: Side {
+    spec change = (@motors.speeds.at(side) - (old @motors).speeds.at(side)).abs()
+    if old @game is some(game) and not game.plan.awaits_liftoff(side) {
+      change <= game.plan.challenge_size(side) + gentle
+    }
+  }
+
   // Time can end a session, but only by silence, and it never makes an old request news again.
   claim (@game is none) == (old @game is none or @silence >= patience)
   claim if @game is some(game) {

@@ -2,6 +2,7 @@ import format
 import random
 import ./limits { Speed }
 import ./protocol { ChallengeOrder, ChallengeReport, ChallengeState, SlopeOrder, SpeedOrder }
+import ./sides { Pair, both }
 import ./walker { Body }
 
 // A treadmill with a game that has joined it.
@@ -439,4 +440,97 @@ test "nor does it with the widest limits and the noisiest plates" {
 
   body = Body { mass: each(30, 200), limp: each(-200, 200) }
   expect check_rough_game(limits, Setup { body, noise: 30, seed: each(1..4) }, seconds: 400) > 100
+}
+
+// A treadmill that gets the same speed requests and the same liftoffs, but no challenges.
+type Twin { plan: Plan = Plan.new(), motors: Motors }
+
+// Plays one tick on both. The twin starts from the real speeds unless a challenge is running.
+fn Lab.play_with(edit self, edit twin: Twin) -> Pair<Bool> {
+  if @status().challenge?.state != :running { twin.motors = @machine.motors }
+  before = @machine.gait.contacts
+  @play(1)
+  after = @machine.gait.contacts
+  has_lifted = Pair {
+    left: before.left.is_down and not after.left.is_down,
+    right: before.right.is_down and not after.right.is_down,
+  }
+
+  twin.motors.run(twin.plan.advance(has_lifted, twin.motors, @machine.gait.steps), has_lifted)
+  has_lifted
+}
+
+fn is_near(one: Pair<Int>, other: Pair<Speed>) -> Bool {
+  Side.all.all(side => (one.at(side) - other.at(side)).abs() <= 5)
+}
+
+// Plays a game that mixes challenges with changes of speed, and judges each challenge by the twin.
+// Returns how many of them ran.
+fn check_challenges(limits: Limits, seed: Int, seconds: Int) -> Int {
+  var lab = new_lab(limits, Setup { seed }), rng = random.new(seed), count = 0
+  var twin = Twin { motors: Motors.new(limits) }
+  var latest = ChallengeOrder { side: :left, change: 0 }, has_had_room = true
+  var asked_at_liftoff = both(false)
+  for _ in 0..seconds * 100 {
+    command = if rng.chance(0.025) { any_command(edit rng, limits) } else { :poll }
+    if lab.send(command).error is none {
+      if command is :challenge(order) { latest = order }
+      if command is :speed(order) {
+        twin.plan.set_speeds(order, limits)
+        asked_at_liftoff = both(order.at_liftoff)
+      }
+    }
+
+    was = lab.status().challenge?.state
+    before = lab.machine.motors.speeds
+    has_lifted = lab.play_with(edit twin)
+    state = lab.status().challenge?.state
+    after = lab.machine.motors.speeds
+    side = latest.side
+    usual = twin.motors.speeds
+    var wanted: Pair<Int> = Pair { left: usual.left, right: usual.right }
+    if state == :running {
+      if was == :waiting {
+        count += 1
+        has_had_room = true
+      }
+
+      wanted.at(side) += latest.change
+      if protocol.speed_refusal(limits, wanted.left, wanted.right) is not none {
+        expect was == :running
+        has_had_room = false
+      }
+
+      // Even when the limits win, the belt is never changed the wrong way, or by too much.
+      added = after.at(side) - usual.at(side)
+      expect min(latest.change, 0) <= added <= max(latest.change, 0)
+      if has_had_room { expect is_near(wanted, after) }
+    } else if was != :running {
+      expect after == usual
+    } else {
+      expect state == :done
+      if has_lifted.at(side) and has_had_room and not asked_at_liftoff.at(side) {
+        expect is_near(wanted, after)
+      }
+    }
+
+    for belt in Side.all {
+      size = if belt == side { latest.change.abs() } else { 0 }
+      expect asked_at_liftoff.at(belt) or (after.at(belt) - before.at(belt)).abs() <= size + 5
+      if has_lifted.at(belt) { asked_at_liftoff.at(belt) = false }
+    }
+  }
+
+  count
+}
+
+test "a challenge adds its change to the speed that its belt would have had" (
+  limits: Limits,
+  seed: Int,
+) {
+  _ = check_challenges(limits, seed, seconds: 30)
+}
+
+test "and it does so in long games with the default limits" {
+  expect check_challenges(Limits {}, seed: each(1..5), seconds: 400) > 30
 }
