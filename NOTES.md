@@ -13,13 +13,19 @@
 4. Each step that's detected gets one number, and no number is skipped or used again.
 5. A request that the network repeats or delays is never carried out twice, or after a newer one, and nobody else can steer my game's treadmill.
 6. A challenge is brief: it lasts for one footfall.
+7. Unless my game asked for a change at liftoff, no jump is larger than its challenge's `change`, plus one tick's ramp of 5 mm/s.
+8. A challenge never makes a belt jump under a foot, or break the therapist's limits.
 
 ## Other rules
 - A change at liftoff jumps as far as the limits on jolts and on the split allow, and ramps the rest of the way. If that foot doesn't lift for three seconds, all of it is ramped.
 - A `speed` request replaces one that's still waiting for a liftoff.
-- A challenge is checked against the requested speeds when it arrives, and against the real ones when its moment comes. If it no longer fits, it's dropped as `over_limits`, and not weakened.
-- Asking for a speed of 0 on both belts cancels a challenge. Other speed requests don't, and the challenged belt takes its new speed when the challenge ends.
-- If the two belts would be too far apart, as can happen partway through a change, the faster one gives way.
+- A challenge is checked against the requested speeds when it arrives, and against the real ones when its moment comes. If it no longer fits, it's dropped as `over_limits`, and not weakened. It's also dropped if the other belt is heading further from it than the split allows, unless its own belt is going along.
+- A change at liftoff that's due as a challenge begins or ends is made in the same jump. If the opening jump would then break a limit, the challenge is dropped as `over_limits`, and the change goes ahead. A closing jump that's too large is finished gently.
+- If such a change is too large for one jump by itself, a challenge that begins with it counts from as far as it would have jumped.
+- A tick's ramp never takes a challenge over the limit on jolts. A challenge of the largest size may fall 5 mm/s short during a ramp instead.
+- If a later request leaves a running challenge too little room, the limits win, and it still ends as `done`.
+- Asking for a speed of 0 on both belts cancels a challenge. Other speed requests don't.
+- If the two belts would be too far apart, as can happen partway through a change or during a challenge, the faster one gives way.
 - What a game has scheduled can still happen in the second before its silence is noticed. After that it's dropped.
 - When a session ends, the deck also returns to level.
 - Any new `seq` keeps a session alive, even if its request is over a limit. A repeat, a malformed request, `limits` and `join` don't.

@@ -24,7 +24,7 @@ A request is one JSON object in a datagram of at most 1,024 bytes, and gets one 
 | `poll` | | Only returns the status. |
 | `speed` | `left`, `right`, optional `at_liftoff` | Ramps the belts at 0.5 m/s². With `"at_liftoff":true`, each belt jumps when its foot next lifts. |
 | `slope` | `slope` | Tilts the deck, by one degree a second. |
-| `challenge` | `side`, `change`, optional `after_step` | Adds `change` to that belt's speed when its foot next lifts, and takes it off when it lifts again. With `after_step`, it first waits for the step with that number. |
+| `challenge` | `side`, `change`, optional `after_step` | Adds `change` to that belt's speed when its foot next lifts, and takes off what it added when it lifts again. Ramps carry on meanwhile, so the belt stays `change` away from the speed that it would have had, as far as the limits allow. With `after_step`, it first waits for the step with that number. |
 | `leave` | | Ends the session, which brings the belts to rest. |
 
 After joining, send every request from the same socket, with the `session`, and a `seq` that starts at 1 and goes up. If a reply is lost, it's safe to send the same request again. **Send a new one at least every second,** or the session ends and the belts slow to rest.
@@ -65,11 +65,13 @@ Proved, for any requests and any force readings, with time counted in the simula
 - Each detected heel strike adds one step. The numbers go up from 1 with no gap or repeat, and a step keeps its number.
 - A repeated or late request, or one from another sender or session, changes nothing, unless it's a `join` and the treadmill is free.
 - A challenge begins at a liftoff of its foot, and ends at the next one, or after three seconds if none comes.
+- Unless a change at liftoff is waiting on that belt, a belt jumps only for its own challenge, and by no more than that challenge's `change` plus 5 mm/s.
 - This program's own code can't overflow or index out of range, apart from counters that would take millions of years to fill.
 
 Only tested:
 - That the detector is right. Random games are checked against the walker's real feet, up to the widest limits and the worst noise: no belt jumps under a foot, and the steps match the real footfalls one for one.
 - That the belts do reach what a game asks for, and that challenges do happen.
+- That a challenge adds all of its `change` during a ramp, and how it combines with a change at liftoff. Random games are checked against a twin treadmill that gets no challenges.
 - The walker, and how close the step lengths, symmetry and position are to the truth.
 - The flags, the JSON, telling senders apart, and keeping the ticks up with the real clock.
 

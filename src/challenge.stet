@@ -1,7 +1,7 @@
 // A balance challenge is one footfall on a belt that's faster or slower than the walker expects.
 // The belt jumps as that foot lifts, and jumps back when it lifts again.
-import ./limits { Limits, Speed, top_jolt }
-import ./motors { Motors }
+import ./limits { Limits, Speed, top_jolt, top_speed }
+import ./motors { Demand, Motors }
 import ./protocol { ChallengeOrder, ChallengeReport, ChallengeState, Refusal }
 import ./sides { Pair, Side }
 import ./steps { StepLog }
@@ -15,7 +15,7 @@ pub type Challenge {
   pub readonly change: Change,
   after_step: Size,
   pub readonly state: ChallengeState = :waiting,
-  speed: Speed = 0,  // the belt's, while it runs
+  pub readonly unchallenged: Motors,  // while it runs, what the belts would be doing without it
   ticks_run: Size = 0,
   steps_before: Size = 0,  // the count when it began
   step: Int? = none,       // the number of the step that landed on it
@@ -26,7 +26,7 @@ pub type Challenge {
 // for.
 pub data Stride {
   has_lifted: Pair<Bool>,
-  planned: Pair<Speed>,
+  planned: Demand,
   motors: read Motors,
   steps: read StepLog,
 }
@@ -49,7 +49,13 @@ pub fn Challenge.new(
     fail refusal
   }
 
-  Challenge { seq, side: order.side, change: order.change, after_step: order.after_step }
+  Challenge {
+    seq,
+    side: order.side,
+    change: order.change,
+    after_step: order.after_step,
+    unchallenged: Motors.new(limits),
+  }
 }
 
 pub fn Challenge.is_over(self) -> Bool { @state is :done | :canceled | :over_limits }
@@ -58,9 +64,23 @@ pub fn Challenge.cancel(edit self) {
   if not @is_over() { @state = :canceled }
 }
 
-// The speed that it holds its belt at, if it's running.
-pub fn Challenge.held_speed(self) -> Speed? {
-  if @state is :running { @speed } else { none }
+// What to demand at this tick, from the opening jump to the closing one. These are one tick's
+// speeds and not a ramp's goals, so that a jump can't skip the rest of the ramp.
+pub fn Challenge.speeds(self) -> Pair<Speed> {
+  var speeds = @unchallenged.speeds
+  if @state is :running {
+    speeds.at(@side) = (speeds.at(@side) + @change).clamp(0, top_speed)
+  }
+
+  speeds
+}
+
+// While it runs, its belt is no further than `change` from the speed that it would have had.
+pub spec fn Challenge.accounts_for(self, motors: Motors) -> Bool {
+  if @state is :running {
+    @unchallenged.limits == motors.limits
+      and (motors.speeds.at(@side) - @unchallenged.speeds.at(@side)).abs() <= @change.abs()
+  }
 }
 
 // Moves on by one tick, and returns true if the belt should jump now.
@@ -77,6 +97,12 @@ pub fn Challenge.advance(edit self, stride: Stride) -> Bool {
 
   claim if @state is :waiting { old @state is :waiting }
 
+  // Meanwhile, `unchallenged` does just what the game asked for.
+  claim if old @state is :running { @unchallenged == as_planned(old @unchallenged, stride) }
+  claim if old @state is :waiting and @state is :running {
+    @unchallenged == as_planned(stride.motors, stride)
+  }
+
   has_lifted = stride.has_lifted.at(@side)
   match @state {
     :waiting => has_lifted and stride.steps.count >= @after_step and @begin(stride)
@@ -87,6 +113,7 @@ pub fn Challenge.advance(edit self, stride: Stride) -> Bool {
         @step = step.number
       }
 
+      @unchallenged = as_planned(@unchallenged, stride)
       @ticks_run += 1
       if has_lifted or @ticks_run >= longest_stride { @state = :done }
       has_lifted
@@ -95,22 +122,42 @@ pub fn Challenge.advance(edit self, stride: Stride) -> Bool {
   }
 }
 
+// Where these motors would be after this tick, with no challenge.
+fn as_planned(take motors: Motors, stride: Stride) -> Motors {
+  motors.run(stride.planned, stride.has_lifted)
+  motors
+}
+
 // The speeds may have changed since it was accepted. If it no longer fits, it's dropped, since a
 // weaker one isn't what the game is expecting.
 fn Challenge.begin(edit self, stride: Stride) -> Bool {
-  speed = stride.motors.speeds.at(@side) + @change
-  for beside in [stride.motors.speeds.at(@side.other()), stride.planned.at(@side.other())] {
-    if protocol.speed_refusal(stride.motors.limits, speed, beside) is not none {
-      @state = :over_limits
-      return false
-    }
+  @unchallenged = as_planned(stride.motors, stride)
+  if not @fits(stride) {
+    @state = :over_limits
+    return false
   }
 
-  @speed = speed
   @steps_before = stride.steps.count
   @ticks_run = 0
   @state = :running
   true
+}
+
+fn Challenge.fits(self, stride: Stride) -> Bool {
+  limits = stride.motors.limits
+  speed = @unchallenged.speeds.at(@side) + @change
+  beside = @unchallenged.speeds.at(@side.other())
+  if protocol.speed_refusal(limits, speed, beside) is not none { return false }
+
+  // A change at liftoff counts toward the jolt. A tick's ramp doesn't, since it can catch up later.
+  jolt = (speed - stride.motors.speeds.at(@side)).abs()
+  if stride.planned.is_sudden.at(@side) and jolt > limits.max_jolt { return false }
+
+  // The other belt mustn't be heading out of reach, unless this one is going with it.
+  goals = stride.planned.speeds
+  beside_goal = goals.at(@side.other())
+  (speed - beside_goal).abs() <= limits.max_split
+    or (goals.at(@side) + @change - beside_goal).abs() <= limits.max_split
 }
 
 pub fn Challenge.report(self) -> ChallengeReport {

@@ -42,6 +42,9 @@ pub fn Plan.set_speeds(edit self, order: SpeedOrder, limits: Limits) {
       and 0 <= order.right <= limits.max_speed
       and (order.left - order.right).abs() <= limits.max_split)
   claim if fails { self == old self }
+  claim if succeeds {
+    every side: Side { @awaits_liftoff(side) == order.at_liftoff }
+  }
 
   if protocol.speed_refusal(limits, order.left, order.right) is some(refusal) { fail refusal }
   @belts.left.request(order.left, order.at_liftoff)
@@ -82,9 +85,15 @@ pub spec fn Plan.challenge_size(self, side: Side) -> Int {
 
 // Moves on by one tick.
 pub fn Plan.advance(edit self, has_lifted: Pair<Bool>, motors: Motors, steps: StepLog) -> Demand {
-  // A belt departs from the game's speed only for a running challenge, which its liftoff ends.
+  // A belt departs from the game's speed, or from its way there, only for a running challenge,
+  // which its liftoff ends.
   claim every side: Side {
-    result.speeds.at(side) == @belts.at(side).speed or is_challenged(@challenge, side)
+    spec speed = result.speeds.at(side)
+    speed == @belts.at(side).speed
+      or is_challenged(@challenge, side)
+      or (@challenge is some(latest)
+        and (is_challenged(latest, side.other()) or is_challenged(old @challenge, latest.side))
+        and speed == latest.unchallenged.speeds.at(side))
   }
 
   claim every side: Side {
@@ -101,11 +110,13 @@ pub fn Plan.advance(edit self, has_lifted: Pair<Bool>, motors: Motors, steps: St
   planned = Pair { left: @belts.left.speed, right: @belts.right.speed }
   var demand = Demand { speeds: planned, is_sudden, slope: @slope }
   if edit @challenge is some(latest) {
-    if latest.advance(Stride { has_lifted, planned, motors, steps }) {
-      demand.is_sudden.at(latest.side) = true
-    }
+    jumps = latest.advance(Stride { has_lifted, planned: demand, motors, steps })
+    if jumps { demand.is_sudden.at(latest.side) = true }
 
-    if latest.held_speed() is some(speed) { demand.speeds.at(latest.side) = speed }
+    // If a change at liftoff is due as it ends, the closing jump heads straight for that speed.
+    if latest.state is :running or (jumps and not is_sudden.at(latest.side)) {
+      demand.speeds = latest.speeds()
+    }
   }
 
   demand

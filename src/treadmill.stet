@@ -38,6 +38,11 @@ pub type Treadmill {
       <= max(top_speed - gentle * (@silence - patience), 0)
   }
 
+  // A challenge keeps track of what it has added, so its closing jump can take off just that.
+  claim if @game is some(game) and game.plan.challenge is some(latest) {
+    latest.accounts_for(@motors)
+  }
+
   claim every method { @motors.limits == old @motors.limits }
   claim every method except [tick] { @motors == old @motors and identical(@gait, old @gait) }
 

@@ -299,7 +299,7 @@ test "a challenge rides on a ramp, and its end takes off only what it added" {
   _ = lab.send(speed(1500, 1500))
   _ = lab.send(challenge(:left, -50))
   expect lab.jolts_until(:running) == [(:left, -50 + 5)]  // The 5 is that tick's ramp.
-  expect lab.jolts_at_split(-50) == [(:left, 50)]
+  expect lab.jolts_at_split(-50) == [(:left, 50 + 5)] and lab.speeds().1 < 1500
   expect lab.jolts(300).is_empty() and lab.speeds() == (1500, 1500) and lab.report().state == :done
 }
 
@@ -365,6 +365,48 @@ test "a challenge at steady speeds jumps there and back" {
   _ = lab.send(challenge(:right, -500))
   expect lab.jolts_until(:running) == [(:right, -500)] and lab.speeds() == (900, 400)
   expect lab.jolts_at_split(500) == [(:right, 500)] and lab.speeds() == (900, 900)
+}
+
+test "a change at liftoff is made in the closing jump, and any excess is ramped" {
+  (goal, jump) = each((1000, 100), (500, -400), (1300, 400), (200, -500))
+  var lab = walking_at(600, 600)
+  _ = lab.send(challenge(:left, 300))
+  _ = lab.jolts_until(:running)
+  _ = lab.send(at_liftoff(goal, 600))
+  expect lab.jolts(400) == [(:left, jump)]
+  expect lab.speeds() == (goal, 600) and lab.report().state == :done
+}
+
+test "a long ramp doesn't drop a challenge, even one of the largest size" {
+  (goal, change) = each((1500, -100), (1000, 500))
+  var lab = new_lab()
+  _ = lab.send(speed(goal, goal))
+  _ = lab.send(challenge(:left, change))
+  expect lab.jolts_until(:running) == [(:left, min(change + 5, 500))]
+  _ = lab.jolts_until(:done)
+}
+
+test "a challenge is dropped if the other belt is heading out of its reach" {
+  var lab = walking_at(1000, 1000)
+  _ = lab.send(challenge(:right, 100))
+  _ = lab.send(speed(300, 1000))
+  expect lab.jolts_until(:over_limits).is_empty() and lab.speeds().0 > 400
+}
+
+test "where a running challenge would break the split or go below 0, the limits win" {
+  (change, asked, squeezed, jump) = each(
+    (400, (600, 200), (900, 200), -300),
+    (-400, (600, 1000), (200, 900), 400),
+    (-400, (300, 300), (0, 300), 300),
+  )
+
+  var lab = walking_at(600, 600)
+  _ = lab.send(challenge(:left, change))
+  _ = lab.jolts_until(:running)
+  _ = lab.send(speed(asked.0, asked.1))
+  expect lab.jolts(100).is_empty() and lab.speeds() == squeezed
+  expect lab.jolts(300) == [(:left, jump)]
+  expect lab.speeds() == asked and lab.report().state == :done
 }
 
 // What a careless or hostile game might do. Its numbers run a little past every limit.
