@@ -1,10 +1,7 @@
 # Notes
 
 ## Open questions about the spec
-- **How does the therapist set the limits?** Here they're flags of the server, and no message changes them. Changing them during a walk would need a way for the therapist to sign in.
-- **Which limits, and what's gentle or silent?** The spec gives no numbers. Here the limits are on speed, the split between the belts, the size of a sudden change, and slope. Gentle is 0.5 m/s², and silent is one second. A clinician should look over these and the flags' defaults.
-- **Should there be a rest between sudden changes?** There's no such limit, so a game may make one at every liftoff.
-- **What's a balance challenge?** Here it's one footfall on a belt that's faster or slower than the walker expects. Slips that begin under a planted foot are left out, since the spec forbids a sudden change there.
+- **Which belt gives way when a request during a challenge would break the split?** Here it's the faster one, as at any other time. So a challenge that slows its belt keeps its full size, and the other belt's ramp waits for it. The alternative is to shrink the challenge, and let that ramp finish.
 
 ## Rules that must always hold
 1. A belt never lurches under my foot. It changes speed suddenly only while that foot is in the air.
@@ -17,6 +14,8 @@
 8. A challenge never makes a belt jump under a foot, or break the therapist's limits.
 
 ## Other rules
+- The therapist's limits are set only at startup, and no message changes them.
+- No rest is required between sudden changes, so a game may make one at every liftoff.
 - A change at liftoff jumps as far as the limits on jolts and on the split allow, and ramps the rest of the way. If that foot doesn't lift for three seconds, all of it is ramped.
 - A `speed` request replaces one that's still waiting for a liftoff.
 - A challenge is checked against the requested speeds when it arrives, and against the real ones when its moment comes. If it no longer fits, it's dropped as `over_limits`, and not weakened. It's also dropped if the other belt is heading further from it than the split allows, unless its own belt is going along.
