@@ -41,6 +41,18 @@ data Options is cli.Cli {
   seed: Int = usual_setup.seed,                    // for the noise and the walker's unevenness
 }
 
+// There's only ever one treadmill, and it has the limits that the therapist gave. Nothing can
+// change a treadmill's limits, so those hold for the whole run.
+claim before Treadmill.new(given, _) {
+  not Treadmill.new called and any cli.read<Options>(_, _, _, _, _) returned options {
+    given.max_speed == options.max_speed
+      and given.max_split == options.max_split
+      and given.max_jolt == options.max_jolt
+      and given.max_uphill == options.max_uphill
+      and given.max_downhill == options.max_downhill
+  }
+}
+
 fn Options.setup(self) -> Setup {
   Setup { body: Body { mass: @mass, limp: @limp }, noise: @noise, seed: @seed }
 }

@@ -1,7 +1,7 @@
 // These tests run the real main on a simulated network and clock.
 import json
 import server/scenarios { checkpoint, send_sigterm, udp_connect_to, wait, write_bytes }
-import ./protocol { Reply, Status }
+import ./protocol { Refusal, Reply, Status }
 
 with scenarios
 
@@ -71,6 +71,41 @@ test "a game drives the belts, and its silence frees the treadmill" {
     wait(400ms)
     expect ask("rival", `{"type":"join"}`).session == 2
   })
+}
+
+test "each limit that the therapist sets is reported, can be reached, and can't be passed" {
+  // Each is tighter than its default, and no two are the same.
+  flags = "--max-speed 900 --max-split 300 --max-jolt 200 --max-uphill 150 --max-downhill 50"
+  with_server(flags.words().list(), () => {
+    tight = Limits {
+      max_speed: 900,
+      max_split: 300,
+      max_jolt: 200,
+      max_uphill: 150,
+      max_downhill: 50,
+    }
+
+    expect ask("game", `{"type":"limits"}`).limits == tight
+    expect ask("game", `{"type":"join"}`).limits == tight
+    verdicts: List<(Str, Refusal?)> = [
+      (`"type":"speed","left":901,"right":900`, :over_speed_limit),
+      (`"type":"speed","left":900,"right":599`, :over_split_limit),
+      (`"type":"speed","left":900,"right":600`, none),
+      (`"type":"slope","slope":151`, :over_slope_limit),
+      (`"type":"slope","slope":150`, none),
+      (`"type":"slope","slope":-51`, :over_slope_limit),
+      (`"type":"slope","slope":-50`, none),
+      (`"type":"challenge","side":"right","change":201`, :over_jolt_limit),
+      (`"type":"challenge","side":"right","change":200`, none),
+    ]
+
+    for at, (fields, refusal) in verdicts { expect order(at + 1, fields).error == refusal }
+  })
+}
+
+test "the walker is made from the flags" {
+  expect Options { mass: 45, limp: -30, noise: 7, seed: 9 }.setup()
+    == Setup { body: Body { mass: 45, limp: -30 }, noise: 7, seed: 9 }
 }
 
 test "of games that join at once, one gets the treadmill" {
