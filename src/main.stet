@@ -74,18 +74,36 @@ fn reply_to(socket: net.Socket, sender: net.Peer, datagram: [u8], edit machine: 
 }
 
 // Returns true if it was canceled, and false if the socket failed.
-fn serve(socket: net.Socket, edit machine: Treadmill) -> Bool {
-  var next_tick = Clock.monotonic() + tick
+fn serve(socket: net.Socket, started: MonotonicTime, edit machine: Treadmill) -> Bool {
+  proved require machine.time == 0
+
+  // A request is handled only once the treadmill has caught up with the time of its arrival, so a
+  // late one can't hide the silence before it.
+  claim before Treadmill.handle(asked, _, _) {
+    after Udp.receive(_, _, _) returned _ { Clock.monotonic called }
+      and last Clock.monotonic returned now
+      and now < started + asked.time * 1ms + tick
+  }
+
+  // Nor does it run ahead of the clock, which would make a ramp steeper than it should be.
+  claim before Treadmill.tick(ticking) {
+    last Clock.monotonic returned now and started + ticking.time * 1ms + tick <= now
+  }
+
+  var next_tick = started + tick
   loop {
+    invariant next_tick == started + machine.time * 1ms + tick
+
     var datagram = List<u8>()
     received = tasks.limit_waits(
       longest_wait,
       () => Udp.receive(socket, edit datagram, protocol.max_request_size),
     )
 
-    // The treadmill catches up first, so a late request can't hide the silence before it.
     now = Clock.monotonic()
     while next_tick <= now {
+      invariant next_tick == started + machine.time * 1ms + tick
+
       machine.tick()
       next_tick += tick
     }
@@ -104,7 +122,10 @@ fn main() -> u8 {
   socket = net.listen_udp(host, options.port) catch e { return io.report(1, "treadmill: {e}") }
   Console.line("listening on 127.0.0.1:{options.port}")
   var machine = Treadmill.new(options.limits(), options.setup())
-  was_told_to_stop =
-    tasks.cancel_when(() => serve(socket, edit machine), () => { _ = Signal.wait_for_term() })
+  started = Clock.monotonic()
+  was_told_to_stop = tasks.cancel_when(
+    () => serve(socket, started, edit machine),
+    () => { _ = Signal.wait_for_term() },
+  )
   if was_told_to_stop { 0 } else { io.report(1, "treadmill: the socket failed") }
 }

@@ -73,6 +73,36 @@ test "a game drives the belts, and its silence frees the treadmill" {
   })
 }
 
+// This reads the clock itself, since a checkpoint takes 50 ms.
+fn wait_until(time: MonotonicTime) { wait(time - Clock.monotonic()) }
+
+test "a request is judged by when it arrives, so a late one can't hide the silence before it" {
+  (silence, refusal): (Duration, Refusal?) = each((990ms, none), (1s, :no_session))
+  with_server([], () => {
+    _ = ask("game", `{"type":"join"}`)
+    sent = Clock.monotonic()
+    _ = order(1, `"type":"speed","left":400,"right":400`)
+
+    // This wakes the server just before the deadline, so that nothing but the poll wakes it again.
+    wait_until(sent + 950ms)
+    _ = ask("rival", `{"type":"limits"}`)
+    wait_until(sent + silence)
+    expect order(2, `"type":"poll"`).error == refusal
+  })
+}
+
+test "the treadmill's time keeps up with the clock" {
+  with_server([], () => {
+    _ = ask("game", `{"type":"join"}`)
+    start = Clock.monotonic()
+    first = order(1, `"type":"poll"`).status?.time else panic("no status")
+    for at, elapsed in [70, 100, 350, 1290] {
+      wait_until(start + elapsed * 1ms)
+      expect order(at + 2, `"type":"poll"`).status?.time == first + elapsed
+    }
+  })
+}
+
 test "each limit that the therapist sets is reported, can be reached, and can't be passed" {
   // Each is tighter than its default, and no two are the same.
   flags = "--max-speed 900 --max-split 300 --max-jolt 200 --max-uphill 150 --max-downhill 50"

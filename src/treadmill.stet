@@ -27,8 +27,8 @@ pub type Treadmill {
   gait: Gait = Gait.new(),
   game: Game? = none,
   sessions: Size = 0,
-  time: Size = 0,     // in ms since the start
-  silence: Size = 0,  // the ticks since a game joined or sent a new request
+  pub readonly time: Size = 0,  // in ms since the start
+  silence: Size = 0,            // the ticks since a game joined or sent a new request
 }
   // A second of silence ends the session, and after five the belts are at rest.
   claim if @silence >= patience { @game is none }
@@ -44,16 +44,18 @@ pub type Treadmill {
   }
 
   claim every method { @motors.limits == old @motors.limits }
-  claim every method except [tick] { @motors == old @motors and identical(@gait, old @gait) }
+  claim every method except [tick] {
+    @time == old @time and @motors == old @motors and identical(@gait, old @gait)
+  }
 
 pub fn Treadmill.new(limits: Limits, setup: Setup) -> Treadmill {
-  claim result.motors.limits == limits
+  claim result.motors.limits == limits and result.time == 0
 
   Treadmill { motors: Motors.new(limits), deck: Deck.new(setup) }
 }
 
 pub fn Treadmill.tick(edit self) {
-  claim @silence == old @silence + 1
+  claim @time == old @time + ticks.tick_ms and @silence == old @silence + 1
   claim @gait.steps.count == old @gait.steps.count + landings(old @gait.contacts, @gait.contacts)
 
   // A belt changes suddenly only as its foot's liftoff is detected, on a plate that reads as empty.

@@ -1,7 +1,8 @@
 #!/usr/bin/env python3
-"""Checks the built server on real sockets and a real clock, while a stranger floods it."""
+"""Checks the built server on real sockets and a real clock, under a flood and after a stall."""
 import json
 import os
+import signal
 import socket
 import subprocess
 import threading
@@ -75,7 +76,18 @@ def check_walk():
     # A second of silence, and 1.6 s to slow down.
     time.sleep(2.8)
     assert ask(game, type="poll", session=1, seq=seq + 1)["error"] == "no_session"
-    assert ask(connect(), type="join")["session"] == 2
+
+
+def check_stall(server):
+    """A request that waits in the socket while the server is frozen doesn't hide that silence."""
+    game = connect()
+    assert ask(game, type="join")["session"] == 2
+    server.send_signal(signal.SIGSTOP)
+    time.sleep(1.2)
+    game.send(b'{"type":"poll","session":2,"seq":1}')
+    server.send_signal(signal.SIGCONT)
+    game.settimeout(10)
+    assert json.loads(game.recv(65536)) == {"seq": 1, "error": "no_session"}
 
 
 assert subprocess.run([PROGRAM, "--max-speed", "2001"], capture_output=True).returncode == 2
@@ -84,6 +96,7 @@ server = subprocess.Popen([PROGRAM, "--port", str(PORT)], stdout=subprocess.PIPE
 try:
     assert server.stdout.readline().startswith(b"listening")
     check_walk()
+    check_stall(server)
     server.terminate()
     assert server.wait(10) == 0
 finally:
