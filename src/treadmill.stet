@@ -81,8 +81,9 @@ pub fn Treadmill.tick(edit self) {
 
   // Time can end a session, but only by silence, and it never makes an old request news again.
   claim (@game is none) == (old @game is none or @silence >= patience)
+  claim @sessions == old @sessions
   claim if @game is some(game) {
-    is_held_by(old @game, game.caller, game.session, game.last_seq)
+    old @game is some(earlier) and game == Game { ..earlier, plan: game.plan }
   }
 
   // With no game, both belts slow down, and do it gently.
@@ -112,6 +113,7 @@ spec fn is_news(game: Game?, caller: Str, request: Request) -> Bool {
     and holder.caller == caller
     and holder.session == request.session
     and holder.last_seq < request.seq
+    and request.command.value is not :limits | :join
 }
 
 spec fn is_held_by(game: Game?, caller: Str, session: Int, last_seq: Int) -> Bool {
@@ -122,20 +124,39 @@ spec fn is_held_by(game: Game?, caller: Str, session: Int, last_seq: Int) -> Boo
 }
 
 pub fn Treadmill.handle(edit self, caller: Str, request: Request) -> Reply {
-  // Nothing else has any effect, apart from joining a free treadmill. So a repeated or late
-  // request, or a stranger's, can't even keep the belts running.
-  spec is_joining =
-    request.command.value is :join and old @game is none and old @motors.is_at_rest()
-  claim is_joining or is_news(old @game, caller, request) or identical(self, old self)
+  spec command = request.command.value
+  spec is_new = is_news(old @game, caller, request)
+  spec is_joining = command is :join and old @game is none and old @motors.is_at_rest()
 
-  // Once a request has been carried out, neither it nor an earlier one is news.
-  claim if is_news(old @game, caller, request) and request.command.value is not :limits | :join {
-    @game is none or is_held_by(@game, caller, request.session, request.seq)
+  // Nothing else has any effect. So a repeated or late request, or a stranger's, can't even keep
+  // the belts running.
+  claim is_joining or is_new or identical(self, old self)
+  claim if is_joining or is_new { @silence == 0 }
+
+  // Only `leave` ends the session. After any other request, neither it nor an earlier one is news.
+  claim if is_new {
+    if command is :leave {
+      @game is none
+    } else {
+      is_held_by(@game, caller, request.session, request.seq)
+    }
   }
 
-  claim if request.command.value is :limits | :join { is_joining or identical(self, old self) }
+  // A session's number is never used again, so an earlier game's requests stay dead.
+  claim @sessions == old @sessions + if is_joining { 1 } else { 0 }
   claim if is_joining {
-    @game is some(game) and game.session == @sessions and @sessions == old @sessions + 1
+    is_held_by(@game, caller, @sessions, 0) and result.session == @sessions
+  }
+
+  // A stranger and a late request are told so, and a repeat gets the verdict that it got before.
+  claim if is_new and @game is some(game) { game.last_refusal == result.error }
+  claim if not is_new and command is not :limits | :join {
+    result.error
+      == if @game is some(game) and game.caller == caller and game.session == request.session {
+        if request.seq == game.last_seq { game.last_refusal } else { :stale }
+      } else {
+        :no_session
+      }
   }
 
   match request.command.value {

@@ -98,6 +98,26 @@ test "repeats and strangers don't keep the belts running" {
   expect lab.speeds() == (0, 0)
 }
 
+test "any new request keeps the session for another second, even one that's refused" {
+  command: Command = each(
+    :poll,
+    speed(500, 500),
+    speed(9000, 0),
+    :slope(SlopeOrder { slope: 100 }),
+    :slope(SlopeOrder { slope: 9000 }),
+    challenge(:left, 100),
+    challenge(:left, 9000),
+  )
+
+  var lab = walking_at(900, 900)
+  lab.wait(99)
+  expect lab.send(command).status is not none
+  lab.wait(99)
+  expect lab.send(:poll).error is none
+  lab.wait(100)
+  expect lab.send(:poll).error == :no_session
+}
+
 test "the next game may join once the belts are at rest" {
   var lab = walking_at(500, 500)
   expect lab.machine.handle("game", request(:join)).session == 1
