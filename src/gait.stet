@@ -47,6 +47,7 @@ pub fn Gait.observe(
 
   // Each heel strike adds one step, and nothing else does.
   claim @steps.count == old @steps.count + landings(old @contacts, @contacts)
+  claim @steps.continues(old @steps) and @has_logged_landings(old self, time)
 
   left = @follow_foot(:left, readings.left, speeds.left)
   right = @follow_foot(:right, readings.right, speeds.right)
@@ -59,6 +60,17 @@ pub fn Gait.observe(
 pub spec fn landings(before: Pair<Contact>, after: Pair<Contact>) -> Int {
   (if after.left.is_down and not before.left.is_down { 1 } else { 0 })
     + (if after.right.is_down and not before.right.is_down { 1 } else { 0 })
+}
+
+// Whether each foot that has landed since `earlier` has a new step, at this time. If both have, the
+// left's comes first.
+pub spec fn Gait.has_logged_landings(self, earlier: Gait, time: Int) -> Bool {
+  every side: Side {
+    number = if side is :left { earlier.steps.count + 1 } else { @steps.count }
+    if @contacts.at(side).is_down and not earlier.contacts.at(side).is_down {
+      @steps.numbered(number) is some(step) and step.side == side and step.time == time
+    }
+  }
 }
 
 fn Gait.follow_foot(edit self, side: Side, reading: Reading, speed: Speed) -> Event? {

@@ -30,6 +30,19 @@ pub fn StepLog.new() -> StepLog {
   StepLog {}
 }
 
+// The step with this number, if it has been taken and is still kept.
+pub spec fn StepLog.numbered(self, number: Int) -> Step? {
+  at = @kept.size - 1 - (@count - number)
+  if 0 <= at < @kept.size { @kept[at] } else { none }
+}
+
+// Whether each of an earlier log's steps is unchanged in this one, unless it's too old to keep.
+pub spec fn StepLog.continues(self, earlier: StepLog) -> Bool {
+  every number in (@count - max_kept + 1)..=earlier.count {
+    @numbered(number) == earlier.numbered(number)
+  }
+}
+
 // The difference between two steps, in thousandths of their sum. It's positive if the left is
 // longer.
 fn symmetry(left: i32, right: i32) -> Int? {

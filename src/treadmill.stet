@@ -56,7 +56,10 @@ pub fn Treadmill.new(limits: Limits, setup: Setup) -> Treadmill {
 
 pub fn Treadmill.tick(edit self) {
   claim @time == old @time + ticks.tick_ms and @silence == old @silence + 1
+
+  // Each heel strike adds one step, for its own foot, and the earlier steps stay as they were.
   claim @gait.steps.count == old @gait.steps.count + landings(old @gait.contacts, @gait.contacts)
+  claim @gait.steps.continues(old @gait.steps) and @gait.has_logged_landings(old @gait, @time)
 
   // A belt changes suddenly only as its foot's liftoff is detected, on a plate that reads as empty.
   claim every side: Side {
@@ -159,6 +162,21 @@ pub fn Treadmill.handle(edit self, caller: Str, request: Request) -> Reply {
       }
   }
 
+  // The game in charge gets a status, and nobody else does. It has no steps from before that game.
+  claim (result.status is not none)
+    == (command is not :limits | :join
+      and old @game is some(game)
+      and game.caller == caller
+      and game.session == request.session
+      and game.last_seq <= request.seq)
+  claim if result.status is some(status) and old @game is some(game) {
+    @is_shown_by(status, max(request.seen_step, game.steps_before))
+  }
+
+  claim if @game is some(game) {
+    game.steps_before == (old @game?.steps_before else @gait.steps.count)
+  }
+
   match request.command.value {
     :limits => Reply { limits: @motors.limits }
     :join => @join(caller)
@@ -215,6 +233,21 @@ fn Game.carry_out(edit self, command: Command, limits: Limits) -> Refusal? {
   }
 
   none
+}
+
+// Whether a status is true. Its steps are the first eight after `seen`, of the latest thousand.
+spec fn Treadmill.is_shown_by(self, status: Status, seen: Int) -> Bool {
+  log = @gait.steps
+  skipped = max(seen, log.count - 1000)
+  status.time == @time
+    and status.left == @motors.speeds.left
+    and status.right == @motors.speeds.right
+    and status.slope == @motors.slope
+    and status.last_step == log.count
+    and status.steps.size == min(max(log.count - skipped, 0), 8)
+    and every at, step in status.steps {
+      step.number == skipped + 1 + at and log.numbered(step.number) == step
+    }
 }
 
 fn Treadmill.status(self, seen_step: Size) -> Status {

@@ -167,6 +167,17 @@ test "step numbers carry on in the next game, which isn't shown the earlier step
   expect lab.status().steps.first()?.number == earlier + 1
 }
 
+test "a repeated request gets the steps since its first reply, and none that it has seen" {
+  var lab = walking_at(1000, 1000)
+  seen_step = lab.status().last_step
+  poll = Request { ..request(:poll, 1, lab.seq + 1), seen_step }
+  expect lab.machine.handle("game", poll).status?.steps == []
+  lab.wait(90)
+  status = lab.machine.handle("game", poll).status else panic("no status")
+  expect status.steps.first()?.number == seen_step + 1
+  expect status.steps.last()?.number == status.last_step
+}
+
 fn at_liftoff(left: Int, right: Int) -> Command {
   :speed(SpeedOrder { left, right, at_liftoff: true })
 }
