@@ -13,7 +13,7 @@ pub type Challenge {
   seq: Size,
   pub readonly side: Side,
   pub readonly change: Change,
-  after_step: Size,
+  pub readonly after_step: Size,
   pub readonly state: ChallengeState = :waiting,
   pub readonly unchallenged: Motors,  // while it runs, what the belts would be doing without it
   ticks_run: Size = 0,

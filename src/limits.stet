@@ -22,5 +22,9 @@ pub data Limits is Json {
   max_downhill: Tilt = 300,
 }
 
+pub spec fn Limits.allow_speeds(self, one: Int, other: Int) -> Bool {
+  0 <= one <= @max_speed and 0 <= other <= @max_speed and (one - other).abs() <= @max_split
+}
+
 // The deck's slope, in hundredths of a degree. Uphill is positive.
 pub type Slope = Int where -top_slope <= it <= top_slope

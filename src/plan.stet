@@ -2,7 +2,7 @@
 import ./challenge { Challenge, Stride }
 import ./limits { Limits, Slope, Speed }
 import ./motors { Demand, Motors }
-import ./protocol { ChallengeOrder, Refusal, SlopeOrder, SpeedOrder }
+import ./protocol { ChallengeOrder, Command, Refusal, SlopeOrder, SpeedOrder }
 import ./sides { Pair, Side, both }
 import ./steps { StepLog }
 import ./ticks { longest_stride }
@@ -69,6 +69,70 @@ pub fn Plan.add_challenge(edit self, seq: Size, order: ChallengeOrder, limits: L
   if @challenge is some(latest) and not latest.is_over() { fail Refusal.challenge_in_progress }
   requested = Pair { left: @belts.left.requested(), right: @belts.right.requested() }
   @challenge = Challenge.new(seq, order, requested, limits)
+}
+
+// Whether a request must be accepted. Any other must be refused.
+pub spec fn Plan.has_room_for(self, command: Command, limits: Limits) -> Bool {
+  match command {
+    :speed(order) => limits.allow_speeds(order.left, order.right)
+    :slope(order) => -limits.max_downhill <= order.slope <= limits.max_uphill
+    :challenge(order) => {
+      speed = @asked_speed(order.side)
+      beside = @asked_speed(order.side.other())
+      not (@challenge is some(latest) and latest.state is :waiting | :running)
+        and (speed > 0 or beside > 0)
+        and order.change.abs() <= limits.max_jolt
+        and limits.allow_speeds(speed + order.change, beside)
+    }
+    :limits | :join | :poll | :leave => true
+  }
+}
+
+// Whether this is the earlier plan with just what a request asks for. So only a `speed` request
+// with `at_liftoff` starts a wait for a liftoff, and only a `challenge` request makes a challenge.
+pub spec fn Plan.has_taken(self, earlier: Plan, command: Command) -> Bool {
+  match command {
+    :speed(order) => @belts.left.has_taken(earlier.belts.left, order.left, order.at_liftoff)
+      and @belts.right.has_taken(earlier.belts.right, order.right, order.at_liftoff)
+      and @slope == earlier.slope
+      and if order.left == 0 and order.right == 0 {
+        not (@challenge is some(latest) and latest.state is :waiting | :running)
+      } else {
+        @challenge == earlier.challenge
+      }
+    :slope(order) =>
+      @slope == order.slope and @belts == earlier.belts and @challenge == earlier.challenge
+    :challenge(order) => @challenge is some(latest)
+      and latest.state is :waiting
+      and latest.side == order.side
+      and latest.change == order.change
+      and latest.after_step == order.after_step
+      and @belts == earlier.belts
+      and @slope == earlier.slope
+    :limits | :join | :poll | :leave => self == earlier
+  }
+}
+
+spec fn BeltPlan.has_taken(self, earlier: BeltPlan, speed: Int, at_liftoff: Bool) -> Bool {
+  if at_liftoff {
+    @next_speed is some(next)
+      and next == speed
+      and @speed == earlier.speed
+      and @waited == earlier.waited
+  } else {
+    @next_speed is none and @speed == speed and @waited == 0
+  }
+}
+
+pub spec fn Plan.asks_for_nothing(self) -> Bool {
+  @slope == 0
+    and @challenge is none
+    and every side: Side { @belts.at(side).speed == 0 and not @awaits_liftoff(side) }
+}
+
+// The speed that the game last asked of this belt.
+pub spec fn Plan.asked_speed(self, side: Side) -> Int {
+  @belts.at(side).next_speed else @belts.at(side).speed
 }
 
 // Whether the game has asked for a change at this belt's next liftoff.

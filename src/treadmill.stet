@@ -151,6 +151,21 @@ pub fn Treadmill.handle(edit self, caller: Str, request: Request) -> Reply {
     is_held_by(@game, caller, @sessions, 0) and result.session == @sessions
   }
 
+  // A game starts with nothing scheduled. Its request is carried out if it fits, and otherwise it's
+  // refused and changes no plan.
+  claim if is_joining { @game is some(game) and game.plan.asks_for_nothing() }
+  claim if is_new and old @game is some(earlier) {
+    (result.error is none) == earlier.plan.has_room_for(command, @motors.limits)
+  }
+
+  claim if is_new and old @game is some(earlier) and @game is some(game) {
+    if result.error is none {
+      game.plan.has_taken(earlier.plan, command)
+    } else {
+      game.plan == earlier.plan
+    }
+  }
+
   // A stranger and a late request are told so, and a repeat gets the verdict that it got before.
   claim if is_new and @game is some(game) { game.last_refusal == result.error }
   claim if not is_new and command is not :limits | :join {
