@@ -83,6 +83,22 @@ pub spec fn Challenge.accounts_for(self, motors: Motors) -> Bool {
   }
 }
 
+// Whether this is the earlier challenge one tick later. Its moment is the first liftoff of its foot
+// once `after_step` has been taken. It ends at the next one, or after three seconds without one.
+pub spec fn Challenge.follows(self, earlier: Challenge, has_lifted: Bool, last_step: Int) -> Bool {
+  @seq == earlier.seq
+    and @side == earlier.side
+    and @change == earlier.change
+    and @after_step == earlier.after_step
+    and match earlier.state {
+      :waiting if has_lifted and last_step >= @after_step =>
+        (@state is :running and @ticks_run == 0) or @state is :over_limits
+      :running if has_lifted or earlier.ticks_run + 1 == longest_stride => @state is :done
+      :running => @state is :running and @ticks_run == earlier.ticks_run + 1
+      :waiting | :done | :canceled | :over_limits => self == earlier
+    }
+}
+
 // Moves on by one tick, and returns true if the belt should jump now.
 pub fn Challenge.advance(edit self, stride: Stride) -> Bool {
   // It runs once, from a liftoff of its foot until the next, or until that's overdue.

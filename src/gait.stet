@@ -62,6 +62,13 @@ pub spec fn landings(before: Pair<Contact>, after: Pair<Contact>) -> Int {
     + (if after.right.is_down and not before.right.is_down { 1 } else { 0 })
 }
 
+pub spec fn liftoffs(before: Pair<Contact>, after: Pair<Contact>) -> Pair<Bool> {
+  Pair {
+    left: before.left.is_down and not after.left.is_down,
+    right: before.right.is_down and not after.right.is_down,
+  }
+}
+
 // Whether each foot that has landed since `earlier` has a new step, at this time. If both have, the
 // left's comes first.
 pub spec fn Gait.has_logged_landings(self, earlier: Gait, time: Int) -> Bool {

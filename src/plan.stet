@@ -12,6 +12,7 @@ type BeltPlan {
   next_speed: Speed? = none,  // to jump to at the next liftoff
   waited: Size = 0,           // in ticks, for that liftoff
 }
+  claim if @next_speed is none { @waited == 0 } else { @waited < longest_stride }
 
 fn BeltPlan.requested(self) -> Speed { @next_speed else @speed }
 
@@ -121,6 +122,29 @@ spec fn BeltPlan.has_taken(self, earlier: BeltPlan, speed: Int, at_liftoff: Bool
       and @waited == earlier.waited
   } else {
     @next_speed is none and @speed == speed and @waited == 0
+  }
+}
+
+// Whether this is the earlier plan one tick later, when the latest step is number `last_step`.
+pub spec fn Plan.follows(self, earlier: Plan, has_lifted: Pair<Bool>, last_step: Int) -> Bool {
+  @belts.left.follows(earlier.belts.left, has_lifted.left)
+    and @belts.right.follows(earlier.belts.right, has_lifted.right)
+    and @slope == earlier.slope
+    and if earlier.challenge is some(was) {
+      @challenge is some(latest) and latest.follows(was, has_lifted.at(was.side), last_step)
+    } else {
+      @challenge is none
+    }
+}
+
+// Time never starts a wait. The foot's liftoff ends it, and so do three seconds without one.
+spec fn BeltPlan.follows(self, earlier: BeltPlan, has_lifted: Bool) -> Bool {
+  if earlier.next_speed is none {
+    self == earlier
+  } else if has_lifted or earlier.waited + 1 == longest_stride {
+    @next_speed is none and @speed == earlier.next_speed
+  } else {
+    @next_speed == earlier.next_speed and @speed == earlier.speed and @waited == earlier.waited + 1
   }
 }
 

@@ -1,7 +1,7 @@
 // The whole machine, and the one game that may drive it. Time passes only in `tick`.
 import ./contact
 import ./deck { Deck, Setup }
-import ./gait { Gait, landings }
+import ./gait { Gait, landings, liftoffs }
 import ./limits { Limits, top_speed }
 import ./motors { Demand, Motors, gentle }
 import ./plan { Plan }
@@ -80,6 +80,12 @@ pub fn Treadmill.tick(edit self) {
     if old @game is some(game) and not game.plan.awaits_liftoff(side) {
       change <= game.plan.challenge_size(side) + gentle
     }
+  }
+
+  // What's scheduled keeps to the detected liftoffs. So the exception above ends with its liftoff,
+  // and a challenge lasts for one footfall.
+  claim if old @game is some(earlier) and @game is some(game) {
+    game.plan.follows(earlier.plan, liftoffs(old @gait.contacts, @gait.contacts), @gait.steps.count)
   }
 
   // Time can end a session, but only by silence, and it never makes an old request news again.
