@@ -24,7 +24,7 @@
 - A tick's ramp never takes a challenge over the limit on jolts. A challenge of the largest size may fall 5 mm/s short during a ramp instead.
 - If a later request leaves a running challenge too little room, the limits win, and it still ends as `done`.
 - Asking for a speed of 0 on both belts cancels a challenge. Other speed requests don't.
-- If the two belts would be too far apart, as can happen partway through a change or during a challenge, the faster one gives way.
+- If the two belts would be too far apart, as can happen partway through a change or during a challenge, the faster one gives way. That's judged by where the other belt is heading, and done gently, so a change at liftoff never jumps away from its speed, or past it.
 - What a game has scheduled can still happen in the second before its silence is noticed. After that it's dropped.
 - When a session ends, the deck also returns to level.
 - Any new `seq` keeps a session alive, even if its request is over a limit. A repeat, a malformed request, `limits` and `join` don't.

@@ -50,6 +50,14 @@ pub fn Motors.run(edit self, demand: Demand, has_lifted: Pair<Bool>) {
       or (change <= @limits.max_jolt and has_lifted.at(side) and demand.is_sudden.at(side))
   }
 
+  // A jump heads for the speed that's demanded, and never passes it.
+  claim every side: Side {
+    spec from = (old @speeds).at(side)
+    spec wanted = demand.speeds.at(side)
+    (@speeds.at(side) - from).abs() <= gentle
+      or min(from, wanted) <= @speeds.at(side) <= max(from, wanted)
+  }
+
   claim (@slope - old @slope).abs() <= 1
 
   before = @speeds
@@ -64,14 +72,21 @@ pub fn Motors.run(edit self, demand: Demand, has_lifted: Pair<Bool>) {
   }
 
   if has_lifted.left and demand.is_sudden.left {
-    @speeds.left = jump(@limits, before.left, goals.left, beside: @speeds.right)
+    goal = sudden_goal(demand.speeds.left, allowed: goals.left, ramped: @speeds.left)
+    @speeds.left = jump(@limits, before.left, goal, beside: @speeds.right)
   }
 
   if has_lifted.right and demand.is_sudden.right {
-    @speeds.right = jump(@limits, before.right, goals.right, beside: @speeds.left)
+    goal = sudden_goal(demand.speeds.right, allowed: goals.right, ramped: @speeds.right)
+    @speeds.right = jump(@limits, before.right, goal, beside: @speeds.left)
   }
 
   @slope = toward(@slope, demand.slope.clamp(-@limits.max_downhill, @limits.max_uphill), 1)
+}
+
+// A belt gives way only at the pace of its ramp, since nobody asked for a jump below `demanded`.
+fn sudden_goal(demanded: Speed, allowed: Speed, ramped: Speed) -> Speed {
+  max(allowed, min(demanded, ramped))
 }
 
 // Gets as near to the goal as the limits allow, while the other belt runs at `beside`.

@@ -37,6 +37,16 @@ test "a sudden change stops at the limit on jolts, or on the split" {
   expect motors.speeds == speeds(295, 995)
 }
 
+test "a belt that has to give way to the other does so gently, even as its foot lifts" {
+  (demanded, reached) = each((1500, 1395), (1400, 1395), (1200, 1200))
+  var motors = running_at(1400, 1400)
+  motors.run(
+    Demand { speeds: speeds(demanded, 0), is_sudden: both(true) },
+    Pair { left: true, right: false },
+  )
+  expect motors.speeds == speeds(reached, 1395)
+}
+
 test "a demand that's over the limits gets what they allow" {
   expect running_at(2000, 2000).speeds == speeds(1500, 1500)
   expect running_at(100, 1500).speeds == speeds(100, 800)

@@ -171,6 +171,8 @@ pub spec fn Plan.challenge_size(self, side: Side) -> Int {
   }
 }
 
+pub spec fn Plan.is_challenging(self, side: Side) -> Bool { is_challenged(@challenge, side) }
+
 // Moves on by one tick.
 pub fn Plan.advance(edit self, has_lifted: Pair<Bool>, motors: Motors, steps: StepLog) -> Demand {
   // A belt departs from the game's speed, or from its way there, only for a running challenge,

@@ -82,6 +82,20 @@ pub fn Treadmill.tick(edit self) {
     }
   }
 
+  // If it did ask, that bound grows only by the distance to the speed that it asked for. Beside a
+  // running challenge, the belt may instead head for the speed that it would have had.
+  claim every side: Side {
+    spec from = (old @motors).speeds.at(side)
+    spec change = (@motors.speeds.at(side) - from).abs()
+    if old @game is some(earlier) and @game is some(game) {
+      spec asked = (earlier.plan.asked_speed(side) - from).abs()
+      change <= asked + earlier.plan.challenge_size(side) + gentle
+        or (earlier.plan.is_challenging(side.other())
+          and game.plan.challenge is some(latest)
+          and change <= (latest.unchallenged.speeds.at(side) - from).abs())
+    }
+  }
+
   // What's scheduled keeps to the detected liftoffs. So the exception above ends with its liftoff,
   // and a challenge lasts for one footfall.
   claim if old @game is some(earlier) and @game is some(game) {

@@ -358,6 +358,23 @@ fn sizes_on(side: Side, jolts: [(Side, Int)]) -> List<Int> {
   jolts.filter(jolt => jolt.0 == side).map(jolt => jolt.1)
 }
 
+test "a change at liftoff that interrupts a stop doesn't jump past the speed that it asks for" {
+  goal = each(1500, 1100)
+  var lab = walking_at(1500, 1500)
+  lab.play(each(0, 50))  // Either foot may lift first.
+  _ = lab.send(speed(0, 0))
+  _ = lab.send(at_liftoff(goal, goal))
+  for _ in 0..400 {
+    before = lab.machine.motors.speeds
+    for (side, change) in lab.jolts(1) {
+      from = before.at(side)
+      expect min(from, goal) <= from + change <= max(from, goal)
+    }
+  }
+
+  expect lab.speeds() == (goal, goal)
+}
+
 test "a change at liftoff is made in a challenge's opening jump" {
   var lab = walking_at(600, 600)
   lab.play(each(0, 70))  // Either foot may lift first.
