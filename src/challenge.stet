@@ -114,9 +114,12 @@ pub fn Challenge.advance(edit self, stride: Stride) -> Bool {
   claim if @state is :waiting { old @state is :waiting }
 
   // Meanwhile, `unchallenged` does just what the game asked for.
-  claim if old @state is :running { @unchallenged == as_planned(old @unchallenged, stride) }
+  claim if old @state is :running {
+    @unchallenged == (old @unchallenged).after(stride.planned, stride.has_lifted)
+  }
+
   claim if old @state is :waiting and @state is :running {
-    @unchallenged == as_planned(stride.motors, stride)
+    @unchallenged == stride.motors.after(stride.planned, stride.has_lifted)
   }
 
   has_lifted = stride.has_lifted.at(@side)
@@ -129,7 +132,7 @@ pub fn Challenge.advance(edit self, stride: Stride) -> Bool {
         @step = step.number
       }
 
-      @unchallenged = as_planned(@unchallenged, stride)
+      @unchallenged = @unchallenged.after(stride.planned, stride.has_lifted)
       @ticks_run += 1
       if has_lifted or @ticks_run >= longest_stride { @state = :done }
       has_lifted
@@ -138,16 +141,10 @@ pub fn Challenge.advance(edit self, stride: Stride) -> Bool {
   }
 }
 
-// Where these motors would be after this tick, with no challenge.
-fn as_planned(take motors: Motors, stride: Stride) -> Motors {
-  motors.run(stride.planned, stride.has_lifted)
-  motors
-}
-
 // The speeds may have changed since it was accepted. If it no longer fits, it's dropped, since a
 // weaker one isn't what the game is expecting.
 fn Challenge.begin(edit self, stride: Stride) -> Bool {
-  @unchallenged = as_planned(stride.motors, stride)
+  @unchallenged = stride.motors.after(stride.planned, stride.has_lifted)
   if not @fits(stride) {
     @state = :over_limits
     return false

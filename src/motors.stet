@@ -31,6 +31,10 @@ pub data Demand {
   slope: Slope = 0,
 }
 
+pub spec fn Demand.jumps(self, side: Side, has_lifted: Pair<Bool>) -> Bool {
+  @is_sudden.at(side) and has_lifted.at(side)
+}
+
 fn toward(from: Int, goal: Int, at_most: Speed) -> Int {
   require -top_slope <= from <= top_speed  // It is a slope or a speed.
 
@@ -58,7 +62,28 @@ pub fn Motors.run(edit self, demand: Demand, has_lifted: Pair<Bool>) {
       or min(from, wanted) <= @speeds.at(side) <= max(from, wanted)
   }
 
+  // A ramp goes at full pace, as far as the limits allow. So does a jump, unless both belts make
+  // one.
+  claim every side: Side {
+    spec from = (old @speeds).at(side)
+    spec wanted = demand.speeds.at(side)
+    spec allowed =
+      min(min(wanted, @limits.max_speed), demand.speeds.at(side.other()) + @limits.max_split)
+    spec jolt = max(@limits.max_jolt, gentle)
+    spec beside = @speeds.at(side.other())
+    if not demand.jumps(side, has_lifted) {
+      @speeds.at(side) == allowed.clamp(from - gentle, from + gentle)
+    } else if wanted == allowed and not demand.jumps(side.other(), has_lifted) {
+      @speeds.at(side) == wanted
+        .clamp(from - jolt, from + jolt)
+        .clamp(beside - @limits.max_split, beside + @limits.max_split)
+    }
+  }
+
   claim (@slope - old @slope).abs() <= 1
+  claim if -@limits.max_downhill <= demand.slope <= @limits.max_uphill {
+    @slope == old @slope + (demand.slope - old @slope).sign()
+  }
 
   before = @speeds
   goals: Pair<Speed> = Pair {
@@ -82,6 +107,12 @@ pub fn Motors.run(edit self, demand: Demand, has_lifted: Pair<Bool>) {
   }
 
   @slope = toward(@slope, demand.slope.clamp(-@limits.max_downhill, @limits.max_uphill), 1)
+}
+
+// Where these motors would be after one tick.
+pub fn Motors.after(take self, demand: Demand, has_lifted: Pair<Bool>) -> Motors {
+  @run(demand, has_lifted)
+  self
 }
 
 // A belt gives way only at the pace of its ramp, since nobody asked for a jump below `demanded`.

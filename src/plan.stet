@@ -2,6 +2,7 @@
 import ./challenge { Challenge, Stride }
 import ./limits { Limits, Slope, Speed }
 import ./motors { Demand, Motors }
+import ./promises { Tick }
 import ./protocol { ChallengeOrder, Command, Refusal, SlopeOrder, SpeedOrder }
 import ./sides { Pair, Side, both }
 import ./steps { StepLog }
@@ -31,7 +32,7 @@ fn BeltPlan.advance(edit self, has_lifted: Bool) -> Bool {
 
 pub type Plan {
   belts: Pair<BeltPlan> = both(BeltPlan {}),
-  slope: Slope = 0,
+  pub readonly slope: Slope = 0,
   pub readonly challenge: Challenge? = none,
 }
 
@@ -154,6 +155,9 @@ pub spec fn Plan.asks_for_nothing(self) -> Bool {
     and every side: Side { @belts.at(side).speed == 0 and not @awaits_liftoff(side) }
 }
 
+// The speed that this belt is heading for now, apart from any challenge.
+pub spec fn Plan.goal(self, side: Side) -> Speed { @belts.at(side).speed }
+
 // The speed that the game last asked of this belt.
 pub spec fn Plan.asked_speed(self, side: Side) -> Int {
   @belts.at(side).next_speed else @belts.at(side).speed
@@ -173,7 +177,23 @@ pub spec fn Plan.challenge_size(self, side: Side) -> Int {
 
 pub spec fn Plan.is_challenging(self, side: Side) -> Bool { is_challenged(@challenge, side) }
 
-// Moves on by one tick.
+// Moves on by one tick, and runs the motors for it.
+pub fn Plan.drive(edit self, edit motors: Motors, has_lifted: Pair<Bool>, steps: StepLog) {
+  proved require if @challenge is some(latest) { latest.accounts_for(motors) }
+  claim if @challenge is some(latest) { latest.accounts_for(motors) }
+  claim Tick {
+    earlier: old self,
+    plan: self,
+    before: old motors,
+    after: motors,
+    has_lifted,
+  }.follows_requests()
+
+  demand = @advance(has_lifted, motors, steps)
+  motors.run(demand, has_lifted)
+}
+
+// Moves on by one tick, and returns what to demand of the motors.
 pub fn Plan.advance(edit self, has_lifted: Pair<Bool>, motors: Motors, steps: StepLog) -> Demand {
   // A belt departs from the game's speed, or from its way there, only for a running challenge,
   // which its liftoff ends.

@@ -5,6 +5,7 @@ import ./gait { Gait, landings, liftoffs }
 import ./limits { Limits, top_speed }
 import ./motors { Demand, Motors, gentle }
 import ./plan { Plan }
+import ./promises { Tick }
 import ./protocol { Command, Refusal, Reply, Request, Status }
 import ./sides { Side }
 import ./ticks
@@ -102,6 +103,19 @@ pub fn Treadmill.tick(edit self) {
     game.plan.follows(earlier.plan, liftoffs(old @gait.contacts, @gait.contacts), @gait.steps.count)
   }
 
+  // The belts do what the game asked for.
+  claim if old @game is some(earlier) and @game is some(game) {
+    spec tick = Tick {
+      earlier: earlier.plan,
+      plan: game.plan,
+      before: old @motors,
+      after: @motors,
+      has_lifted: liftoffs(old @gait.contacts, @gait.contacts),
+    }
+
+    tick.follows_requests()
+  }
+
   // Time can end a session, but only by silence, and it never makes an old request news again.
   claim (@game is none) == (old @game is none or @silence >= patience)
   claim @sessions == old @sessions
@@ -109,7 +123,11 @@ pub fn Treadmill.tick(edit self) {
     old @game is some(earlier) and game == Game { ..earlier, plan: game.plan }
   }
 
-  // With no game, both belts slow down, and do it gently.
+  // With no game, both belts slow down, and do it gently. The deck returns to level.
+  claim if @game is none {
+    @motors.slope == old @motors.slope - (old @motors.slope).sign()
+  }
+
   claim if @game is none {
     every side: Side {
       @motors.speeds.at(side) == max((old @motors).speeds.at(side) - gentle, 0)
@@ -121,13 +139,11 @@ pub fn Treadmill.tick(edit self) {
   if @silence >= patience { @game = none }
   readings = @deck.advance(@motors)
   has_lifted = @gait.observe(readings, @motors.speeds, @time)
-  demand = if edit @game is some(game) {
-    game.plan.advance(has_lifted, @motors, @gait.steps)
+  if edit @game is some(game) {
+    game.plan.drive(edit @motors, has_lifted, @gait.steps)
   } else {
-    Demand {}
+    @motors.run(Demand {}, has_lifted)
   }
-
-  @motors.run(demand, has_lifted)
 }
 
 // Whether a request is from the game in charge, and newer than all that it has sent.
