@@ -75,12 +75,14 @@ pub fn Challenge.speeds(self) -> Pair<Speed> {
   speeds
 }
 
-// While it runs, its belt is no further than `change` from the speed that it would have had.
+// It's within the limit on jolts. While it runs, its belt is no further than `change` from the
+// speed that it would have had.
 pub spec fn Challenge.accounts_for(self, motors: Motors) -> Bool {
-  if @state is :running {
-    @unchallenged.limits == motors.limits
-      and (motors.speeds.at(@side) - @unchallenged.speeds.at(@side)).abs() <= @change.abs()
-  }
+  @change.abs() <= motors.limits.max_jolt
+    and if @state is :running {
+      @unchallenged.limits == motors.limits
+        and (motors.speeds.at(@side) - @unchallenged.speeds.at(@side)).abs() <= @change.abs()
+    }
 }
 
 // Whether this is the earlier challenge one tick later. Its moment is the first liftoff of its foot

@@ -187,7 +187,7 @@ pub fn Plan.drive(edit self, edit motors: Motors, has_lifted: Pair<Bool>, steps:
     before: old motors,
     after: motors,
     has_lifted,
-  }.follows_requests()
+  }.keeps_promises()
 
   demand = @advance(has_lifted, motors, steps)
   motors.run(demand, has_lifted)

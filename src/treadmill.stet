@@ -103,7 +103,7 @@ pub fn Treadmill.tick(edit self) {
     game.plan.follows(earlier.plan, liftoffs(old @gait.contacts, @gait.contacts), @gait.steps.count)
   }
 
-  // The belts do what the game asked for.
+  // The belts do what the game asked for, and a challenge with room to run adds all of its change.
   claim if old @game is some(earlier) and @game is some(game) {
     spec tick = Tick {
       earlier: earlier.plan,
@@ -113,7 +113,7 @@ pub fn Treadmill.tick(edit self) {
       has_lifted: liftoffs(old @gait.contacts, @gait.contacts),
     }
 
-    tick.follows_requests()
+    tick.keeps_promises()
   }
 
   // Time can end a session, but only by silence, and it never makes an old request news again.
