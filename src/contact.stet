@@ -25,6 +25,8 @@ pub fn Contact.feel(edit self, force: Newtons) -> Event? {
   claim @recent[0] == force
   claim every age in 1..liftoff_ticks { @recent[age] == (old @recent)[age - 1] }
   claim (result == :liftoff) == (old @is_down and every reading in @recent { reading <= empty })
+  claim (result == :heel_strike)
+    == (not old @is_down and every age in 0..strike_ticks { @recent[age] >= heavy })
 
   // Strikes and liftoffs take turns, so one footfall is never reported twice.
   claim (result == :heel_strike) == (@is_down and not old @is_down)

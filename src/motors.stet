@@ -22,7 +22,11 @@ pub fn Motors.new(limits: Limits) -> Motors {
   Motors { limits }
 }
 
-pub fn Motors.is_at_rest(self) -> Bool { @speeds.left == 0 and @speeds.right == 0 }
+pub fn Motors.is_at_rest(self) -> Bool {
+  claim result == (max(@speeds.left, @speeds.right) == 0)
+
+  @speeds.left == 0 and @speeds.right == 0
+}
 
 // What the motors are asked to do in one tick.
 pub data Demand {

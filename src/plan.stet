@@ -168,7 +168,7 @@ pub spec fn Plan.awaits_liftoff(self, side: Side) -> Bool { @belts.at(side).next
 
 // The size of the challenge that's waiting or running on this belt, or else 0.
 pub spec fn Plan.challenge_size(self, side: Side) -> Int {
-  if @challenge is some(latest) and latest.side == side and not latest.is_over() {
+  if @challenge is some(latest) and latest.side == side and latest.state is :waiting | :running {
     latest.change.abs()
   } else {
     0

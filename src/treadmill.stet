@@ -13,6 +13,12 @@ import ./ticks
 // A game that sends nothing new for this long loses its session.
 const patience = ticks.per_second
 
+// The other claims are in terms of these constants, so this ties them to the numbers that a user is
+// promised.
+claim gentle == 5 and ticks.tick_ms == 10
+claim patience * ticks.tick_ms == 1000 and ticks.longest_stride * ticks.tick_ms == 3000
+claim contact.liftoff_ticks == 8 and contact.empty == 30
+
 type Game {
   caller: Text,
   session: Size,
@@ -61,6 +67,19 @@ pub fn Treadmill.tick(edit self) {
   // Each heel strike adds one step, for its own foot, and the earlier steps stay as they were.
   claim @gait.steps.count == old @gait.steps.count + landings(old @gait.contacts, @gait.contacts)
   claim @gait.steps.continues(old @gait.steps) and @gait.has_logged_landings(old @gait, @time)
+
+  // Each plate is read once, so its recent readings are from that many ticks in a row.
+  claim Deck.advance.calls.size == 1
+  claim every side: Side {
+    last Deck.advance returned readings
+      and @gait.contacts.at(side).recent[0] == readings.at(side).force
+  }
+
+  claim every side: Side {
+    every age in 1..contact.liftoff_ticks {
+      @gait.contacts.at(side).recent[age] == (old @gait).contacts.at(side).recent[age - 1]
+    }
+  }
 
   // A belt changes suddenly only as its foot's liftoff is detected, on a plate that reads as empty.
   claim every side: Side {
