@@ -39,7 +39,8 @@ test "a datagram that isn't a request gets no reply" {
     own_reply = send("game", `{"type":"fly"}`)
     for datagram in ["hello", "[1]", `{"type":`, own_reply] { expect send("game", datagram) == "" }
 
-    expect send("game", `{"type":"limits"}` + " ".repeat(protocol.max_request_size)) == ""
+    expect send("game", `{"type":"limits"}`.pad_end(1024)).starts_with(`{"limits":`)
+    expect send("game", `{"type":"limits"}`.pad_end(1025)) == ""
   })
 }
 
@@ -170,6 +171,27 @@ test "a game reads the walker's limp from the steps" {
     }
 
     expect status.position.abs() < 50
+  })
+}
+
+test "a game tilts the deck, changes speed at liftoff, and leaves" {
+  with_server([], () => {
+    _ = ask("game", `{"type":"join"}`)
+    _ = order(1, `"type":"speed","left":800,"right":800`)
+    _ = order(2, `"type":"slope","slope":-120`)
+    expect keep_polling(3, 8).slope == -120
+
+    // A ramp would pass through the speeds in between.
+    var status = order(9, `"type":"speed","left":1200,"right":800,"at_liftoff":true`).status
+    for seq in 10..30 {
+      expect status?.left == 800 or status?.left == 1200
+      wait(100ms)
+      status = order(seq, `"type":"poll"`).status
+    }
+
+    expect status?.left == 1200
+    expect order(30, `"type":"leave"`).error is none
+    expect order(31, `"type":"poll"`).error == :no_session
   })
 }
 

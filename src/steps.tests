@@ -28,3 +28,11 @@ test "symmetry compares a step with the other foot's step just before it" {
   log.record(:left, 9500, 0)     // it didn't pass the other foot
   expect log.after(0, 9).map(step => step.symmetry) == [none, 200, -600, none, none, none]
 }
+
+test "a pause of over two seconds begins a new walk" {
+  var log = StepLog.new()
+  log.record(:left, 0, 600)
+  log.record(:right, 2000, 400)
+  log.record(:left, 4001, 600)
+  expect log.after(0, 9).map(step => step.symmetry) == [none, 200, none]
+}

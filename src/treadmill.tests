@@ -294,6 +294,15 @@ test "a stop cancels a challenge, whether it's waiting or running" {
   expect lab.jolts(300).is_empty() and lab.speeds() == (0, 0) and lab.report().state == :canceled
 }
 
+test "a stop doesn't change the report of a challenge that's over" {
+  var lab = walking_at(1000, 1000)
+  _ = lab.send(challenge(:left, 400))
+  lab.play(300)
+  report = lab.report()
+  _ = lab.send(speed(0, 0))
+  expect report.state == :done and lab.report() == report
+}
+
 test "a challenge that brings the walker to a stand still ends" {
   var lab = walking_at(300, 0)
   _ = lab.send(challenge(:left, -300))
