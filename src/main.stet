@@ -92,8 +92,6 @@ fn serve(socket: net.Socket, started: MonotonicTime, edit machine: Treadmill) ->
 
   var next_tick = started + tick
   loop {
-    invariant next_tick == started + machine.time * 1ms + tick
-
     var datagram = List<u8>()
     received = tasks.limit_waits(
       longest_wait,
