@@ -2,6 +2,7 @@
 
 ## Open questions about the spec
 - **Which belt gives way when a request during a challenge would break the split?** Here it's the faster one, as at any other time. So a challenge that slows its belt keeps its full size, and the other belt's ramp waits for it. The alternative is to shrink the challenge, and let that ramp finish.
+- **Should a belt give way to a speed that the game has already replaced?** After a stop and then at once 1500 on both `at_liftoff`, the first belt to lift doesn't jump up, since the other is still heading for 0. It slows gently until the other foot lifts, and then ramps. The alternative is to judge the split by the belts' real speeds, and let it jump.
 
 ## Rules that must always hold
 1. A belt never lurches under my foot. It changes speed suddenly only while that foot is in the air.
@@ -24,7 +25,7 @@
 - A tick's ramp never takes a challenge over the limit on jolts. A challenge of the largest size may fall 5 mm/s short during a ramp instead.
 - If a later request leaves a running challenge too little room, the limits win, and it still ends as `done`.
 - Asking for a speed of 0 on both belts cancels a challenge. Other speed requests don't.
-- If the two belts would be too far apart, as can happen partway through a change or during a challenge, the faster one gives way. That's judged by where the other belt is heading, and done gently, so a change at liftoff never jumps away from its speed, or past it.
+- If the two belts would be too far apart, as can happen partway through a change or during a challenge, the faster one gives way. That's judged by where the other belt is heading, and it's done gently, even at a liftoff.
 - What a game has scheduled can still happen in the second before its silence is noticed. After that it's dropped.
 - When a session ends, the deck also returns to level.
 - Any new `seq` keeps a session alive, even if its request is over a limit. A repeat, a malformed request, `limits` and `join` don't.

@@ -58,22 +58,42 @@ NOTES.md has the finer rules.
 
 ## What's proved, and what's only tested
 
-Proved, for any requests and any force readings, with time counted in the simulation's 10 ms ticks:
-- A belt changes by more than 0.5 m/s² only at the tick when its foot's liftoff is detected, after eight readings in a row of 30 N or less.
-- The speeds, the split, each sudden change and the slope stay within the limits that the treadmill was started with, and nothing changes those.
-- A second without a new request ends the session. With no session both belts slow gently, and they're at rest within five seconds of the last request.
-- Each detected heel strike adds one step. The numbers go up from 1 with no gap or repeat, and a step keeps its number.
-- A repeated or late request, or one from another sender or session, changes nothing, unless it's a `join` and the treadmill is free.
-- A challenge begins at a liftoff of its foot, and ends at the next one, or after three seconds if none comes.
-- Unless a change at liftoff is waiting on that belt, a belt jumps only for its own challenge, and by no more than that challenge's `change` plus 5 mm/s.
-- This program's own code can't overflow or index out of range, apart from counters that would take millions of years to fill.
+Proved, for any requests and any force readings, with time counted in the simulation's 10 ms ticks. A liftoff here is a detected one.
 
-Only tested:
-- That the detector is right. Random games are checked against the walker's real feet, up to the widest limits and the worst noise: no belt jumps under a foot, and the steps match the real footfalls one for one.
-- That the belts do reach what a game asks for, and that challenges do happen.
-- That a challenge adds all of its `change` during a ramp, and how it combines with a change at liftoff. Random games are checked against a twin treadmill that gets no challenges.
+The limits and the clock
+- The speeds, the split, each sudden change and the slope stay within the limits in the options that the server read at startup, and nothing changes those.
+- The treadmill catches up with the clock before it handles each request, and never runs ahead of it.
+
+Sessions
+- A second without a new request ends the session, and so does `leave`. Nothing else does, and every new request restarts that second, even if it's over a limit.
+- With no session both belts slow gently, and they're at rest within five seconds of the last new request. The deck returns to level.
+- A repeated or late request, or one from another sender or session, changes nothing, unless it's a `join` and the treadmill is free. A session's number isn't used again while the server runs.
+- A free treadmill can be joined. A new request is accepted just when it meets the rules in the table of errors. If it doesn't, it changes nothing that's scheduled.
+
+Speeds
+- A belt changes by more than 0.5 m/s² only at the tick of its foot's liftoff, after eight readings in a row of 30 N or less.
+- Unless a change at liftoff is waiting on that belt, a belt jumps only for its own challenge, and by no more than that challenge's `change` plus 5 mm/s.
+- Only an accepted `at_liftoff` request starts that wait. It ends at that foot's liftoff, or after three seconds without one. Meanwhile the bound grows only by the distance to the requested speed, or during the other belt's challenge, to the speed that this one would have had.
+- With no challenge running, each belt ramps toward the requested speed at full pace, as far as the split allows, and the deck tilts toward the requested slope. A change at liftoff jumps as far as the limits allow, unless that belt is giving way or both jump at once.
+
+Challenges
+- At the first liftoff of its foot after `after_step`, a challenge begins if it has room, and is dropped if it hasn't. It ends at the next one, or after three seconds if none comes.
+- Its opening jump adds all of its `change` to the speed that the belt would have had, or up to 5 mm/s less where a ramp would take it over the limit on jolts. This leaves out a tick at which the other belt jumps too.
+- While the limits leave it room, it keeps that change, and the other belt's ramp carries on.
+- Its closing jump returns to the speed that the belt would have had, with the same 5 mm/s of slack. This leaves out a tick at which a change at liftoff is due, or the split is in the way.
+
+Steps
+- Each detected heel strike adds one step, for that foot. The numbers go up from 1 with no gap or repeat, and a step never changes.
+- A status has the treadmill's time, speeds and slope. Its steps are the first eight after `seen_step`, just as they were logged, of those among the latest 1,000 that were taken since the game joined.
+
+This program's own code also can't overflow or index out of range, apart from counters that would take millions of years to fill.
+
+The proofs begin once a request has been decoded, and end before its reply is encoded. Only tested:
+- That the detector is right, so that a detected liftoff is a real one. It's tried against the worst noise that a plate can give. Random games are checked against the walker's real feet too, up to the widest limits: no belt jumps under a foot, and the steps match the real footfalls one for one.
+- The cases that are left out above, and how far the limits squeeze a challenge. These have examples, and random games are checked against a twin treadmill that gets no challenges. Two belts that jump in the same tick are tried only on the motors, since the walker never lifts both feet at once.
+- Which error a request that's over a limit gets, and a status's `feet_down` and `challenge`.
 - The walker, and how close the step lengths, symmetry and position are to the truth.
-- The flags, the JSON, telling senders apart, and keeping the ticks up with the real clock.
+- Parsing the flags, the JSON, telling senders apart, and sending each reply.
 
 ## The code
 
@@ -82,6 +102,7 @@ Only tested:
 | main, protocol | The socket, the clock and the messages |
 | treadmill | Sessions, and what happens in a tick |
 | plan, challenge | What the game wants, and when in the stride |
+| promises | What the claims say that the belts do in a tick |
 | limits, motors | The only code that moves the belts, and what it keeps to |
 | contact, gait, steps | From force readings to numbered steps |
 | deck, walker, plate | The make-believe |
