@@ -144,6 +144,22 @@ test "a walker who stands still takes no steps, however noisy the plates" {
   expect status.position.abs() <= 2
 }
 
+// How far the position that a game is told is from the walker's real one, in mm.
+fn Lab.position_error(self) -> F64 {
+  (F64(@machine.status(0).position) - @machine.deck.walker.position * 1000.0).abs()
+}
+
+test "the position keeps up with the walker as the belts start, stop and start again" {
+  var lab = new_lab()
+  for goal in [1200, 0, 1200] {
+    _ = lab.send(speed(goal, goal))
+    for _ in 0..800 {
+      lab.play(1)
+      expect lab.position_error() < 70.0
+    }
+  }
+}
+
 test "a game that loses most of its replies still gets each step once" {
   var lab = walking_at(1200, 1200), numbers = List<Int>()
   for round in 0..300 {
