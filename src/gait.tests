@@ -21,9 +21,7 @@ test "the measured steps and position are close to the walker's real ones" {
       expect (F64(step.length) - person.feet.at(step.side).step_length * 1000.0).abs() < 20.0
     }
 
-    if tick > 500 {
-      expect (F64(gait.position()) - person.position * 1000.0).abs() < 70.0
-    }
+    expect (F64(gait.position()) - person.position * 1000.0).abs() < 70.0
   }
 
   expect gait.steps.count > 70

@@ -532,7 +532,7 @@ fn check_rough_game(limits: Limits, setup: Setup, seconds: Int) -> Int {
     expect max(after.speeds.left, after.speeds.right) <= limits.max_speed
     expect (after.speeds.left - after.speeds.right).abs() <= limits.max_split
     expect -limits.max_downhill <= after.slope <= limits.max_uphill
-    expect lab.machine.deck.walker.position.abs() < 1.0
+    expect lab.machine.deck.walker.position.abs() < 1.0 and lab.position_error() < 70.0
   }
 
   expect lab.speeds() == (0, 0)
@@ -540,7 +540,10 @@ fn check_rough_game(limits: Limits, setup: Setup, seconds: Int) -> Int {
   jolts
 }
 
-test "no game jolts a planted foot, breaks a limit or loses a step" (limits: Limits, setup: Setup) {
+test "no game jolts a planted foot, breaks a limit, or loses a step or the walker" (
+  limits: Limits,
+  setup: Setup,
+) {
   _ = check_rough_game(limits, setup, seconds: 30)
 }
 
