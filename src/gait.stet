@@ -7,10 +7,17 @@ import ./steps { StepLog }
 import ./ticks { tick_ms }
 
 // How much of the gap to a new measurement each estimate closes in a tick.
-const center_smoothing = 0.01
+const center_smoothing = 0.003
+const standing_smoothing = 0.05
 const offset_smoothing = 0.04
-const pace_smoothing = 0.02
+const pace_smoothing = 0.025
 const foot_smoothing = 0.25
+
+// A walker makes for the deck's middle, by this much of the way in a tick.
+const centering = 0.008
+
+// Someone who's standing has about half of their weight on each foot, give or take this much.
+const standing_lean = 0.1
 
 pub type Gait {
   pub readonly contacts: Pair<Contact> = both(Contact.new()),
@@ -18,7 +25,7 @@ pub type Gait {
   feet: Pair<F64> = both(0.0),  // where each foot is or last stood, in mm
   center: F64 = 0.0,
   offset: F64 = 0.0,  // how far the pressure has lately been ahead of the center
-  pace: F64 = 0.0,    // the recent speed of the belts underfoot, in mm a tick
+  pace: F64 = 0.0,    // the walker's speed over the belts, in mm a tick
 }
 
 pub fn Gait.new() -> Gait { Gait {} }
@@ -100,8 +107,9 @@ fn Gait.step_length(self, side: Side, speeds: Pair<Speed>) -> i32 {
   i32(length.round().to_int_clamped(-2 * far_end, 2 * far_end))
 }
 
-// The center of pressure swings by a whole step, so it only corrects the position slowly.
-// Meanwhile, a belt that's faster than the walker's recent pace is taken to carry them back.
+// Someone who's standing is right above the center of pressure. In a walk it swings by a whole
+// step, so it only corrects the position slowly. Meanwhile, the walker is taken to match the belts
+// after a lag and to make for the middle, and a belt that's faster than that carries them back.
 fn Gait.follow_center(edit self, readings: Pair<Reading>, speeds: Pair<Speed>) {
   var force = 0.0, moment = 0.0, motion = 0.0
   for side in Side.all {
@@ -114,8 +122,16 @@ fn Gait.follow_center(edit self, readings: Pair<Reading>, speeds: Pair<Speed>) {
   }
 
   if force == 0.0 { return }
-  carried = motion / force
-  @pace += (carried - @pace) * pace_smoothing
-  @offset += (moment / force - @center - @offset) * offset_smoothing
-  @center += @pace - carried + @offset * center_smoothing
+  pressure_at = moment / force
+  lean = (F64(readings.left.force) / force - 0.5).abs()
+  if speeds.left == 0 and speeds.right == 0 and lean < standing_lean {
+    @pace = 0.0
+    @offset = 0.0
+    @center += (pressure_at - @center) * standing_smoothing
+  } else {
+    carried = motion / force
+    @pace += (carried - centering * @center - @pace) * pace_smoothing
+    @offset += (pressure_at - @center - @offset) * offset_smoothing
+    @center += @pace - carried + @offset * center_smoothing
+  }
 }

@@ -217,7 +217,7 @@ test "a status has the speeds, the walker, the unseen steps and the challenge" {
     _ = order(2, `"type":"challenge","side":"right","change":400,"after_step":4`)
     _ = keep_polling(3, 10)
     expect send("game", `{"type":"poll","session":1,"seq":11,"seen_step":4}`)
-      == `{"seq":11,"status":{"time":4090,"left":800,"right":1200,"slope":0,"position":-246,`
+      == `{"seq":11,"status":{"time":4090,"left":800,"right":1200,"slope":0,"position":-132,`
         + `"feet_down":["right"],"last_step":5,`
         + `"steps":[{"number":5,"side":"right","time":3510,"length":542,"symmetry":16}],`
         + `"challenge":{"seq":2,"state":"running","step":5}}}`
