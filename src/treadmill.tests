@@ -450,6 +450,25 @@ test "a change at liftoff is made in the closing jump, and any excess is ramped"
   expect lab.speeds() == (goal, 600) and lab.report().state == :done
 }
 
+test "a challenge is taken off even if the change that's due as it ends has to give way" {
+  (start, change) = each((1000, 500), (1400, -500))
+  var lab = walking_at(start, start)
+  _ = lab.send(challenge(:left, change))
+  _ = lab.jolts_until(:running)
+  while lab.status().feet_down != [:left] { lab.play(1) }
+
+  // The right foot has had its liftoff, so its belt is still heading for 100 when the left lifts.
+  _ = lab.send(speed(100, 100))
+  _ = lab.send(at_liftoff(1500, 1500))
+  _ = lab.jolts_until(:done)
+
+  // With no challenge, the two would have slowed together.
+  (left, right) = lab.speeds()
+  expect (left - right).abs() <= 5
+  lab.play(400)
+  expect lab.speeds() == (1500, 1500)
+}
+
 test "a long ramp doesn't drop a challenge, even one of the largest size" {
   (goal, change) = each((1500, -100), (1000, 500))
   var lab = new_lab()
