@@ -18,6 +18,7 @@ pub spec fn Tick.keeps_promises(self) -> Bool {
     and @adds_all_of_a_change()
     and @lets_the_other_belt_ramp()
     and @takes_off_all_of_a_change()
+    and @leaves_nothing_of_a_change()
 }
 
 // What the game's `speed` and `slope` requests ask of the motors, with no challenge.
@@ -108,6 +109,29 @@ spec fn Tick.takes_off_all_of_a_change(self) -> Bool {
       @jumps_to(side, usual)
     }
   }
+}
+
+// Only the limits on jolts and on the split stop a closing jump short of the speed that the belt
+// would have had. If a change at liftoff is due, it may also go on from there toward that speed.
+spec fn Tick.leaves_nothing_of_a_change(self) -> Bool {
+  if @earlier.challenge is some(was) and was.state is :running and @plan.challenge is some(latest) {
+    side = was.side
+    if @has_lifted.at(side) and not @is_change_due(side.other()) {
+      usual = latest.unchallenged.speeds.at(side)
+      asked = if @is_change_due(side) { @plan.goal(side) } else { usual }
+      nearest = @after.speeds.at(side).clamp(min(usual, asked), max(usual, asked))
+      @jumps_as_far_as_allowed(side, nearest)
+    }
+  }
+}
+
+spec fn Tick.jumps_as_far_as_allowed(self, side: Side, speed: Int) -> Bool {
+  from = @before.speeds.at(side)
+  beside = @after.speeds.at(side.other())
+  jolt = max(@before.limits.max_jolt, gentle)
+  split = @before.limits.max_split
+  @after.speeds.at(side)
+    == speed.clamp(from - jolt, from + jolt).clamp(beside - split, beside + split)
 }
 
 // A jump is exact, unless this tick's ramp would take it over the limit on jolts.
