@@ -20,7 +20,7 @@
 - A change at liftoff jumps as far as the limits on jolts and on the split allow, and ramps the rest of the way. If that foot doesn't lift for three seconds, all of it is ramped.
 - A `speed` request replaces one that's still waiting for a liftoff.
 - A challenge is checked against the requested speeds when it arrives, and against the real ones when its moment comes. If it no longer fits, it's dropped as `over_limits`, and not weakened. It's also dropped if the other belt is heading further from it than the split allows, unless its own belt is going along.
-- A change at liftoff that's due as a challenge begins or ends is made in the same jump. If the opening jump would then break a limit, the challenge is dropped as `over_limits`, and the change goes ahead. A closing jump that's too large is finished gently.
+- A change at liftoff that's due as a challenge begins or ends is made in the same jump. If the opening jump would then break a limit, the challenge is dropped as `over_limits`, and the change goes ahead. A closing jump that's too large is finished gently. If the belt has to give way to the other, its closing jump goes to the speed that it would have had, even if that's away from the one asked for.
 - If such a change is too large for one jump by itself, a challenge that begins with it counts from as far as it would have jumped.
 - A tick's ramp never takes a challenge over the limit on jolts. A challenge of the largest size may fall 5 mm/s short during a ramp instead.
 - If a later request leaves a running challenge too little room, the limits win, and it still ends as `done`.

@@ -80,7 +80,7 @@ Challenges
 - At the first liftoff of its foot after `after_step`, a challenge begins if it has room, and is dropped if it hasn't. It ends at the next one, or after three seconds if none comes.
 - Its opening jump adds all of its `change` to the speed that the belt would have had, or up to 5 mm/s less where a ramp would take it over the limit on jolts. This leaves out a tick at which the other belt jumps too.
 - While the limits leave it room, it keeps that change, and the other belt's ramp carries on.
-- Its closing jump returns to the speed that the belt would have had, with the same 5 mm/s of slack. This leaves out a tick at which a change at liftoff is due, or the split is in the way.
+- Its closing jump returns to the speed that the belt would have had, with the same 5 mm/s of slack, as far as the split allows. If a change at liftoff is due, it may go on from there toward that speed, and only the limits stop it short. This too leaves out a tick at which the other belt jumps.
 
 Steps
 - Each detected heel strike adds one step, for that foot. The numbers go up from 1 with no gap or repeat, and a step never changes.

@@ -50,6 +50,11 @@ fn allowed_speed(limits: Limits, speeds: Pair<Speed>, side: Side) -> Speed {
   min(min(speeds.at(side), limits.max_speed), speeds.at(side.other()) + limits.max_split)
 }
 
+// Whether the limits would hold this belt below its speed, if these were demanded.
+pub fn Motors.gives_way(self, speeds: Pair<Speed>, side: Side) -> Bool {
+  allowed_speed(@limits, speeds, side) < speeds.at(side)
+}
+
 // Runs for one tick. A belt changes suddenly only if that's demanded and its foot has just lifted.
 pub fn Motors.run(edit self, demand: Demand, has_lifted: Pair<Bool>) {
   claim every side: Side {

@@ -223,8 +223,10 @@ pub fn Plan.advance(edit self, has_lifted: Pair<Bool>, motors: Motors, steps: St
     jumps = latest.advance(Stride { has_lifted, planned: demand, motors, steps })
     if jumps { demand.is_sudden.at(latest.side) = true }
 
-    // If a change at liftoff is due as it ends, the closing jump heads straight for that speed.
-    if latest.state is :running or (jumps and not is_sudden.at(latest.side)) {
+    // If a change at liftoff is due as it ends, the closing jump heads straight for that speed. But
+    // a belt that has to give way can't jump there, and would keep what the challenge added.
+    heads_straight = is_sudden.at(latest.side) and not motors.gives_way(planned, latest.side)
+    if latest.state is :running or (jumps and not heads_straight) {
       demand.speeds = latest.speeds()
     }
   }

@@ -451,7 +451,7 @@ test "a change at liftoff is made in the closing jump, and any excess is ramped"
 }
 
 test "a challenge is taken off even if the change that's due as it ends has to give way" {
-  (start, change) = each((1000, 500), (1400, -500))
+  (start, change) = each((1000, 500), (1400, -500), (1000, 0), (1400, 0))
   var lab = walking_at(start, start)
   _ = lab.send(challenge(:left, change))
   _ = lab.jolts_until(:running)
@@ -462,9 +462,10 @@ test "a challenge is taken off even if the change that's due as it ends has to g
   _ = lab.send(at_liftoff(1500, 1500))
   _ = lab.jolts_until(:done)
 
-  // With no challenge, the two would have slowed together.
+  // With no challenge, the two would have slowed together, and the change at liftoff would have
+  // taken the left no higher than the split above 100.
   (left, right) = lab.speeds()
-  expect (left - right).abs() <= 5
+  expect left == max(right, 100 + 700)
   lab.play(400)
   expect lab.speeds() == (1500, 1500)
 }
