@@ -11,9 +11,9 @@ import time
 PROGRAM, PORT = os.environ["PROGRAM"], int(os.environ["PORT"])
 
 
-def connect():
+def connect(port=PORT):
     client = socket.socket(socket.AF_INET, socket.SOCK_DGRAM)
-    client.connect(("127.0.0.1", PORT))
+    client.connect(("127.0.0.1", port))
     client.settimeout(0.05)
     return client
 
@@ -90,7 +90,20 @@ def check_stall(server):
     assert json.loads(game.recv(65536)) == {"seq": 1, "error": "no_session"}
 
 
+def check_any_port():
+    """With port 0 the system picks one, and the server says which."""
+    server = subprocess.Popen([PROGRAM, "--port", "0"], stdout=subprocess.PIPE)
+    try:
+        port = int(server.stdout.readline().split(b":")[-1])
+        assert port != 0
+        assert "limits" in ask(connect(port), type="limits")
+    finally:
+        server.kill()
+        server.wait()
+
+
 assert subprocess.run([PROGRAM, "--max-speed", "2001"], capture_output=True).returncode == 2
+check_any_port()
 
 server = subprocess.Popen([PROGRAM, "--port", str(PORT)], stdout=subprocess.PIPE)
 try:
