@@ -9,7 +9,7 @@ The walker is a simple model, and not a clinical one. They step unevenly on spli
     stet build
     tmp/main --max-speed 1200 --limp 40
 
-It listens on 127.0.0.1, at port 7400 unless you give `--port`. The `--max-` flags are the therapist's limits, and `--mass`, `--limp`, `--noise` and `--seed` make up the walker. `--help` has their ranges. In another terminal, this plays a game for half a minute, and draws each step:
+It listens on 127.0.0.1, at port 7400 unless you give `--port`. With `--port 0` it picks a free one, and prints it. The `--max-` flags are the therapist's limits, and `--mass`, `--limp`, `--noise` and `--seed` make up the walker. `--help` has their ranges. In another terminal, this plays a game for half a minute, and draws each step:
 
     python3 demo/game.py
 

@@ -118,7 +118,8 @@ fn main() -> u8 {
   options = cli.read<Options>("treadmill") catch e { return cli.report(e) }
   _serving = serving.begin()
   socket = net.listen_udp(host, options.port) catch e { return io.report(1, "treadmill: {e}") }
-  Console.line("listening on 127.0.0.1:{options.port}")
+  bound_port = LocalPort.of_socket(socket) else panic("a listening UDP socket has a port")
+  Console.line("listening on 127.0.0.1:{bound_port}")
   var machine = Treadmill.new(options.limits(), options.setup())
   started = Clock.monotonic()
   was_told_to_stop = tasks.cancel_when(
