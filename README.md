@@ -68,7 +68,8 @@ Sessions
 - A second without a new request ends the session, and so does `leave`. Nothing else does, and every new request restarts that second, even if it's over a limit.
 - With no session both belts slow gently, and they're at rest within five seconds of the last new request. The deck returns to level.
 - A repeated or late request, or one from another sender or session, changes nothing, unless it's a `join` and the treadmill is free. A session's number isn't used again while the server runs.
-- A free treadmill can be joined. A new request is accepted just when it meets the rules in the table of errors. If it doesn't, it changes nothing that's scheduled.
+- A free treadmill can be joined, and a game is told that it has joined only if it's in charge. The limits that it's told are the real ones, and a reply in a session has its request's `seq`.
+- A new request is accepted just when it meets the rules in the table of errors. If it doesn't, it changes nothing that's scheduled.
 
 Speeds
 - A belt changes by more than 0.5 m/s² only at the tick of its foot's liftoff, after eight readings in a row of 30 N or less.

@@ -232,6 +232,19 @@ pub fn Treadmill.handle(edit self, caller: Str, request: Request) -> Reply {
       }
   }
 
+  // A game is told that it has joined just when it's in charge, and is told the real limits.
+  claim if command is :limits { result.limits == @motors.limits }
+  claim if command is :join {
+    if @game is some(game) and game.caller == caller {
+      result.error is none and result.session == game.session and result.limits == @motors.limits
+    } else {
+      result.error == :busy and result.session is none
+    }
+  }
+
+  // A game can tell which request a reply is for.
+  claim if command is not :limits | :join { result.seq == request.seq }
+
   // The game in charge gets a status, and nobody else does. It has no steps from before that game.
   claim (result.status is not none)
     == (command is not :limits | :join
