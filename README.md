@@ -27,7 +27,7 @@ A request is one JSON object in a datagram of at most 1,024 bytes, and gets one 
 | `challenge` | `side`, `change`, optional `after_step` | Adds `change` to that belt's speed when its foot next lifts, and takes off what it added when it lifts again. Ramps carry on meanwhile, so the belt stays `change` away from the speed that it would have had, as far as the limits allow. With `after_step`, it first waits for the step with that number. |
 | `leave` | | Ends the session, which brings the belts to rest. |
 
-After joining, send every request from the same socket, with the `session`, and a `seq` that starts at 1 and goes up. If a reply is lost, it's safe to send the same request again. **Send a new one at least every second,** or the session ends and the belts slow to rest.
+After joining, send every request from the same socket, with the `session`, and a `seq` that starts at 1 and goes up. If a reply is lost, it's safe to send the same request again. **Send a new one several times a second.** A second of silence ends the session, and the belts slow to rest. That's counted in 10 ms ticks, so just over 990 ms can be enough.
 
 Each of those requests is answered with the status. It has up to eight steps, starting after the one that you name in `seen_step`, so a lost reply loses no steps.
 
@@ -38,11 +38,11 @@ Each of those requests is answered with the status. It has up to eight steps, st
      "steps":[{"number":5,"side":"right","time":3510,"length":542,"symmetry":16}],
      "challenge":{"seq":2,"state":"running","step":5}}}
 
-- `position` is how far the walker is ahead of the deck's middle.
+- `position` is how far the walker is ahead of the deck's middle. It's estimated from the plates and the belts, in a way that's tuned to this walker.
 - A step's `length` is how far it landed ahead of the other foot. Its `symmetry` compares it with the step before, as 1000 × (left − right) / (left + right), so 0 is even.
 - `challenge` is the session's latest. Its `state` is `waiting`, `running`, `done`, `canceled` or `over_limits`, and `step` is the step that landed on the changed belt.
 
-A refused request has an `error` in its reply:
+A reply has its request's `seq`, unless it's to `limits`, `join` or a malformed request. A refused request has an `error` in its reply:
 
 | `error` | Why |
 |-|-|
@@ -93,7 +93,7 @@ The proofs begin once a request has been decoded, and end before its reply is en
 - That the detector is right, so that a detected liftoff is a real one. It's tried against the worst noise that a plate can give. Random games are checked against the walker's real feet too, up to the widest limits: no belt jumps under a foot, and the steps match the real footfalls one for one.
 - The cases that are left out above, and how far the limits squeeze a challenge. These have examples, and random games are checked against a twin treadmill that gets no challenges. Two belts that jump in the same tick are tried only on the motors, since the walker never lifts both feet at once.
 - Which error a request that's over a limit gets, and a status's `feet_down` and `challenge`.
-- The walker, and how close the step lengths, symmetry and position are to the truth.
+- The walker, and how close the step lengths, symmetry and position are to the truth. In random games the position is within 70 mm at every tick. Step lengths are tested only for the default mass and noise at steady speeds, where they're within 20 mm.
 - Parsing the flags, the JSON, telling senders apart, and sending each reply.
 
 ## The code
