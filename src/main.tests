@@ -54,23 +54,29 @@ test "a shutdown is prompt" {
 
 fn ask(client: Str, datagram: Str) -> Reply { json.decode<Reply>(send(client, datagram)) }
 
-// Sends a request in the first session. `fields` are the rest of its JSON.
-fn order(seq: Int, fields: Str) -> Reply { ask("game", "\{\"session\":1,\"seq\":{seq},{fields}}") }
+fn join(client: Str) -> Reply { ask(client, `{"type":"join"}`) }
+
+fn new_session() -> Size { join("game").session else panic("no session") }
+
+// Sends a request in a session. `fields` are the rest of its JSON.
+fn order(session: Int, seq: Int, fields: Str, client: Str = "game") -> Reply {
+  ask(client, "\{\"session\":{session},\"seq\":{seq},{fields}}")
+}
 
 test "a game drives the belts, and its silence frees the treadmill" {
   with_server([], () => {
-    expect ask("game", `{"type":"join"}`).session == 1
-    expect ask("game", `{"type":"poll","session":1}`).error == :malformed
-    expect order(1, `"type":"speed","left":400,"right":200`).error is none
-    expect ask("rival", `{"type":"leave","session":1,"seq":2}`).error == :no_session
+    session = new_session()
+    expect ask("game", "\{\"type\":\"poll\",\"session\":{session}}").error == :malformed
+    expect order(session, 1, `"type":"speed","left":400,"right":200`).error is none
+    expect order(session, 2, `"type":"leave"`, client: "rival").error == :no_session
     wait(900ms)
-    status = order(2, `"type":"poll"`).status else panic("no status")
+    status = order(session, 2, `"type":"poll"`).status else panic("no status")
     expect status.left == 400 and status.right == 200
 
     wait(1500ms)
-    expect ask("rival", `{"type":"join"}`).error == :busy
+    expect join("rival").error == :busy
     wait(400ms)
-    expect ask("rival", `{"type":"join"}`).session == 2
+    expect join("rival").session == session + 1
   })
 }
 
@@ -80,26 +86,26 @@ fn wait_until(time: MonotonicTime) { wait(time - Clock.monotonic()) }
 test "a request is judged by when it arrives, so a late one can't hide the silence before it" {
   (silence, refusal): (Duration, Refusal?) = each((990ms, none), (1s, :no_session))
   with_server([], () => {
-    _ = ask("game", `{"type":"join"}`)
+    session = new_session()
     sent = Clock.monotonic()
-    _ = order(1, `"type":"speed","left":400,"right":400`)
+    _ = order(session, 1, `"type":"speed","left":400,"right":400`)
 
     // This wakes the server just before the deadline, so that nothing but the poll wakes it again.
     wait_until(sent + 950ms)
     _ = ask("rival", `{"type":"limits"}`)
     wait_until(sent + silence)
-    expect order(2, `"type":"poll"`).error == refusal
+    expect order(session, 2, `"type":"poll"`).error == refusal
   })
 }
 
 test "the treadmill's time keeps up with the clock" {
   with_server([], () => {
-    _ = ask("game", `{"type":"join"}`)
+    session = new_session()
     start = Clock.monotonic()
-    first = order(1, `"type":"poll"`).status?.time else panic("no status")
+    first = order(session, 1, `"type":"poll"`).status?.time else panic("no status")
     for at, elapsed in [70, 100, 350, 1290] {
       wait_until(start + elapsed * 1ms)
-      expect order(at + 2, `"type":"poll"`).status?.time == first + elapsed
+      expect order(session, at + 2, `"type":"poll"`).status?.time == first + elapsed
     }
   })
 }
@@ -117,7 +123,9 @@ test "each limit that the therapist sets is reported, can be reached, and can't 
     }
 
     expect ask("game", `{"type":"limits"}`).limits == tight
-    expect ask("game", `{"type":"join"}`).limits == tight
+    welcome = join("game")
+    expect welcome.limits == tight
+    session = welcome.session else panic("no session")
     verdicts: List<(Str, Refusal?)> = [
       (`"type":"speed","left":901,"right":900`, :over_speed_limit),
       (`"type":"speed","left":900,"right":599`, :over_split_limit),
@@ -130,7 +138,7 @@ test "each limit that the therapist sets is reported, can be reached, and can't 
       (`"type":"challenge","side":"right","change":200`, none),
     ]
 
-    for at, (fields, refusal) in verdicts { expect order(at + 1, fields).error == refusal }
+    for at, (fields, refusal) in verdicts { expect order(session, at + 1, fields).error == refusal }
   })
 }
 
@@ -141,19 +149,18 @@ test "the walker is made from the flags" {
 
 test "of games that join at once, one gets the treadmill" {
   with_server([], () => {
-    replies =
-      simulate(only: [], () => tasks.map(["game", "rival"], name => ask(name, `{"type":"join"}`)))
-    expect replies.count(reply => reply.session == 1) == 1
+    replies = simulate(only: [], () => tasks.map(["game", "rival"], name => join(name)))
+    expect replies.count(reply => reply.session is not none) == 1
     expect replies.count(reply => reply.error == :busy) == 1
   })
 }
 
 // Polls twice a second with these seqs, and returns the last reply's status.
-fn keep_polling(first_seq: Int, last_seq: Int, seen_step: Int = 0) -> Status {
+fn keep_polling(session: Int, first_seq: Int, last_seq: Int, seen_step: Int = 0) -> Status {
   var status: Status? = none
   for seq in first_seq..=last_seq {
     wait(500ms)
-    status = order(seq, "\"type\":\"poll\",\"seen_step\":{seen_step}").status
+    status = order(session, seq, "\"type\":\"poll\",\"seen_step\":{seen_step}").status
   }
 
   status else panic("no status")
@@ -161,9 +168,9 @@ fn keep_polling(first_seq: Int, last_seq: Int, seen_step: Int = 0) -> Status {
 
 test "a game reads the walker's limp from the steps" {
   with_server(["--limp", "100"], () => {
-    _ = ask("game", `{"type":"join"}`)
-    _ = order(1, `"type":"speed","left":1000,"right":1000`)
-    status = keep_polling(2, 40, seen_step: 20)
+    session = new_session()
+    _ = order(session, 1, `"type":"speed","left":1000,"right":1000`)
+    status = keep_polling(session, 2, 40, seen_step: 20)
     expect status.steps.map(step => step.number) == [21, 22, 23, 24, 25, 26, 27, 28]
     for step in status.steps {
       expect (step.length - if step.side is :left { 650 } else { 550 }).abs() < 30
@@ -176,47 +183,48 @@ test "a game reads the walker's limp from the steps" {
 
 test "a game tilts the deck, changes speed at liftoff, and leaves" {
   with_server([], () => {
-    _ = ask("game", `{"type":"join"}`)
-    _ = order(1, `"type":"speed","left":800,"right":800`)
-    _ = order(2, `"type":"slope","slope":-120`)
-    expect keep_polling(3, 8).slope == -120
+    session = new_session()
+    _ = order(session, 1, `"type":"speed","left":800,"right":800`)
+    _ = order(session, 2, `"type":"slope","slope":-120`)
+    expect keep_polling(session, 3, 8).slope == -120
 
     // A ramp would pass through the speeds in between.
-    var status = order(9, `"type":"speed","left":1200,"right":800,"at_liftoff":true`).status
+    var status =
+      order(session, 9, `"type":"speed","left":1200,"right":800,"at_liftoff":true`).status
     for seq in 10..30 {
       expect status?.left == 800 or status?.left == 1200
       wait(100ms)
-      status = order(seq, `"type":"poll"`).status
+      status = order(session, seq, `"type":"poll"`).status
     }
 
     expect status?.left == 1200
-    expect order(30, `"type":"leave"`).error is none
-    expect order(31, `"type":"poll"`).error == :no_session
+    expect order(session, 30, `"type":"leave"`).error is none
+    expect order(session, 31, `"type":"poll"`).error == :no_session
   })
 }
 
 test "a challenge that the network repeats happens once" {
   with_server([], () => {
-    _ = ask("game", `{"type":"join"}`)
-    _ = order(1, `"type":"speed","left":800,"right":800`)
-    _ = keep_polling(2, 9)
+    session = new_session()
+    _ = order(session, 1, `"type":"speed","left":800,"right":800`)
+    _ = keep_polling(session, 2, 9)
     stumble = `"type":"challenge","side":"right","change":400`
-    for _ in 0..2 { expect order(10, stumble).error is none }
+    for _ in 0..2 { expect order(session, 10, stumble).error is none }
 
-    done = keep_polling(11, 17).challenge
+    done = keep_polling(session, 11, 17).challenge
     expect done?.seq == 10 and done?.state == :done
-    expect order(10, stumble).error == :stale
-    expect keep_polling(18, 24).challenge == done
+    expect order(session, 10, stumble).error == :stale
+    expect keep_polling(session, 18, 24).challenge == done
   })
 }
 
 test "a status has the speeds, the walker, the unseen steps and the challenge" {
   with_server(["--noise", "0"], () => {
-    _ = ask("game", `{"type":"join"}`)
-    _ = order(1, `"type":"speed","left":800,"right":800`)
-    _ = order(2, `"type":"challenge","side":"right","change":400,"after_step":4`)
-    _ = keep_polling(3, 10)
-    expect send("game", `{"type":"poll","session":1,"seq":11,"seen_step":4}`)
+    session = new_session()
+    _ = order(session, 1, `"type":"speed","left":800,"right":800`)
+    _ = order(session, 2, `"type":"challenge","side":"right","change":400,"after_step":4`)
+    _ = keep_polling(session, 3, 10)
+    expect send("game", "\{\"type\":\"poll\",\"session\":{session},\"seq\":11,\"seen_step\":4}")
       == `{"seq":11,"status":{"time":4090,"left":800,"right":1200,"slope":0,"position":-132,`
         + `"feet_down":["right"],"last_step":5,`
         + `"steps":[{"number":5,"side":"right","time":3510,"length":542,"symmetry":16}],`

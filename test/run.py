@@ -34,13 +34,13 @@ def ask(client, **request):
     raise AssertionError(f"no reply to {request}")
 
 
-def flood(until):
+def flood(session, until):
     client = connect()
     junk = [
         b"\xff" * 65000,
         b"[" * 1024,
         b'{"type":"poll","x":' + b"[" * 500 + b"]" * 500 + b"}",
-        b'{"type":"speed","session":1,"seq":72057594037927936,"left":0,"right":0}',
+        b'{"type":"speed","session":%d,"seq":72057594037927936,"left":0,"right":0}' % session,
         b'{"type":"join"}',
     ]
     while time.monotonic() < until:
@@ -51,20 +51,20 @@ def flood(until):
 
 def check_walk():
     game, steps = connect(), []
-    assert ask(game, type="join")["session"] == 1
-    assert "error" not in ask(game, type="speed", session=1, seq=1, left=800, right=800)
+    session = ask(game, type="join")["session"]
+    assert "error" not in ask(game, type="speed", session=session, seq=1, left=800, right=800)
     assert "error" not in ask(
-        game, type="challenge", session=1, seq=2, side="left", change=300, after_step=4
+        game, type="challenge", session=session, seq=2, side="left", change=300, after_step=4
     )
 
     until = time.monotonic() + 7
-    flooder = threading.Thread(target=flood, args=[until])
+    flooder = threading.Thread(target=flood, args=[session, until])
     flooder.start()
     seq = 2
     while time.monotonic() < until:
         time.sleep(0.05)
         seq += 1
-        status = ask(game, type="poll", session=1, seq=seq, seen_step=len(steps))["status"]
+        status = ask(game, type="poll", session=session, seq=seq, seen_step=len(steps))["status"]
         steps += status["steps"]
     flooder.join()
 
@@ -75,16 +75,18 @@ def check_walk():
 
     # A second of silence, and 1.6 s to slow down.
     time.sleep(2.8)
-    assert ask(game, type="poll", session=1, seq=seq + 1)["error"] == "no_session"
+    assert ask(game, type="poll", session=session, seq=seq + 1)["error"] == "no_session"
+    return session
 
 
-def check_stall(server):
+def check_stall(server, last_session):
     """A request that waits in the socket while the server is frozen doesn't hide that silence."""
     game = connect()
-    assert ask(game, type="join")["session"] == 2
+    session = ask(game, type="join")["session"]
+    assert session == last_session + 1
     server.send_signal(signal.SIGSTOP)
     time.sleep(1.2)
-    game.send(b'{"type":"poll","session":2,"seq":1}')
+    game.send(b'{"type":"poll","session":%d,"seq":1}' % session)
     server.send_signal(signal.SIGCONT)
     game.settimeout(10)
     assert json.loads(game.recv(65536)) == {"seq": 1, "error": "no_session"}
@@ -108,8 +110,8 @@ check_any_port()
 server = subprocess.Popen([PROGRAM, "--port", str(PORT)], stdout=subprocess.PIPE)
 try:
     assert server.stdout.readline().startswith(b"listening")
-    check_walk()
-    check_stall(server)
+    first_session = check_walk()
+    check_stall(server, first_session)
     server.terminate()
     assert server.wait(10) == 0
 finally:
