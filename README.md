@@ -20,7 +20,7 @@ A request is one JSON object in a datagram of at most 1,024 bytes, and gets one 
 | `type` | Other fields | What it does |
 |-|-|-|
 | `limits` | | Returns the therapist's `limits`. |
-| `join` | | Takes charge of the treadmill, and returns a `session` and the `limits`. |
+| `join` | `nonce` | Takes charge of the treadmill, and returns a `session` and the `limits`. Draw the `nonce` afresh for each session that you want, from 1 to 2^53 − 1. |
 | `poll` | | Only returns the status. |
 | `speed` | `left`, `right`, optional `at_liftoff` | Ramps the belts at 0.5 m/s². With `"at_liftoff":true`, each belt jumps when its foot next lifts. |
 | `slope` | `slope` | Tilts the deck, by one degree a second. |

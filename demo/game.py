@@ -1,6 +1,7 @@
 #!/usr/bin/env python3
 """A small game: walk, stumble, split the belts, and draw each step. Usage: game.py [PORT]"""
 import json
+import secrets
 import socket
 import sys
 import time
@@ -20,12 +21,12 @@ server.settimeout(0.2)
 
 
 def ask(request):
-    """A request is safe to repeat, since the server carries out each seq once."""
+    """A request is safe to repeat, since the server carries out each seq or nonce once."""
     for _ in range(4):
         server.send(json.dumps(request).encode())
         try:
             reply = json.loads(server.recv(2048))
-            while reply.get("seq") != request.get("seq"):
+            while any(reply.get(name) != request.get(name) for name in ("seq", "nonce")):
                 reply = json.loads(server.recv(2048))
         except (socket.timeout, ConnectionRefusedError):
             continue
@@ -45,7 +46,7 @@ def draw(step, status):
     )
 
 
-session = ask({"type": "join"})["session"]
+session = ask({"type": "join", "nonce": 1 + secrets.randbelow(2**53 - 1)})["session"]
 seq = seen_step = steps_taken = 0
 print(f"step {'':61} length symmetry position  left right")
 while SCRIPT:

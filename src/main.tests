@@ -54,7 +54,9 @@ test "a shutdown is prompt" {
 
 fn ask(client: Str, datagram: Str) -> Reply { json.decode<Reply>(send(client, datagram)) }
 
-fn join(client: Str) -> Reply { ask(client, `{"type":"join"}`) }
+fn join(client: Str, nonce: Int = 7) -> Reply {
+  ask(client, "\{\"type\":\"join\",\"nonce\":{nonce}}")
+}
 
 fn new_session() -> Size { join("game").session else panic("no session") }
 
@@ -77,6 +79,19 @@ test "a game drives the belts, and its silence frees the treadmill" {
     expect join("rival").error == :busy
     wait(400ms)
     expect join("rival").session == session + 1
+  })
+}
+
+test "a join needs a nonce from 1 to 2^53 - 1, which comes back in its reply" {
+  with_server([], () => {
+    for field in ["", `,"nonce":0`, `,"nonce":1.5`, `,"nonce":9007199254740992`] {
+      reply = ask("rival", "\{\"type\":\"join\"{field}}")
+      expect reply.error == :malformed and reply.nonce is none
+    }
+
+    welcome = join("game", 9007199254740991)
+    expect welcome.session is not none and welcome.nonce == 9007199254740991
+    expect join("rival", 1) == Reply { nonce: 1, error: :busy }
   })
 }
 

@@ -8,13 +8,20 @@ import ./steps { Step }
 pub const max_request_size = 1024
 pub const steps_per_reply = 8  // so that a reply fits in one packet
 
+// The largest whole number that a game in JavaScript can read exactly.
+const max_exact = (1 << 53) - 1
+
+// A game draws one afresh for each session that it wants.
+pub type Nonce = Int where 1 <= it <= max_exact
+
+pub data JoinOrder { nonce: Nonce }
 pub data SpeedOrder { left: Int, right: Int, at_liftoff: Bool = false }
 pub data SlopeOrder { slope: Int }
 pub data ChallengeOrder { side: Side, change: Int, after_step: Size = 0 }
 
 pub type Command =
   | limits
-  | join
+  | join(JoinOrder)
   | poll
   | speed(SpeedOrder)
   | slope(SlopeOrder)
@@ -29,7 +36,7 @@ pub data Request is Json {
   seq: Size = 0,        // higher for each new request in a session
   seen_step: Size = 0,  // the reply has the steps after this one
 }
-  where command.value is :limits | :join or (session > 0 and seq > 0),
+  where command.value is :limits | :join(_) or (session > 0 and seq > 0),
     "needs a session and a seq, from 1 up"
 
 pub type Refusal =
@@ -76,6 +83,7 @@ pub data Status {
 // A reply has no "type", so it's never taken for a request.
 pub data Reply is Json {
   seq: Size? = none,
+  nonce: Nonce? = none,
   error: Refusal? = none,
   detail: Text? = none,
   session: Size? = none,

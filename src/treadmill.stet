@@ -6,7 +6,7 @@ import ./limits { Limits, top_speed }
 import ./motors { Demand, Motors, gentle }
 import ./plan { Plan }
 import ./promises { Tick }
-import ./protocol { Command, Refusal, Reply, Request, Status }
+import ./protocol { Command, Nonce, Refusal, Reply, Request, Status }
 import ./sides { Side }
 import ./ticks
 
@@ -171,7 +171,7 @@ spec fn is_news(game: Game?, caller: Str, request: Request) -> Bool {
     and holder.caller == caller
     and holder.session == request.session
     and holder.last_seq < request.seq
-    and request.command.value is not :limits | :join
+    and request.command.value is not :limits | :join(_)
 }
 
 spec fn is_held_by(game: Game?, caller: Str, session: Int, last_seq: Int) -> Bool {
@@ -184,7 +184,7 @@ spec fn is_held_by(game: Game?, caller: Str, session: Int, last_seq: Int) -> Boo
 pub fn Treadmill.handle(edit self, caller: Str, request: Request) -> Reply {
   spec command = request.command.value
   spec is_new = is_news(old @game, caller, request)
-  spec is_joining = command is :join and old @game is none and old @motors.is_at_rest()
+  spec is_joining = command is :join(_) and old @game is none and old @motors.is_at_rest()
 
   // Nothing else has any effect. So a repeated or late request, or a stranger's, can't even keep
   // the belts running.
@@ -223,7 +223,7 @@ pub fn Treadmill.handle(edit self, caller: Str, request: Request) -> Reply {
 
   // A stranger and a late request are told so, and a repeat gets the verdict that it got before.
   claim if is_new and @game is some(game) { game.last_refusal == result.error }
-  claim if not is_new and command is not :limits | :join {
+  claim if not is_new and command is not :limits | :join(_) {
     result.error
       == if @game is some(game) and game.caller == caller and game.session == request.session {
         if request.seq == game.last_seq { game.last_refusal } else { :stale }
@@ -234,7 +234,7 @@ pub fn Treadmill.handle(edit self, caller: Str, request: Request) -> Reply {
 
   // A game is told that it has joined just when it's in charge, and is told the real limits.
   claim if command is :limits { result.limits == @motors.limits }
-  claim if command is :join {
+  claim if command is :join(_) {
     if @game is some(game) and game.caller == caller {
       result.error is none and result.session == game.session and result.limits == @motors.limits
     } else {
@@ -243,11 +243,12 @@ pub fn Treadmill.handle(edit self, caller: Str, request: Request) -> Reply {
   }
 
   // A game can tell which request a reply is for.
-  claim if command is not :limits | :join { result.seq == request.seq }
+  claim if command is not :limits | :join(_) { result.seq == request.seq }
+  claim if command is :join(order) { result.nonce == order.nonce }
 
   // The game in charge gets a status, and nobody else does. It has no steps from before that game.
   claim (result.status is not none)
-    == (command is not :limits | :join
+    == (command is not :limits | :join(_)
       and old @game is some(game)
       and game.caller == caller
       and game.session == request.session
@@ -262,13 +263,13 @@ pub fn Treadmill.handle(edit self, caller: Str, request: Request) -> Reply {
 
   match request.command.value {
     :limits => Reply { limits: @motors.limits }
-    :join => @join(caller)
+    :join(order) => @join(caller, order.nonce)
     :poll | :speed(_) | :slope(_) | :challenge(_) | :leave => @obey(caller, request)
   }
 }
 
 // A game that joins again, as when the reply was lost, gets the session that it already has.
-fn Treadmill.join(edit self, caller: Str) -> Reply {
+fn Treadmill.join(edit self, caller: Str, nonce: Nonce) -> Reply {
   if @game is none and @motors.is_at_rest() {
     @sessions += 1
     @game = Game { caller, session: @sessions, steps_before: @gait.steps.count }
@@ -276,9 +277,9 @@ fn Treadmill.join(edit self, caller: Str) -> Reply {
   }
 
   if @game is some(game) and game.caller == caller {
-    Reply { session: game.session, limits: @motors.limits }
+    Reply { nonce, session: game.session, limits: @motors.limits }
   } else {
-    Reply { error: :busy }
+    Reply { nonce, error: :busy }
   }
 }
 
@@ -309,7 +310,7 @@ fn Game.carry_out(edit self, command: Command, limits: Limits) -> Refusal? {
       :speed(order) => @plan.set_speeds(order, limits)
       :slope(order) => @plan.set_slope(order, limits)
       :challenge(order) => @plan.add_challenge(@last_seq, order, limits)
-      :limits | :join | :poll | :leave => {}
+      :limits | :join(_) | :poll | :leave => {}
     }
   } catch refusal {
     return refusal

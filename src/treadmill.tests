@@ -1,7 +1,9 @@
 import format
 import random
 import ./limits { Speed }
-import ./protocol { ChallengeOrder, ChallengeReport, ChallengeState, SlopeOrder, SpeedOrder }
+import ./protocol {
+  ChallengeOrder, ChallengeReport, ChallengeState, JoinOrder, SlopeOrder, SpeedOrder,
+}
 import ./sides { Pair, both }
 import ./walker { Body }
 
@@ -12,11 +14,13 @@ fn request(command: Command, session: Size = 0, seq: Size = 0) -> Request {
   Request { command: format.Flat(command), session, seq }
 }
 
+fn join(nonce: Nonce) -> Request { request(:join(JoinOrder { nonce })) }
+
 fn speed(left: Int, right: Int) -> Command { :speed(SpeedOrder { left, right }) }
 
 fn new_lab(limits: Limits = Limits {}, setup: Setup = Setup {}) -> Lab {
   var machine = Treadmill.new(limits, setup)
-  expect machine.handle("game", request(:join)).session == 1
+  expect machine.handle("game", join(1)).session == 1
   Lab { machine }
 }
 
@@ -91,7 +95,7 @@ test "repeats and strangers don't keep the belts running" {
   for _ in 0..300 {
     _ = lab.machine.handle("game", request(:poll, 1, lab.seq))
     expect lab.machine.handle("rival", request(:poll, 1, lab.seq + 1)).error == :no_session
-    if lab.speeds() != (0, 0) { _ = lab.machine.handle("game", request(:join)) }
+    if lab.speeds() != (0, 0) { _ = lab.machine.handle("game", join(1)) }
     lab.wait(1)
   }
 
@@ -120,13 +124,13 @@ test "any new request keeps the session for another second, even one that's refu
 
 test "the next game may join once the belts are at rest" {
   var lab = walking_at(500, 500)
-  expect lab.machine.handle("game", request(:join)).session == 1
-  expect lab.machine.handle("rival", request(:join)).error == :busy
+  expect lab.machine.handle("game", join(1)).session == 1
+  expect lab.machine.handle("rival", join(1)).error == :busy
   expect lab.send(:leave).error is none
   lab.wait(99)
-  expect lab.machine.handle("game", request(:join)).error == :busy
+  expect lab.machine.handle("game", join(2)).error == :busy
   lab.wait(1)
-  expect lab.machine.handle("game", request(:join)).session == 2
+  expect lab.machine.handle("game", join(2)).session == 2
   expect lab.send(speed(500, 500)).error == :no_session
 }
 
@@ -176,7 +180,7 @@ test "step numbers carry on in the next game, which isn't shown the earlier step
   var lab = walking_at(800, 800)
   lab.wait(600)
   earlier = lab.machine.gait.steps.count
-  lab.session = lab.machine.handle("game", request(:join)).session else panic("not free")
+  lab.session = lab.machine.handle("game", join(2)).session else panic("not free")
   expect earlier > 0 and lab.status().steps.is_empty()
   _ = lab.send(speed(800, 800))
   lab.play(300)
@@ -530,7 +534,7 @@ fn check_rough_game(limits: Limits, setup: Setup, seconds: Int) -> Int {
     if quiet_until <= tick < seconds * 100 {
       command = if rng.chance(0.015) { any_command(edit rng, limits) } else { :poll }
       if lab.send(command).error == :no_session
-          and lab.machine.handle("game", request(:join)).session is some(session) {
+          and lab.machine.handle("game", join(lab.session + 1)).session is some(session) {
         lab.session = session
       }
     }

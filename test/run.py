@@ -27,7 +27,7 @@ def ask(client, **request):
                 datagram = client.recv(65536)
                 assert len(datagram) <= 1200, datagram
                 reply = json.loads(datagram)
-                if reply.get("seq") == request.get("seq"):
+                if all(reply.get(name) == request.get(name) for name in ("seq", "nonce")):
                     return reply
         except socket.timeout:
             pass
@@ -41,7 +41,7 @@ def flood(session, until):
         b"[" * 1024,
         b'{"type":"poll","x":' + b"[" * 500 + b"]" * 500 + b"}",
         b'{"type":"speed","session":%d,"seq":72057594037927936,"left":0,"right":0}' % session,
-        b'{"type":"join"}',
+        b'{"type":"join","nonce":1}',
     ]
     while time.monotonic() < until:
         for datagram in junk:
@@ -51,7 +51,7 @@ def flood(session, until):
 
 def check_walk():
     game, steps = connect(), []
-    session = ask(game, type="join")["session"]
+    session = ask(game, type="join", nonce=1)["session"]
     assert "error" not in ask(game, type="speed", session=session, seq=1, left=800, right=800)
     assert "error" not in ask(
         game, type="challenge", session=session, seq=2, side="left", change=300, after_step=4
@@ -82,7 +82,7 @@ def check_walk():
 def check_stall(server, last_session):
     """A request that waits in the socket while the server is frozen doesn't hide that silence."""
     game = connect()
-    session = ask(game, type="join")["session"]
+    session = ask(game, type="join", nonce=2)["session"]
     assert session == last_session + 1
     server.send_signal(signal.SIGSTOP)
     time.sleep(1.2)
