@@ -1,6 +1,6 @@
 // These tests run the real main on a simulated network and clock.
 import json
-import server/scenarios { checkpoint, send_sigterm, udp_connect_to, wait, write_bytes }
+import server/scenarios { checkpoint, kill, send_sigterm, udp_connect_to, wait, write_bytes }
 import ./protocol { Refusal, Reply, Status }
 
 with scenarios
@@ -58,7 +58,7 @@ fn join(client: Str, nonce: Int = 7) -> Reply {
   ask(client, "\{\"type\":\"join\",\"nonce\":{nonce}}")
 }
 
-fn new_session() -> Size { join("game").session else panic("no session") }
+fn new_session(nonce: Int = 7) -> Size { join("game", nonce).session else panic("no session") }
 
 // Sends a request in a session. `fields` are the rest of its JSON.
 fn order(session: Int, seq: Int, fields: Str, client: Str = "game") -> Reply {
@@ -97,6 +97,64 @@ test "a join needs a nonce from 1 to 2^53 - 1, which comes back in its reply" {
 
 // This reads the clock itself, since a checkpoint takes 50 ms.
 fn wait_until(time: MonotonicTime) { wait(time - Clock.monotonic()) }
+
+// Returns the belts' speeds from a poll with this seq.
+fn speeds(session: Int, seq: Int) -> (Speed, Speed) {
+  status = order(session, seq, `"type":"poll"`).status else panic("no status")
+  (status.left, status.right)
+}
+
+test "a game that restarts on the same socket waits for its old session to end" {
+  with_server([], () => {
+    first = new_session()
+    sent = Clock.monotonic()
+    expect order(first, 1, `"type":"speed","left":400,"right":400`).error is none
+
+    // It takes a second of silence, and 0.8 s to slow down.
+    for elapsed in 500..1800 by 100 {
+      wait_until(sent + elapsed * 1ms)
+      expect join("game", 8) == Reply { nonce: 8, error: :busy }
+    }
+
+    wait_until(sent + 1800ms)
+    second = new_session(nonce: 8)
+    expect second != first
+    reply = order(second, 1, `"type":"speed","left":300,"right":300`)
+    expect reply.error is none and reply.status?.left == 0 and reply.status?.right == 0
+    wait(700ms)
+    expect speeds(second, 2) == (300, 300)
+  })
+}
+
+test "a repeated join gets its session while that runs, and never another" {
+  with_server([], () => {
+    welcome = join("game", 7)
+    expect welcome.nonce == 7 and join("game", 7) == welcome
+    session = welcome.session else panic("no session")
+    expect order(session, 1, `"type":"leave"`).error is none
+    expect join("game", 7) == Reply { nonce: 7, error: :no_session }
+    expect join("rival", 7).session is not none
+    expect join("game", 7) == Reply { nonce: 7, error: :no_session }
+  })
+}
+
+// The flags stay the same, and so do the port and the seed.
+fn restart_server() {
+  kill()
+  scenarios.start([])
+}
+
+test "a request from before the server's restart isn't carried out" {
+  with_server(["--seed", "5"], () => {
+    first = new_session(nonce: 7)
+    restart_server()
+    second = new_session(nonce: 8)
+    expect order(first, 40, `"type":"speed","left":1500,"right":1500`).error == :no_session
+    expect second != first
+    wait(500ms)
+    expect speeds(second, 1) == (0, 0)
+  })
+}
 
 test "a request is judged by when it arrives, so a late one can't hide the silence before it" {
   (silence, refusal): (Duration, Refusal?) = each((990ms, none), (1s, :no_session))
