@@ -1,5 +1,6 @@
 // These tests run the real main on a simulated network and clock.
 import json
+import random
 import server/scenarios { checkpoint, kill, send_sigterm, udp_connect_to, wait, write_bytes }
 import ./protocol { Refusal, Reply, Status }
 
@@ -302,5 +303,104 @@ test "a status has the speeds, the walker, the unseen steps and the challenge" {
         + `"feet_down":["right"],"last_step":5,`
         + `"steps":[{"number":5,"side":"right","time":3510,"length":542,"symmetry":16}],`
         + `"challenge":{"seq":2,"state":"running","step":5}}}`
+  })
+}
+
+// What the games have sent, any of which the network may deliver again. An order names its session
+// by its place among all that were granted, so the model doesn't rely on the server's numbers.
+data SentJoin { client: Text, nonce: Int }
+data SentOrder { grant: Size, seq: Int, wish: Wish }
+type Sent = join(SentJoin) | order(SentOrder)
+
+table Wish | fields: Str {
+  walk     | `"type":"speed","left":400,"right":400`
+  stop     | `"type":"speed","left":0,"right":0`
+  leave    | `"type":"leave"`
+}
+
+data Grant { client: Text, session: Size }
+
+// A plain model of one run of the server.
+type Model {
+  joins: List<SentJoin> = [],  // those that began a session
+  is_held: Bool = false,       // by the last of them
+  last_seq: Int = 0,
+  silence: Duration = 0ms,
+  speed: Int = 0,
+  goal: Int = 0,
+}
+
+// Lets 100 ms pass, which is as long as one exchange takes.
+fn Model.advance(edit self) {
+  goal = if @is_held { @goal } else { 0 }
+  @speed = goal.clamp(@speed - 50, @speed + 50)
+  @silence += 100ms
+  if @silence >= 1s { @is_held = false }
+}
+
+fn Model.check_join(edit self, sent: SentJoin, edit grants: List<Grant>) {
+  reply = join(sent.client, sent.nonce)
+  nonce = sent.nonce
+  if @is_held and @joins.last() == sent {
+    expect reply == Reply { nonce, session: grants.last()?.session, limits: Limits {} }
+  } else if @joins.has(sent) {
+    expect reply == Reply { nonce, error: :no_session }
+  } else if @is_held or @speed > 0 {
+    expect reply == Reply { nonce, error: :busy }
+  } else {
+    session = reply.session else panic("a free treadmill wasn't granted")
+    expect 1 <= session < 1 << 53 and grants.all(grant => grant.session != session)
+    grants.push(Grant { client: sent.client, session })
+    self = Model { joins: @joins + [sent], is_held: true }
+  }
+}
+
+fn Model.check_order(edit self, sent: SentOrder, grants: [Grant]) {
+  grant = grants[sent.grant]
+  reply = order(grant.session, sent.seq, sent.wish.fields, grant.client)
+  if not @is_held or sent.grant != grants.size - 1 {
+    expect reply.error == :no_session
+  } else if sent.seq < @last_seq {
+    expect reply.error == :stale
+  } else {
+    expect reply.error is none and reply.status?.left == @speed and reply.status?.right == @speed
+    if sent.seq == @last_seq { return }
+    @last_seq = sent.seq
+    @silence = 0ms
+    @goal = if sent.wish is :walk { 400 } else { 0 }
+    @is_held = sent.wish is not :leave
+  }
+}
+
+fn any_datagram(edit rng: random.Rng, history: [Sent], grants: [Grant], last_seq: Int) -> Sent {
+  if grants.is_empty() or rng.chance(0.3) {
+    :join(SentJoin { client: ["game", "rival"][rng.below(2)], nonce: 1 + rng.below(4) })
+  } else if rng.chance(0.5) {
+    history[rng.below(history.size)]
+  } else {
+    :order(SentOrder { grant: grants.size - 1, seq: last_seq + 1, wish: Wish.all[rng.below(3)] })
+  }
+}
+
+test "sessions stay apart, whatever restarts and whatever the network repeats" (seed: Int) {
+  with_server([], () => {
+    var rng = random.new(seed), model = Model {}, grants = List<Grant>(), history = List<Sent>()
+    for _ in 0..80 {
+      if rng.chance(0.03) {
+        restart_server()
+        model = Model {}
+      }
+
+      sent = any_datagram(edit rng, history, grants, model.last_seq)
+      match sent {
+        :join(request) => model.check_join(request, edit grants)
+        :order(request) => model.check_order(request, grants)
+      }
+
+      history.push(sent)
+      pauses = if rng.chance(0.2) { rng.below(15) } else { 0 }
+      wait(pauses * 100ms)
+      for _ in 0..=pauses { model.advance() }
+    }
   })
 }
