@@ -20,6 +20,8 @@
 6. A challenge is brief: it lasts for one footfall.
 7. Unless my game asked for a change at liftoff, no jump is larger than its challenge's `change`, plus one tick's ramp of 5 mm/s.
 8. A challenge never makes a belt jump under a foot, or break the therapist's limits.
+9. If I'm told that I've joined with a fresh `nonce`, the belts are at rest and nothing is scheduled.
+10. A refused `join` or a malformed request changes nothing.
 
 ## Other rules
 - The therapist's limits are set only at startup, and no message changes them.
@@ -37,7 +39,7 @@
 - When a session ends, the deck also returns to level.
 - Any new `seq` keeps a session alive, even if its request is over a limit. A repeat, a malformed request, `limits` and `join` don't.
 - A repeat of the latest `seq` gets the same verdict as before, with a fresh status. A repeated `leave` gets `no_session`.
-- A game that joins again from the same socket gets the session that it already has, and its `seq` carries on.
+- The 1,000 sessions whose `join`s are remembered include the one that's running.
 - Step numbers carry on from game to game, and a game sees only the steps since it joined. The latest 1,000 are kept.
 - A step has no `symmetry` if either step's length isn't positive, or if the step before it was by the same foot or over two seconds earlier.
 - A step's `time` is when it was detected, which is a few ticks after the heel touched. Times count from the server's start.

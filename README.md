@@ -27,6 +27,10 @@ A request is one JSON object in a datagram of at most 1,024 bytes, and gets one 
 | `challenge` | `side`, `change`, optional `after_step` | Adds `change` to that belt's speed when its foot next lifts, and takes off what it added when it lifts again. Ramps carry on meanwhile, so the belt stays `change` away from the speed that it would have had, as far as the limits allow. With `after_step`, it first waits for the step with that number. |
 | `leave` | | Ends the session, which brings the belts to rest. |
 
+If a `join`'s reply is lost, send the same `join` again. From the same socket it gets the same session while that runs, and `no_session` once it has ended. A `join` with a fresh `nonce` is told `busy` until the treadmill is free, even from the socket that's in charge, and may be sent again. So a new session always begins with the belts at rest and nothing scheduled.
+
+The server remembers the `join`s of its latest 1,000 sessions. **It can't recognize one from an older session, or from before its own restart,** and treats that as new.
+
 After joining, send every request from the same socket, with the `session`, and a `seq` that starts at 1 and goes up. If a reply is lost, it's safe to send the same request again. **Send a new one several times a second.** A second of silence ends the session, and the belts slow to rest. That's counted in 10 ms ticks, so just over 990 ms can be enough.
 
 Each of those requests is answered with the status. It has up to eight steps, starting after the one that you name in `seen_step`, so a lost reply loses no steps.
@@ -47,7 +51,7 @@ A reply has its request's `seq`, unless it's to `limits`, `join` or a malformed 
 | `error` | Why |
 |-|-|
 | `malformed` | A field is missing, unknown or of the wrong type. `detail` says more. |
-| `busy` | Another game is in charge, or the belts are still slowing after the last one. |
+| `busy` | Another session is running, or the belts are still slowing after the last one. |
 | `no_session` | The session has ended, or isn't yours. |
 | `stale` | A higher `seq` has already arrived. |
 | `over_speed_limit`, `over_split_limit`, `over_jolt_limit`, `over_slope_limit` | The therapist doesn't allow it. |
@@ -101,7 +105,8 @@ The proofs begin once a request has been decoded, and end before its reply is en
 | In src/ | |
 |-|-|
 | main, protocol | The socket, the clock and the messages |
-| treadmill | Sessions, and what happens in a tick |
+| treadmill | The game in charge, and what happens in a tick |
+| sessions | Session numbers, and the `join`s that are remembered |
 | plan, challenge | What the game wants, and when in the stride |
 | promises | What the claims say that the belts do in a tick |
 | limits, motors | The only code that moves the belts, and what it keeps to |

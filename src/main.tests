@@ -330,7 +330,7 @@ type Model {
   goal: Int = 0,
 }
 
-// Lets 100 ms pass, which is as long as one exchange takes.
+// Lets 100 ms pass.
 fn Model.advance(edit self) {
   goal = if @is_held { @goal } else { 0 }
   @speed = goal.clamp(@speed - 50, @speed + 50)
@@ -392,15 +392,16 @@ test "sessions stay apart, whatever restarts and whatever the network repeats" (
       }
 
       sent = any_datagram(edit rng, history, grants, model.last_seq)
+      sent_at = Clock.monotonic()
       match sent {
         :join(request) => model.check_join(request, edit grants)
         :order(request) => model.check_order(request, grants)
       }
 
       history.push(sent)
-      pauses = if rng.chance(0.2) { rng.below(15) } else { 0 }
-      wait(pauses * 100ms)
-      for _ in 0..=pauses { model.advance() }
+      pauses = if rng.chance(0.2) { 1 + rng.below(15) } else { 1 }
+      wait_until(sent_at + pauses * 100ms)
+      for _ in 0..pauses { model.advance() }
     }
   })
 }

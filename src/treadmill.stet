@@ -7,6 +7,7 @@ import ./motors { Demand, Motors, gentle }
 import ./plan { Plan }
 import ./promises { Tick }
 import ./protocol { Command, Nonce, Refusal, Reply, Request, Status }
+import ./sessions { SessionLog }
 import ./sides { Side }
 import ./ticks
 
@@ -21,6 +22,7 @@ claim contact.liftoff_ticks == 8 and contact.empty == 30
 
 type Game {
   caller: Text,
+  nonce: Nonce,
   session: Size,
   steps_before: Size,  // these were taken in other games
   last_seq: Size = 0,
@@ -33,7 +35,7 @@ pub type Treadmill {
   deck: Deck,
   gait: Gait = Gait.new(),
   game: Game? = none,
-  sessions: Size = 0,
+  sessions: SessionLog = SessionLog.new(),
   pub readonly time: Size = 0,  // in ms since the start
   silence: Size = 0,            // the ticks since a game joined or sent a new request
 }
@@ -181,10 +183,17 @@ spec fn is_held_by(game: Game?, caller: Str, session: Int, last_seq: Int) -> Boo
     and holder.last_seq == last_seq
 }
 
+spec fn was_begun_by(game: Game?, caller: Str, nonce: Int) -> Bool {
+  game is some(holder) and holder.caller == caller and holder.nonce == nonce
+}
+
 pub fn Treadmill.handle(edit self, caller: Str, request: Request) -> Reply {
   spec command = request.command.value
   spec is_new = is_news(old @game, caller, request)
-  spec is_joining = command is :join(_) and old @game is none and old @motors.is_at_rest()
+  spec is_joining = command is :join(order)
+    and not (old @sessions).remembers(caller, order.nonce)
+    and old @game is none
+    and old @motors.is_at_rest()
 
   // Nothing else has any effect. So a repeated or late request, or a stranger's, can't even keep
   // the belts running.
@@ -200,10 +209,15 @@ pub fn Treadmill.handle(edit self, caller: Str, request: Request) -> Reply {
     }
   }
 
-  // A session's number is never used again, so an earlier game's requests stay dead.
-  claim @sessions == old @sessions + if is_joining { 1 } else { 0 }
-  claim if is_joining {
-    is_held_by(@game, caller, @sessions, 0) and result.session == @sessions
+  // A session's number is never used again, and its join is remembered, so an earlier game's
+  // requests stay dead.
+  claim if is_joining and command is :join(order) {
+    @sessions.has_added(old @sessions, caller, order.nonce)
+      and was_begun_by(@game, caller, order.nonce)
+      and is_held_by(@game, caller, @sessions.last_number, 0)
+      and result.session == @sessions.last_number
+  } else {
+    @sessions == old @sessions and (@game is none or @game?.nonce == old @game?.nonce)
   }
 
   // A game starts with nothing scheduled. Its request is carried out if it fits, and otherwise it's
@@ -232,13 +246,25 @@ pub fn Treadmill.handle(edit self, caller: Str, request: Request) -> Reply {
       }
   }
 
-  // A game is told that it has joined just when it's in charge, and is told the real limits.
+  // A game is told that it has joined just when that join began the running session, and is told
+  // the real limits.
   claim if command is :limits { result.limits == @motors.limits }
-  claim if command is :join(_) {
-    if @game is some(game) and game.caller == caller {
-      result.error is none and result.session == game.session and result.limits == @motors.limits
+  claim if command is :join(order) {
+    if was_begun_by(@game, caller, order.nonce) {
+      result.error is none and result.session == @game?.session and result.limits == @motors.limits
     } else {
-      result.error == :busy and result.session is none
+      result.session is none
+        and result.error
+          == if @sessions.remembers(caller, order.nonce) { :no_session } else { :busy }
+    }
+  }
+
+  // No game inherits another's belts or plans, and a refused join changes nothing.
+  claim if command is :join(order) and not was_begun_by(old @game, caller, order.nonce) {
+    if result.error is none {
+      @motors.is_at_rest() and @game is some(game) and game.plan.asks_for_nothing()
+    } else {
+      identical(self, old self)
     }
   }
 
@@ -268,19 +294,19 @@ pub fn Treadmill.handle(edit self, caller: Str, request: Request) -> Reply {
   }
 }
 
-// A game that joins again, as when the reply was lost, gets the session that it already has.
+// A join that's repeated, as when its reply was lost, gets its session for as long as that runs.
 fn Treadmill.join(edit self, caller: Str, nonce: Nonce) -> Reply {
-  if @game is none and @motors.is_at_rest() {
-    @sessions += 1
-    @game = Game { caller, session: @sessions, steps_before: @gait.steps.count }
-    @silence = 0
+  if @game is some(game) and game.caller == caller and game.nonce == nonce {
+    return Reply { nonce, session: game.session, limits: @motors.limits }
   }
 
-  if @game is some(game) and game.caller == caller {
-    Reply { nonce, session: game.session, limits: @motors.limits }
-  } else {
-    Reply { nonce, error: :busy }
-  }
+  if @sessions.remembers(caller, nonce) { return Reply { nonce, error: :no_session } }
+  if @game is not none or not @motors.is_at_rest() { return Reply { nonce, error: :busy } }
+
+  session = @sessions.begin(caller, nonce)
+  @game = Game { caller, nonce, session, steps_before: @gait.steps.count }
+  @silence = 0
+  Reply { nonce, session, limits: @motors.limits }
 }
 
 fn Treadmill.obey(edit self, caller: Str, request: Request) -> Reply {

@@ -95,7 +95,8 @@ test "repeats and strangers don't keep the belts running" {
   for _ in 0..300 {
     _ = lab.machine.handle("game", request(:poll, 1, lab.seq))
     expect lab.machine.handle("rival", request(:poll, 1, lab.seq + 1)).error == :no_session
-    if lab.speeds() != (0, 0) { _ = lab.machine.handle("game", join(1)) }
+    _ = lab.machine.handle("game", join(1))
+    if lab.speeds() != (0, 0) { expect lab.machine.handle("game", join(2)).error == :busy }
     lab.wait(1)
   }
 
@@ -132,6 +133,22 @@ test "the next game may join once the belts are at rest" {
   lab.wait(1)
   expect lab.machine.handle("game", join(2)).session == 2
   expect lab.send(speed(500, 500)).error == :no_session
+}
+
+test "the joins of the latest 1,000 sessions are remembered, and an older one is taken as new" {
+  var machine = Treadmill.new(Limits {}, Setup {})
+  for nonce in 1..=1001 {
+    session = machine.handle("game", join(nonce)).session else panic("not free")
+    expect machine.handle("rival", join(nonce)).error == :busy  // This takes up no room.
+    expect machine.handle("game", request(:leave, session, 1)).error is none
+  }
+
+  for nonce in 2..=1001 {
+    expect machine.handle("game", join(nonce)).error == :no_session
+  }
+
+  expect machine.handle("game", join(1)).session == 1002
+  expect machine.handle("game", request(speed(500, 500), 1, 2)).error == :no_session
 }
 
 fn Lab.status(edit self, seen_step: Size = 0) -> Status {
