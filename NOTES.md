@@ -3,10 +3,6 @@
 ## Open questions about the spec
 - **Which belt gives way when a request during a challenge would break the split?** Here it's the faster one, as at any other time. So a challenge that slows its belt keeps its full size, and the other belt's ramp waits for it. The alternative is to shrink the challenge, and let that ramp finish.
 - **Should a belt give way to a speed that the game has already replaced?** After a stop and then at once 1500 on both `at_liftoff`, the first belt to lift doesn't jump up, since the other is still heading for 0. It slows gently until the other foot lifts, and then ramps. The alternative is to judge the split by the belts' real speeds, and let it jump.
-- **Should `join` be made safe against restarts and repeats?** Three cases fall short of rule 5 or could mislead a game. The cure for all three changes the protocol: a number of the game's own in `join`, and session numbers that are random.
-  - A game that restarts on the same port within a second gets its old session, with the belts still running. Its requests from `seq` 1 are `stale`, and one that equals the old `seq` is taken for a repeat, so it can seem accepted though it wasn't carried out.
-  - A late copy of a `join` starts a new session if the treadmill is free, which keeps other games out for a second.
-  - After the server restarts, sessions count from 1 again. If the same socket rejoins, a late request from its old session 1 is carried out.
 - **Should a `malformed` reply have the request's `seq`, where that can be read?** It has none, so a game that matches replies by `seq`, as demo/game.py does, sees no answer to a speed such as 800.5.
 - **Should a game be able to withdraw a challenge without stopping?** One whose `after_step` is far off waits for as long as that takes, and every other is refused meanwhile.
 - **How exact do step lengths have to be?** In random games the worst error was 19 mm with the default flags. With `--mass 30 --noise 30` it was 52 mm, and 132 mm with the widest limits too. The allowance for the time that a strike takes to detect is fixed, and it could be measured instead.
@@ -22,6 +18,7 @@
 8. A challenge never makes a belt jump under a foot, or break the therapist's limits.
 9. If I'm told that I've joined with a fresh `nonce`, the belts are at rest and nothing is scheduled.
 10. A refused `join` or a malformed request changes nothing.
+11. A request that was sent for one session is never carried out in another, even after my game or the server restarts.
 
 ## Other rules
 - The therapist's limits are set only at startup, and no message changes them.
@@ -46,4 +43,4 @@
 - The walker steps whenever either belt moves, and stands on both feet otherwise.
 - A datagram that's too long, repeats a field's name, or isn't a JSON object with a `type` in text, gets no reply.
 - If a flag is given twice, the last one counts, even if it's the wider limit.
-- Nothing is saved, so a restart numbers steps and sessions from 1 again. A shutdown doesn't wait for the simulated belts to stop.
+- Nothing is saved, so a restart numbers steps from 1 again. A shutdown doesn't wait for the simulated belts to stop.

@@ -27,6 +27,13 @@ A request is one JSON object in a datagram of at most 1,024 bytes, and gets one 
 | `challenge` | `side`, `change`, optional `after_step` | Adds `change` to that belt's speed when its foot next lifts, and takes off what it added when it lifts again. Ramps carry on meanwhile, so the belt stays `change` away from the speed that it would have had, as far as the limits allow. With `after_step`, it first waits for the step with that number. |
 | `leave` | | Ends the session, which brings the belts to rest. |
 
+A game begins by joining. Session numbers are below 2^53, and start from a random one in each run of the server, whatever the `--seed`.
+
+    {"type":"join","nonce":5772156649015328}
+
+    {"nonce":5772156649015328,"session":2718281828459045,
+     "limits":{"max_speed":1500,"max_split":700,"max_jolt":500,"max_uphill":600,"max_downhill":300}}
+
 If a `join`'s reply is lost, send the same `join` again. From the same socket it gets the same session while that runs, and `no_session` once it has ended. A `join` with a fresh `nonce` is told `busy` until the treadmill is free, even from the socket that's in charge, and may be sent again. So a new session always begins with the belts at rest and nothing scheduled.
 
 The server remembers the `join`s of its latest 1,000 sessions. **It can't recognize one from an older session, or from before its own restart,** and treats that as new.
@@ -35,7 +42,7 @@ After joining, send every request from the same socket, with the `session`, and 
 
 Each of those requests is answered with the status. It has up to eight steps, starting after the one that you name in `seen_step`, so a lost reply loses no steps.
 
-    {"type":"poll","session":1,"seq":11,"seen_step":4}
+    {"type":"poll","session":2718281828459045,"seq":11,"seen_step":4}
 
     {"seq":11,"status":{"time":4090,"left":800,"right":1200,"slope":0,"position":-132,
      "feet_down":["right"],"last_step":5,

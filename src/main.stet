@@ -6,6 +6,7 @@
 must only panic explicitly
 
 import cli
+import clock { random_id }
 import io
 import net
 import serving
@@ -14,6 +15,7 @@ import ./deck { Setup }
 import ./limits { Jolt, Limits, Speed, Tilt }
 import ./plate { Noise }
 import ./protocol
+import ./sessions
 import ./ticks
 import ./treadmill { Treadmill }
 import ./walker { Body, Kilograms, Limp }
@@ -43,7 +45,7 @@ data Options is cli.Cli {
 
 // There's only ever one treadmill, and it has the limits that the therapist gave. Nothing can
 // change a treadmill's limits, so those hold for the whole run.
-claim before Treadmill.new(given, _) {
+claim before Treadmill.new(given, _, _) {
   not Treadmill.new called and any cli.read<Options>(_, _, _, _, _) returned options {
     given.max_speed == options.max_speed
       and given.max_split == options.max_split
@@ -52,6 +54,9 @@ claim before Treadmill.new(given, _) {
       and given.max_downhill == options.max_downhill
   }
 }
+
+// Its session numbers start from the system's own randomness, whatever the seed.
+claim before Treadmill.new(_, _, origin) { last random_id(1 << 52) returned origin }
 
 fn Options.setup(self) -> Setup {
   Setup { body: Body { mass: @mass, limp: @limp }, noise: @noise, seed: @seed }
@@ -120,7 +125,7 @@ fn main() -> u8 {
   socket = net.listen_udp(host, options.port) catch e { return io.report(1, "treadmill: {e}") }
   bound_port = LocalPort.of_socket(socket) else panic("a listening UDP socket has a port")
   Console.line("listening on 127.0.0.1:{bound_port}")
-  var machine = Treadmill.new(options.limits(), options.setup())
+  var machine = Treadmill.new(options.limits(), options.setup(), random_id(sessions.origins))
   started = Clock.monotonic()
   was_told_to_stop = tasks.cancel_when(
     () => serve(socket, started, edit machine),

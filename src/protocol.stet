@@ -9,7 +9,7 @@ pub const max_request_size = 1024
 pub const steps_per_reply = 8  // so that a reply fits in one packet
 
 // The largest whole number that a game in JavaScript can read exactly.
-const max_exact = (1 << 53) - 1
+pub const max_exact = (1 << 53) - 1
 
 // A game draws one afresh for each session that it wants.
 pub type Nonce = Int where 1 <= it <= max_exact

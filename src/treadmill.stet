@@ -7,7 +7,7 @@ import ./motors { Demand, Motors, gentle }
 import ./plan { Plan }
 import ./promises { Tick }
 import ./protocol { Command, Nonce, Refusal, Reply, Request, Status }
-import ./sessions { SessionLog }
+import ./sessions { Origin, SessionLog }
 import ./sides { Side }
 import ./ticks
 
@@ -35,7 +35,7 @@ pub type Treadmill {
   deck: Deck,
   gait: Gait = Gait.new(),
   game: Game? = none,
-  sessions: SessionLog = SessionLog.new(),
+  sessions: SessionLog,
   pub readonly time: Size = 0,  // in ms since the start
   silence: Size = 0,            // the ticks since a game joined or sent a new request
 }
@@ -57,10 +57,12 @@ pub type Treadmill {
     @time == old @time and @motors == old @motors and identical(@gait, old @gait)
   }
 
-pub fn Treadmill.new(limits: Limits, setup: Setup) -> Treadmill {
+pub fn Treadmill.new(limits: Limits, setup: Setup, origin: Origin) -> Treadmill {
   claim result.motors.limits == limits and result.time == 0
+  claim result.game is none and result.sessions.joins.is_empty()
+  claim result.sessions.last_number == origin
 
-  Treadmill { motors: Motors.new(limits), deck: Deck.new(setup) }
+  Treadmill { motors: Motors.new(limits), deck: Deck.new(setup), sessions: SessionLog.new(origin) }
 }
 
 pub fn Treadmill.tick(edit self) {

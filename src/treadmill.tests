@@ -19,7 +19,7 @@ fn join(nonce: Nonce) -> Request { request(:join(JoinOrder { nonce })) }
 fn speed(left: Int, right: Int) -> Command { :speed(SpeedOrder { left, right }) }
 
 fn new_lab(limits: Limits = Limits {}, setup: Setup = Setup {}) -> Lab {
-  var machine = Treadmill.new(limits, setup)
+  var machine = Treadmill.new(limits, setup, origin: 0)
   expect machine.handle("game", join(1)).session == 1
   Lab { machine }
 }
@@ -136,7 +136,7 @@ test "the next game may join once the belts are at rest" {
 }
 
 test "the joins of the latest 1,000 sessions are remembered, and an older one is taken as new" {
-  var machine = Treadmill.new(Limits {}, Setup {})
+  var machine = Treadmill.new(Limits {}, Setup {}, origin: 0)
   for nonce in 1..=1001 {
     session = machine.handle("game", join(nonce)).session else panic("not free")
     expect machine.handle("rival", join(nonce)).error == :busy  // This takes up no room.

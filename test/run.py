@@ -104,8 +104,27 @@ def check_any_port():
         server.wait()
 
 
+def check_restart():
+    """The same port and seed give other session numbers, so an earlier run's requests stay dead."""
+    game, earlier = connect(), []
+    for nonce in (7, 8, 9):
+        server = subprocess.Popen([PROGRAM, "--port", str(PORT)], stdout=subprocess.PIPE)
+        try:
+            assert server.stdout.readline().startswith(b"listening")
+            session = ask(game, type="join", nonce=nonce)["session"]
+            assert 1 <= session < 2**53
+            for old in earlier:
+                reply = ask(game, type="speed", session=old, seq=40, left=1500, right=1500)
+                assert reply == {"seq": 40, "error": "no_session"}, reply
+            earlier.append(session)
+        finally:
+            server.kill()
+            server.wait()
+
+
 assert subprocess.run([PROGRAM, "--max-speed", "2001"], capture_output=True).returncode == 2
 check_any_port()
+check_restart()
 
 server = subprocess.Popen([PROGRAM, "--port", str(PORT)], stdout=subprocess.PIPE)
 try:
