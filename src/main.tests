@@ -405,3 +405,34 @@ test "sessions stay apart, whatever restarts and whatever the network repeats" (
     }
   })
 }
+
+test "a malformed request is answered with its seq, which it doesn't use up" {
+  with_server([], () => {
+    session = new_session()
+    reply = order(session, 5, `"type":"speed","left":800.5,"right":800`)
+    expect reply.error == :malformed and reply.seq == 5
+    expect order(session, 5, `"type":"speed","left":800,"right":800`).error is none
+    status = keep_polling(session, 6, 9)
+    expect status.left == 800 and status.right == 800
+  })
+}
+
+test "an unknown field is named, and malformed requests don't keep a session alive" {
+  with_server([], () => {
+    joined = Clock.monotonic()
+    session = new_session()
+    for elapsed in [300ms, 600ms, 900ms] {
+      wait_until(joined + elapsed)
+      reply = order(session, 6, `"type":"poll","speeed":1`)
+      expect reply.detail is some(detail) and detail.contains("speeed")
+      expect reply.error == :malformed and reply.seq == 6
+      for seq in ["-1", `"six"`] {
+        unnumbered = ask("game", "\{\"type\":\"poll\",\"session\":{session},\"seq\":{seq}}")
+        expect unnumbered.error == :malformed and unnumbered.seq is none
+      }
+    }
+
+    wait_until(joined + 1s)
+    expect order(session, 6, `"type":"poll"`).error == :no_session
+  })
+}
