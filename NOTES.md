@@ -3,7 +3,6 @@
 ## Open questions about the spec
 - **Which belt gives way when a request during a challenge would break the split?** Here it's the faster one, as at any other time. So a challenge that slows its belt keeps its full size, and the other belt's ramp waits for it. The alternative is to shrink the challenge, and let that ramp finish.
 - **Should a belt give way to a speed that the game has already replaced?** After a stop and then at once 1500 on both `at_liftoff`, the first belt to lift doesn't jump up, since the other is still heading for 0. It slows gently until the other foot lifts, and then ramps. The alternative is to judge the split by the belts' real speeds, and let it jump.
-- **Should a `malformed` reply have the request's `seq`, where that can be read?** It has none, so a game that matches replies by `seq`, as demo/game.py does, sees no answer to a speed such as 800.5.
 - **Should a game be able to withdraw a challenge without stopping?** One whose `after_step` is far off waits for as long as that takes, and every other is refused meanwhile.
 - **How exact do step lengths have to be?** In random games the worst error was 19 mm with the default flags. With `--mass 30 --noise 30` it was 52 mm, and 132 mm with the widest limits too. The allowance for the time that a strike takes to detect is fixed, and it could be measured instead.
 
@@ -41,6 +40,8 @@
 - A step has no `symmetry` if either step's length isn't positive, or if the step before it was by the same foot or over two seconds earlier.
 - A step's `time` is when it was detected, which is a few ticks after the heel touched. Times count from the server's start.
 - The walker steps whenever either belt moves, and stands on both feet otherwise.
+- A valid `seq` is from 1 to 2^56, written with no point or exponent.
+- If a request has several faults, its `detail` names one. An unknown name is cut off after 100 bytes.
 - A datagram that's too long, repeats a field's name, or isn't a JSON object with a `type` in text, gets no reply.
 - If a flag is given twice, the last one counts, even if it's the wider limit.
 - Nothing is saved, so a restart numbers steps from 1 again. A shutdown doesn't wait for the simulated belts to stop.

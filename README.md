@@ -53,11 +53,11 @@ Each of those requests is answered with the status. It has up to eight steps, st
 - A step's `length` is how far it landed ahead of the other foot. Its `symmetry` compares it with the step before, as 1000 × (left − right) / (left + right), so 0 is even.
 - `challenge` is the session's latest. Its `state` is `waiting`, `running`, `done`, `canceled` or `over_limits`, and `step` is the step that landed on the changed belt.
 
-A reply has its request's `seq`, unless it's to `limits`, `join` or a malformed request. A refused request has an `error` in its reply:
+A reply has its request's `seq`, unless it's to `limits` or `join`. A reply to `join` has its `nonce`. A `malformed` reply has any request's `seq` and a `join`'s `nonce`, where those are valid. A refused request has an `error` in its reply:
 
 | `error` | Why |
 |-|-|
-| `malformed` | A field is missing, unknown or of the wrong type. `detail` says more. |
+| `malformed` | A field is missing, unknown or of the wrong type. `detail` says which. The request changes nothing, and its `seq` can be used again. |
 | `busy` | Another session is running, or the belts are still slowing after the last one. |
 | `no_session` | The session has ended, or isn't yours. |
 | `stale` | A higher `seq` has already arrived. |

@@ -31,7 +31,7 @@ def ask(request):
         except (socket.timeout, ConnectionRefusedError):
             continue
         if "error" in reply:
-            sys.exit(f"{request} was refused: {reply['error']}")
+            sys.exit(f"{request} was refused: {reply.get('detail', reply['error'])}")
         return reply
     sys.exit("the treadmill isn't answering")
 

@@ -8,6 +8,7 @@ must only panic explicitly
 import cli
 import clock { random_id }
 import io
+import json
 import net
 import serving
 import tasks
@@ -73,6 +74,10 @@ fn Options.limits(self) -> Limits {
 }
 
 fn reply_to(socket: net.Socket, sender: net.Peer, datagram: [u8], edit machine: Treadmill) {
+  // A datagram changes nothing unless all of it was read as a request.
+  claim json.decode_strict<protocol.Request>(datagram, false, _) returned _
+    or identical(machine, old machine)
+
   caller = sender.endpoint() else panic("a UDP sender has an address")
   reply = protocol.answer(datagram, request => machine.handle("{caller}", request)) else return
   _ = Udp.reply(socket, sender, reply)  // If it's lost, the game asks again.

@@ -31,7 +31,7 @@ test "a bad request is told what's wrong with it" {
   with_server([], () => {
     expect send("game", `{"type":"fly"}`).starts_with(`{"error":"malformed","detail":`)
     expect send("game", `{"type":"limits","max_speed":2000}`)
-      == `{"error":"malformed","detail":"line 1: the name at column 18 isn't allowed here"}`
+      == `{"error":"malformed","detail":"\"max_speed\": line 1: the name at column 18 isn't allowed here"}`
   })
 }
 

@@ -91,6 +91,17 @@ pub data Reply is Json {
   status: Status? = none,
 }
 
+// A game matches replies by their seq or nonce, so those are read apart from whatever is wrong.
+fn malformed(document: json.Doc, fault: json.Error) -> Reply {
+  var reply = Reply { error: :malformed, detail: fault.public_message() }
+  if document.at("seq").as_int() is some(seq) and seq > 0 { reply.seq = Size.of(seq) }
+  if document.at("type").as_text() == "join" and document.at("nonce").as_int() is some(nonce) {
+    reply.nonce = Nonce.of(nonce)
+  }
+
+  reply
+}
+
 // Returns none for a datagram that isn't meant as a request. Those get no reply, or two servers
 // could answer each other's errors forever.
 pub fn answer(datagram: [u8], handle: fn(Request) -> Reply) -> Text? {
@@ -98,7 +109,7 @@ pub fn answer(datagram: [u8], handle: fn(Request) -> Reply) -> Text? {
   if document.at("type").as_text() is none { return none }
 
   request = json.decode_strict<Request>(datagram) catch e {
-    return json.encode(Reply { error: :malformed, detail: "{e}" })
+    return json.encode(malformed(document, e))
   }
 
   json.encode(handle(request))

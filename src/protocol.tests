@@ -61,7 +61,13 @@ test "whatever is wrong with a request, its reply says where, and can be matched
   fields[flawed] = value
   var members = fields.map((name, written) => "\"{name}\":{written}")
   rng.shuffle(edit members)
-  reply = refusal_of("\{{members.join(",")}}")
+  datagram = "\{{members.join(",")}}"
+  if flawed == "type" and not value.starts_with(`"`) {  // Then it isn't meant as a request.
+    expect answer(datagram, _ => panic("it was handled")) is none
+    return
+  }
+
+  reply = refusal_of(datagram)
   expect reply.seq == if flawed == "seq" { none } else { seq }
   expect reply.nonce
     == if is_join and flawed != "nonce" and flawed != "type" { nonce } else { none }
