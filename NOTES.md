@@ -4,7 +4,6 @@
 - **Which belt gives way when a request during a challenge would break the split?** Here it's the faster one, as at any other time. So a challenge that slows its belt keeps its full size, and the other belt's ramp waits for it. The alternative is to shrink the challenge, and let that ramp finish.
 - **Should a belt give way to a speed that the game has already replaced?** After a stop and then at once 1500 on both `at_liftoff`, the first belt to lift doesn't jump up, since the other is still heading for 0. It slows gently until the other foot lifts, and then ramps. The alternative is to judge the split by the belts' real speeds, and let it jump.
 - **Should a game be able to withdraw a challenge without stopping?** One whose `after_step` is far off waits for as long as that takes, and every other is refused meanwhile.
-- **How exact do step lengths have to be?** In random games the worst error was 19 mm with the default flags. With `--mass 30 --noise 30` it was 52 mm, and 132 mm with the widest limits too. The allowance for the time that a strike takes to detect is fixed, and it could be measured instead.
 
 ## Rules that must always hold
 1. A belt never lurches under my foot. It changes speed suddenly only while that foot is in the air.

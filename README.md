@@ -104,8 +104,17 @@ The proofs begin once a request has been decoded, and end before its reply is en
 - That the detector is right, so that a detected liftoff is a real one. It's tried against the worst noise that a plate can give. Random games are checked against the walker's real feet too, up to the widest limits: no belt jumps under a foot, and the steps match the real footfalls one for one.
 - The cases that are left out above, and how far the limits squeeze a challenge. These have examples, and random games are checked against a twin treadmill that gets no challenges. Two belts that jump in the same tick are tried only on the motors, since the walker never lifts both feet at once.
 - Which error a request that's over a limit gets, and a status's `feet_down` and `challenge`.
-- The walker, and how close the step lengths, symmetry and position are to the truth. In random games the position is within 70 mm at every tick. Step lengths are tested only for the default mass and noise at steady speeds, where they're within 20 mm.
+- The walker, and how close the step lengths, symmetry and position are to the truth. In random games the position is within 70 mm at every tick. Step lengths are held to the bounds below.
 - Parsing the flags, the JSON, telling senders apart, and sending each reply.
+
+A step's length is less exact the more the belts' speeds differ as it's detected. Random games, with ramps, slopes, changes at liftoff and challenges, hold every step to these bounds:
+
+| Flags | On even belts | For each 100 mm/s of split | At the widest split |
+|-|-|-|-|
+| The defaults, with any `--seed` | 10 mm | 5 mm more | 45 mm |
+| Any | 20 mm | 10 mm more | 220 mm |
+
+The worst is the lightest walker on the noisiest plates. Five steady walks with the default mass and noise, from 300 to 2000 mm/s and with a limp, are held to 20 mm.
 
 ## The code
 

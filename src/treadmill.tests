@@ -5,6 +5,7 @@ import ./protocol {
   ChallengeOrder, ChallengeReport, ChallengeState, JoinOrder, SlopeOrder, SpeedOrder,
 }
 import ./sides { Pair, both }
+import ./steps { Step }
 import ./walker { Body }
 
 // A treadmill with a game that has joined it.
@@ -179,6 +180,32 @@ test "the position keeps up with the walker as the belts start, stop and start a
       expect lab.position_error() < 70.0
     }
   }
+}
+
+// How far the length of a step that has just been detected is from the real one, in mm.
+fn Lab.length_error(self, step: Step) -> F64 {
+  (F64(step.length) - @machine.deck.walker.feet.at(step.side).step_length * 1000.0).abs()
+}
+
+test "the longest steps are measured in full, so a limp shows at top speed" {
+  var lab = new_lab(Limits { max_speed: 2000 }, Setup { body: Body { limp: 100 } })
+  expect lab.send(speed(2000, 2000)).error is none
+  lab.play(1000)
+  first = lab.status().last_step
+  for _ in 0..6000 {
+    seen_step = lab.status().last_step
+    lab.wait(1)
+    for step in lab.status(seen_step).steps {
+      expect lab.length_error(step) < 20.0
+      expect step.side is :right or step.length > 900
+      feet = lab.machine.deck.walker.feet
+      (left, right) = (feet.left.step_length, feet.right.step_length)
+      symmetry = step.symmetry else panic("no symmetry")
+      expect (F64(symmetry) - 1000.0 * (left - right) / (left + right)).abs() < 5.0
+    }
+  }
+
+  expect lab.status().last_step - first > 120
 }
 
 test "a game that loses most of its replies still gets each step once" {
@@ -542,6 +569,14 @@ fn any_command(edit rng: random.Rng, limits: Limits) -> Command {
   }
 }
 
+// README.md's bound on the error in a step's length, in mm. The time that a strike takes to detect
+// varies, and meanwhile split belts carry the feet apart.
+fn length_tolerance(limits: Limits, setup: Setup, speeds: Pair<Speed>) -> F64 {
+  split = F64((speeds.left - speeds.right).abs())
+  has_default_flags = limits == Limits {} and setup == Setup { seed: setup.seed }
+  if has_default_flags { 10.0 + split / 20.0 } else { 20.0 + split / 10.0 }
+}
+
 // Judges by the walker's real feet, which the treadmill can't see. Returns the number of jolts.
 fn check_rough_game(limits: Limits, setup: Setup, seconds: Int) -> Int {
   var lab = new_lab(limits, setup), rng = random.new(setup.seed)
@@ -558,8 +593,13 @@ fn check_rough_game(limits: Limits, setup: Setup, seconds: Int) -> Int {
 
     before = lab.machine.motors
     feet_before = lab.machine.deck.walker.feet
+    steps_before = lab.machine.gait.steps.count
     lab.wait(1)
     after = lab.machine.motors
+    for step in lab.machine.status(steps_before).steps {
+      expect lab.length_error(step) < length_tolerance(limits, setup, after.speeds)
+    }
+
     for side in Side.all {
       is_planted = lab.machine.deck.walker.feet.at(side).is_planted
       if is_planted and not feet_before.at(side).is_planted { landings.push(side) }
@@ -581,11 +621,15 @@ fn check_rough_game(limits: Limits, setup: Setup, seconds: Int) -> Int {
   jolts
 }
 
-test "no game jolts a planted foot, breaks a limit, or loses a step or the walker" (
+test "no game jolts a planted foot, breaks a limit, loses or mismeasures a step, or loses the walker" (
   limits: Limits,
   setup: Setup,
 ) {
   _ = check_rough_game(limits, setup, seconds: 30)
+}
+
+test "nor does it with the default flags, where steps are measured more closely" (seed: Int) {
+  _ = check_rough_game(Limits {}, Setup { seed }, seconds: 60)
 }
 
 test "nor does it with the widest limits and the noisiest plates" {
