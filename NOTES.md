@@ -1,16 +1,14 @@
 # Notes
 
 ## Open questions about the spec
-- **Which belt gives way when a request during a challenge would break the split?** Here it's the faster one, as at any other time. So a challenge that slows its belt keeps its full size, and the other belt's ramp waits for it. The alternative is to shrink the challenge, and let that ramp finish.
-- **Should a belt give way to a speed that the game has already replaced?** After a stop and then at once 1500 on both `at_liftoff`, the first belt to lift doesn't jump up, since the other is still heading for 0. It slows gently until the other foot lifts, and then ramps. The alternative is to judge the split by the belts' real speeds, and let it jump.
-- **Should a game be able to withdraw a challenge without stopping?** One whose `after_step` is far off waits for as long as that takes, and every other is refused meanwhile.
+None.
 
 ## Rules that must always hold
 1. A belt never lurches under my foot. It changes speed suddenly only while that foot is in the air.
 2. Whatever a game sends, the treadmill stays within the limits that my therapist set.
 3. If my game goes quiet, both belts come gently to rest.
 4. Each step that's detected gets one number, and no number is skipped or used again.
-5. A request that the network repeats or delays is never carried out twice, or after a newer one, and nobody else can steer my game's treadmill.
+5. A request that the network repeats or delays is never carried out twice, or after a newer one, and nobody else can steer my game's treadmill. README.md gives the limit on recognizing an old `join`.
 6. A challenge is brief: it lasts for one footfall.
 7. Unless my game asked for a change at liftoff, no jump is larger than its challenge's `change`, plus one tick's ramp of 5 mm/s.
 8. A challenge never makes a belt jump under a foot, or break the therapist's limits.
@@ -28,8 +26,8 @@
 - If such a change is too large for one jump by itself, a challenge that begins with it counts from as far as it would have jumped.
 - A tick's ramp never takes a challenge over the limit on jolts. A challenge of the largest size may fall 5 mm/s short during a ramp instead.
 - If a later request leaves a running challenge too little room, the limits win, and it still ends as `done`.
-- Asking for a speed of 0 on both belts cancels a challenge. Other speed requests don't.
-- If the two belts would be too far apart, as can happen partway through a change or during a challenge, the faster one gives way. That's judged by where the other belt is heading, and it's done gently, even at a liftoff.
+- Asking for a speed of 0 on both belts cancels a challenge. Only that or the session's end withdraws one that's waiting, however far off its `after_step` is.
+- If the two belts would be too far apart, as can happen partway through a change or during a challenge, the faster one gives way. That's judged by where the other belt is heading, even if the game has already replaced that speed with one that's waiting for a liftoff. It's done gently, even at a liftoff.
 - What a game has scheduled can still happen in the second before its silence is noticed. After that it's dropped.
 - When a session ends, the deck also returns to level.
 - Any new `seq` keeps a session alive, even if its request is over a limit. A repeat, a malformed request, `limits` and `join` don't.

@@ -78,8 +78,11 @@ The limits and the clock
 Sessions
 - A second without a new request ends the session, and so does `leave`. Nothing else does, and every new request restarts that second, even if it's over a limit.
 - With no session both belts slow gently, and they're at rest within five seconds of the last new request. The deck returns to level.
-- A repeated or late request, or one from another sender or session, changes nothing, unless it's a `join` and the treadmill is free. A session's number isn't used again while the server runs.
-- A free treadmill can be joined, and a game is told that it has joined only if it's in charge. The limits that it's told are the real ones, and a reply in a session has its request's `seq`.
+- A repeated or late request in a session changes nothing, and nor does one from another sender or session.
+- A `join` begins a session just when the treadmill is free and none of the latest 1,000 sessions had its sender and `nonce`. The belts are then at rest, and nothing is scheduled. Any other `join` changes nothing. It gets the running session if it began that, `no_session` if it began another of those 1,000, and otherwise `busy`.
+- Session numbers stay below 2^53, and none is used twice in a run. They count up from one of 2^52 numbers, which the system draws at random. That two runs share none is a matter of chance, and not proved.
+- The limits that a game is told are the real ones. A reply in a session has its request's `seq`, and a reply to `join` has its `nonce`.
+- A datagram that can't be decoded as a request changes nothing.
 - A new request is accepted just when it meets the rules in the table of errors. If it doesn't, it changes nothing that's scheduled.
 
 Speeds
@@ -98,13 +101,15 @@ Steps
 - Each detected heel strike adds one step, for that foot. The numbers go up from 1 with no gap or repeat, and a step never changes.
 - A status has the treadmill's time, speeds and slope. Its steps are the first eight after `seen_step`, just as they were logged, of those among the latest 1,000 that were taken since the game joined.
 
-This program's own code also can't overflow or index out of range, apart from counters that would take millions of years to fill.
+This program's own code also can't overflow or index out of range, apart from counters that would take millions of years to fill. It stops if it runs out of session numbers, which takes at least 2^52 sessions.
 
-The proofs begin once a request has been decoded, and end before its reply is encoded. Only tested:
+Apart from the line on datagrams that can't be decoded, the proofs begin once a request has been decoded, and end before its reply is encoded. Only tested:
 - That the detector is right, so that a detected liftoff is a real one. It's tried against the worst noise that a plate can give. Random games are checked against the walker's real feet too, up to the widest limits: no belt jumps under a foot, and the steps match the real footfalls one for one.
 - The cases that are left out above, and how far the limits squeeze a challenge. These have examples, and random games are checked against a twin treadmill that gets no challenges. Two belts that jump in the same tick are tried only on the motors, since the walker never lifts both feet at once.
 - Which error a request that's over a limit gets, and a status's `feet_down` and `challenge`.
 - The walker, and how close the step lengths, symmetry and position are to the truth. In random games the position is within 70 mm at every tick. Step lengths are held to the bounds below.
+- That sessions stay apart across a restart of the server. Random runs with two sockets, restarts and repeated datagrams are checked against a model.
+- Which requests are `malformed`, and what that reply says.
 - Parsing the flags, the JSON, telling senders apart, and sending each reply.
 
 A step's length is less exact the more the belts' speeds differ as it's detected. Random games, with ramps, slopes, changes at liftoff and challenges, hold every step to these bounds:
