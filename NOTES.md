@@ -5,19 +5,28 @@ None.
 
 ## Rules that must always hold
 1. A belt never lurches under my foot. It changes speed suddenly only while that foot is in the air.
-2. Whatever a game sends, the treadmill stays within the limits that my therapist set.
+2. Whatever a game sends, the treadmill stays within the limits that my therapist set. If one was lowered under it, rule 13 says how it gets there.
 3. If my game goes quiet, both belts come gently to rest.
 4. Each step that's detected gets one number, and no number is skipped or used again.
-5. A request that the network repeats or delays is never carried out twice, or after a newer one, and nobody else can steer my game's treadmill. README.md gives the limit on recognizing an old `join`.
+5. A request that the network repeats or delays is never carried out twice, or after a newer one, and nobody but my therapist can steer my game's treadmill. README.md gives the limit on recognizing an old `join`.
 6. A challenge is brief: it lasts for one footfall.
 7. Unless my game asked for a change at liftoff, no jump is larger than its challenge's `change`, plus one tick's ramp of 5 mm/s.
 8. A challenge never makes a belt jump under a foot, or break the therapist's limits.
 9. If I'm told that I've joined with a fresh `nonce`, the belts are at rest and nothing is scheduled.
 10. A refused `join` or a malformed request changes nothing.
 11. A request that was sent for one session is never carried out in another, even after my game or the server restarts.
+12. Only the therapist's key changes a limit or lifts a halt, and nothing takes the treadmill past the limits at startup. No reply reveals the key.
+13. Nothing that my therapist does makes a belt jump. The treadmill never moves further outside a lowered limit, and once inside it stays inside. Whatever my game sends, the belts are inside within eight seconds of the latest lowering.
+14. After a halt the belts are at rest within four seconds, and stay so until my therapist releases it and a game joins afresh.
 
 ## Other rules
-- The therapist's limits are set only at startup, and no message changes them.
+- A therapist's request may have a `session`, which is ignored, as it is in `limits` and `join`.
+- A request that's malformed is told so whatever its `key`. A limit of `null` is malformed.
+- A `set_limits` that names no limit is accepted, and uses up its `seq`.
+- A limit goes down if it's set below its present value, even if the same request raises another.
+- A challenge or a change at liftoff that carries on past a `set_limits` is held to the new limits. So if one was raised, it has that much more room.
+- `settling` is only about the belts. A `slope` request is judged as usual meanwhile, and while the deck is outside a lowered limit.
+- During a halt, a `join` gets `halted` and never `busy`. After `release` it gets `busy` until the belts are at rest.
 - No rest is required between sudden changes, so a game may make one at every liftoff.
 - A change at liftoff jumps as far as the limits on jolts and on the split allow, and ramps the rest of the way. If that foot doesn't lift for three seconds, all of it is ramped.
 - A `speed` request replaces one that's still waiting for a liftoff.
@@ -26,11 +35,11 @@ None.
 - If such a change is too large for one jump by itself, a challenge that begins with it counts from as far as it would have jumped.
 - A tick's ramp never takes a challenge over the limit on jolts. A challenge of the largest size may fall 5 mm/s short during a ramp instead.
 - If a later request leaves a running challenge too little room, the limits win, and it still ends as `done`.
-- Asking for a speed of 0 on both belts cancels a challenge. Only that or the session's end withdraws one that's waiting, however far off its `after_step` is.
+- Asking for a speed of 0 on both belts cancels a challenge. Only that, a lowered limit on speed, split or jolts, or the session's end withdraws one that's waiting, however far off its `after_step` is.
 - If the two belts would be too far apart, as can happen partway through a change or during a challenge, the faster one gives way. That's judged by where the other belt is heading, even if the game has already replaced that speed with one that's waiting for a liftoff. It's done gently, even at a liftoff.
 - What a game has scheduled can still happen in the second before its silence is noticed. After that it's dropped.
 - When a session ends, the deck also returns to level.
-- Any new `seq` keeps a session alive, even if its request is over a limit. A repeat, a malformed request, `limits` and `join` don't.
+- Any new `seq` keeps a session alive, even if its request is over a limit. A repeat, a malformed request, `limits`, `join` and the therapist's requests don't.
 - A repeat of the latest `seq` gets the same verdict as before, with a fresh status. A repeated `leave` gets `no_session`.
 - The 1,000 sessions whose `join`s are remembered include the one that's running.
 - Step numbers carry on from game to game, and a game sees only the steps since it joined. The latest 1,000 are kept.
@@ -41,4 +50,4 @@ None.
 - If a request has several faults, its `detail` names one. An unknown name is cut off after 100 bytes.
 - A datagram that's too long, repeats a field's name, or isn't a JSON object with a `type` in text, gets no reply.
 - If a flag is given twice, the last one counts, even if it's the wider limit.
-- Nothing is saved, so a restart numbers steps from 1 again. A shutdown doesn't wait for the simulated belts to stop.
+- Nothing is saved, so a restart numbers steps from 1 again, lifts a halt, and returns to the limits in the flags. A shutdown doesn't wait for the simulated belts to stop.
