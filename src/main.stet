@@ -46,7 +46,7 @@ data Options is cli.Cli {
 
 // There's only ever one treadmill, and it has the limits that the therapist gave. Nothing can
 // change a treadmill's limits, so those hold for the whole run.
-claim before Treadmill.new(given, _, _) {
+claim before Treadmill.new(given, _, _, _) {
   not Treadmill.new called and any cli.read<Options>(_, _, _, _, _) returned options {
     given.max_speed == options.max_speed
       and given.max_split == options.max_split
@@ -57,7 +57,12 @@ claim before Treadmill.new(given, _, _) {
 }
 
 // Its session numbers start from the system's own randomness, whatever the seed.
-claim before Treadmill.new(_, _, origin) { last random_id(1 << 52) returned origin }
+claim before Treadmill.new(_, _, origin, _) { last random_id(1 << 52) returned origin }
+
+// So does the therapist's key, by a draw of its own.
+claim before Treadmill.new(_, _, _, key) {
+  last random_id((1 << 53) - 1) returned drawn and key == drawn + 1
+}
 
 fn Options.setup(self) -> Setup {
   Setup { body: Body { mass: @mass, limp: @limp }, noise: @noise, seed: @seed }
@@ -130,7 +135,9 @@ fn main() -> u8 {
   socket = net.listen_udp(host, options.port) catch e { return io.report(1, "treadmill: {e}") }
   bound_port = LocalPort.of_socket(socket) else panic("a listening UDP socket has a port")
   Console.line("listening on 127.0.0.1:{bound_port}")
-  var machine = Treadmill.new(options.limits(), options.setup(), random_id(sessions.origins))
+  key = 1 + random_id(protocol.max_exact)
+  Console.line("therapist key {key}")
+  var machine = Treadmill.new(options.limits(), options.setup(), random_id(sessions.origins), key)
   started = Clock.monotonic()
   was_told_to_stop = tasks.cancel_when(
     () => serve(socket, started, edit machine),

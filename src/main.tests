@@ -3,12 +3,13 @@ import json
 import random
 import server/scenarios { checkpoint, kill, send_sigterm, udp_connect_to, wait, write_bytes }
 import ./protocol { Refusal, Reply, Status }
+import ./steps { Step }
 
 with scenarios
 
 fn with_server(flags: [Str], scenario: fn()) {
   scenarios.run(main, settings: ["--port", "8090"] + flags, () => {
-    for client in ["game", "rival"] { udp_connect_to(client, 8090) }
+    for client in ["game", "rival", "therapist"] { udp_connect_to(client, 8090) }
 
     scenario()
   })
@@ -434,5 +435,71 @@ test "an unknown field is named, and malformed requests don't keep a session ali
 
     wait_until(joined + 1s)
     expect order(session, 6, `"type":"poll"`).error == :no_session
+  })
+}
+
+// The key that the running server printed, after the line with its port.
+fn printed_key() -> Int {
+  output = scenarios.Checkpoint {}.output()
+  [.., first, second] = output.lines() else panic("two lines weren't printed")
+  expect first == "listening on 127.0.0.1:8090"
+  key = second.strip_prefix("therapist key ")?.to_int() else panic("no key")
+  expect 1 <= key < 1 << 53
+  key
+}
+
+// Sends one of the therapist's requests. `fields` are the rest of its JSON.
+fn supervise(key: Int, seq: Int, fields: Str, client: Str = "therapist") -> Reply {
+  reply = send(client, "\{\"key\":{key},\"seq\":{seq},{fields}}")
+  expect not reply.contains("{key}")
+  json.decode<Reply>(reply)
+}
+
+test "the therapist sees each game's steps, and keeps no session alive" {
+  with_server([], () => {
+    key = printed_key()
+    idle = supervise(key, 1, `"type":"watch"`)
+    expect idle.status is not none
+    expect idle
+      == Reply { seq: 1, last_seq: 0, halted: false, in_session: false, status: idle.status }
+
+    session = new_session()
+    _ = order(session, 1, `"type":"speed","left":800,"right":800`)
+    var steps = List<Step>(), seq = 1, sent = Clock.monotonic()
+    while steps.size < 10 {
+      sent += 100ms
+      seq += 1
+      wait_until(sent)
+      seen = "\"seen_step\":{steps.size}"
+      status = order(session, seq, "\"type\":\"poll\",{seen}").status else panic("no status")
+      expect supervise(key, 1, "\"type\":\"watch\",{seen}").status?.steps == status.steps
+      steps += status.steps
+    }
+
+    for elapsed in 100..=1000 by 100 {
+      wait_until(sent + elapsed * 1ms)
+      expect supervise(key, 1, `"type":"watch"`).in_session == (elapsed < 1000)
+    }
+
+    wait(1600ms)
+    _ = new_session(nonce: 8)
+    expect supervise(key, 1, `"type":"watch","seen_step":0`).status?.steps == copy steps[..8]
+  })
+}
+
+test "any other whole number is a wrong key, and is told only that" {
+  with_server([], () => {
+    key = printed_key()
+    for wrong in [
+      "0",
+      "{key + 1}",
+      "{-key}",
+      "{key + (1 << 53)}",
+      "{i128(key) + (1 << 64)}",
+      "9".repeat(900),
+    ] {
+      expect send("therapist", "\{\"type\":\"watch\",\"seq\":3,\"key\":{wrong}}")
+        == `{"seq":3,"error":"wrong_key"}`
+    }
   })
 }

@@ -14,10 +14,15 @@ pub const max_exact = (1 << 53) - 1
 // A game draws one afresh for each session that it wants.
 pub type Nonce = Int where 1 <= it <= max_exact
 
+// A whole number of any size. One that's too large for an Int is wrong, but it isn't malformed.
+pub type Whole = json.Number
+  where not it.source.bytes.any(byte => byte is '.' | 'e' | 'E'), "must be a whole number"
+
 pub data JoinOrder { nonce: Nonce }
 pub data SpeedOrder { left: Int, right: Int, at_liftoff: Bool = false }
 pub data SlopeOrder { slope: Int }
 pub data ChallengeOrder { side: Side, change: Int, after_step: Size = 0 }
+pub data KeyOrder { key: Whole }
 
 pub type Command =
   | limits
@@ -27,17 +32,31 @@ pub type Command =
   | slope(SlopeOrder)
   | challenge(ChallengeOrder)
   | leave
+  | watch(KeyOrder)
 
 pub Command is Json { tag = :member("type") }
+
+// The key that it came with, if it's one of the therapist's commands.
+pub fn Command.key(self) -> Whole? {
+  match self {
+    :watch(order) => order.key
+    :limits | :join(_) | :poll | :speed(_) | :slope(_) | :challenge(_) | :leave => none
+  }
+}
+
+pub fn Command.needs_session(self) -> Bool {
+  self is :poll | :speed(_) | :slope(_) | :challenge(_) | :leave
+}
 
 pub data Request is Json {
   command: format.Flat<Command>,
   session: Size = 0,
-  seq: Size = 0,        // higher for each new request in a session
+  seq: Size = 0,        // higher for each new request in a session, or from the therapist
   seen_step: Size = 0,  // the reply has the steps after this one
 }
-  where command.value is :limits | :join(_) or (session > 0 and seq > 0),
-    "needs a session and a seq, from 1 up"
+  where not command.value.needs_session() or (session > 0 and seq > 0),
+    "needs a session and a seq, from 1 up",
+    command.value.key() is none or seq > 0, "needs a seq, from 1 up"
 
 pub type Refusal =
   | malformed
@@ -50,6 +69,7 @@ pub type Refusal =
   | over_jolt_limit
   | not_walking
   | challenge_in_progress
+  | wrong_key
 
 // The motors would keep to the limits anyway. Refusing a request lets the game know.
 pub fn speed_refusal(limits: Limits, one: Int, other: Int) -> Refusal? {
@@ -88,6 +108,9 @@ pub data Reply is Json {
   detail: Text? = none,
   session: Size? = none,
   limits: Limits? = none,
+  last_seq: Size? = none,
+  halted: Bool? = none,
+  in_session: Bool? = none,
   status: Status? = none,
 }
 

@@ -11,18 +11,14 @@ const commands: List<Text> = [
   `"type":"slope","slope":100`,
   `"type":"challenge","side":"left","change":100,"after_step":3`,
   `"type":"leave"`,
+  `"type":"watch","key":7`,
 ]
 
-// No field can have any of these.
-const bad_values: List<Text> = [
-  "800.5",
-  "6.0",
-  "1e1",
-  `"six"`,
-  "null",
-  "[1]",
-  "9223372036854775808",
-]
+// Only the therapist's numbers can be this large.
+const past_int = "9223372036854775808"
+
+// Apart from that, no field can have any of these.
+const bad_values: List<Text> = ["800.5", "6.0", "1e1", `"six"`, "null", "[1]", past_int]
 
 type Positive = Int where 1 <= it <= 1 << 56
 type Flaw = bad_value | unknown_field
@@ -67,6 +63,11 @@ test "whatever is wrong with a request, its reply says where, and can be matched
     return
   }
 
+  if flawed == "key" and value == past_int {
+    expect answer(datagram, _ => Reply {}) == `{}`
+    return
+  }
+
   reply = refusal_of(datagram)
   expect reply.seq == if flawed == "seq" { none } else { seq }
   expect reply.nonce
@@ -87,6 +88,9 @@ test "a seq or a nonce that's out of range isn't returned" {
 
 expect refusal_of(`{"type":"poll","seq":3}`).seq == 3
 expect refusal_of(`{"type":"slope","session":1,"seq":3}`).seq == 3
+expect refusal_of(`{"type":"watch","seq":3}`).seq == 3
+expect refusal_of(`{"type":"watch","key":7}`).seq is none
+expect refusal_of(`{"type":"poll","session":1,"seq":3,"key":7}`).seq == 3
 
 test "the reply fits in one packet, however long the unknown name is" {
   name = each("aa", "é", `\\`, `\"`, "\u{7f}\u{7f}").repeat(490)

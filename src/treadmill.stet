@@ -1,4 +1,4 @@
-// The whole machine, and the one game that may drive it. Time passes only in `tick`.
+// The whole machine, its therapist, and the one game that may drive it. Time passes only in `tick`.
 import ./contact
 import ./deck { Deck, Setup }
 import ./gait { Gait, landings, liftoffs }
@@ -6,9 +6,10 @@ import ./limits { Limits, top_speed }
 import ./motors { Demand, Motors, gentle }
 import ./plan { Plan }
 import ./promises { Tick }
-import ./protocol { Command, Nonce, Refusal, Reply, Request, Status }
+import ./protocol { Command, Nonce, Refusal, Reply, Request, Status, Whole }
 import ./sessions { Origin, SessionLog }
 import ./sides { Side }
+import ./therapist { Key, Therapist }
 import ./ticks
 
 // A game that sends nothing new for this long loses its session.
@@ -36,6 +37,7 @@ pub type Treadmill {
   gait: Gait = Gait.new(),
   game: Game? = none,
   sessions: SessionLog,
+  therapist: Therapist,
   pub readonly time: Size = 0,  // in ms since the start
   silence: Size = 0,            // the ticks since a game joined or sent a new request
 }
@@ -57,12 +59,17 @@ pub type Treadmill {
     @time == old @time and @motors == old @motors and identical(@gait, old @gait)
   }
 
-pub fn Treadmill.new(limits: Limits, setup: Setup, origin: Origin) -> Treadmill {
+pub fn Treadmill.new(limits: Limits, setup: Setup, origin: Origin, key: Key) -> Treadmill {
   claim result.motors.limits == limits and result.time == 0
   claim result.game is none and result.sessions.joins.is_empty()
   claim result.sessions.last_number == origin
 
-  Treadmill { motors: Motors.new(limits), deck: Deck.new(setup), sessions: SessionLog.new(origin) }
+  Treadmill {
+    motors: Motors.new(limits),
+    deck: Deck.new(setup),
+    sessions: SessionLog.new(origin),
+    therapist: Therapist.new(key),
+  }
 }
 
 pub fn Treadmill.tick(edit self) {
@@ -175,7 +182,7 @@ spec fn is_news(game: Game?, caller: Str, request: Request) -> Bool {
     and holder.caller == caller
     and holder.session == request.session
     and holder.last_seq < request.seq
-    and request.command.value is not :limits | :join(_)
+    and request.command.value.needs_session()
 }
 
 spec fn is_held_by(game: Game?, caller: Str, session: Int, last_seq: Int) -> Bool {
@@ -192,6 +199,7 @@ spec fn was_begun_by(game: Game?, caller: Str, nonce: Int) -> Bool {
 pub fn Treadmill.handle(edit self, caller: Str, request: Request) -> Reply {
   spec command = request.command.value
   spec is_new = is_news(old @game, caller, request)
+  spec has_key = command.key() is some(key) and (old @therapist).has_key(key)
   spec is_joining = command is :join(order)
     and not (old @sessions).remembers(caller, order.nonce)
     and old @game is none
@@ -239,7 +247,7 @@ pub fn Treadmill.handle(edit self, caller: Str, request: Request) -> Reply {
 
   // A stranger and a late request are told so, and a repeat gets the verdict that it got before.
   claim if is_new and @game is some(game) { game.last_refusal == result.error }
-  claim if not is_new and command is not :limits | :join(_) {
+  claim if not is_new and command.needs_session() {
     result.error
       == if @game is some(game) and game.caller == caller and game.session == request.session {
         if request.seq == game.last_seq { game.last_refusal } else { :stale }
@@ -274,14 +282,15 @@ pub fn Treadmill.handle(edit self, caller: Str, request: Request) -> Reply {
   claim if command is not :limits | :join(_) { result.seq == request.seq }
   claim if command is :join(order) { result.nonce == order.nonce }
 
-  // The game in charge gets a status, and nobody else does. It has no steps from before that game.
+  // Only the therapist and the game in charge get a status. A game's has no steps from before it.
   claim (result.status is not none)
-    == (command is not :limits | :join(_)
-      and old @game is some(game)
-      and game.caller == caller
-      and game.session == request.session
-      and game.last_seq <= request.seq)
-  claim if result.status is some(status) and old @game is some(game) {
+    == (has_key
+      or (command.needs_session()
+        and old @game is some(game)
+        and game.caller == caller
+        and game.session == request.session
+        and game.last_seq <= request.seq))
+  claim if not has_key and result.status is some(status) and old @game is some(game) {
     @is_shown_by(status, max(request.seen_step, game.steps_before))
   }
 
@@ -289,10 +298,34 @@ pub fn Treadmill.handle(edit self, caller: Str, request: Request) -> Reply {
     game.steps_before == (old @game?.steps_before else @gait.steps.count)
   }
 
+  // The right key is told how things stand, and a wrong one is told nothing.
+  claim if has_key {
+    result.last_seq == @therapist.last_seq
+      and result.halted == @therapist.has_halted
+      and result.in_session == (@game is not none)
+      and result.status is some(status)
+      and @is_shown_by(status, request.seen_step)
+  } else if command.key() is not none {
+    result == Reply { seq: request.seq, error: :wrong_key }
+  }
+
   match request.command.value {
     :limits => Reply { limits: @motors.limits }
     :join(order) => @join(caller, order.nonce)
     :poll | :speed(_) | :slope(_) | :challenge(_) | :leave => @obey(caller, request)
+    :watch(order) => @answer_therapist(order.key, request)
+  }
+}
+
+fn Treadmill.answer_therapist(self, key: Whole, request: Request) -> Reply {
+  seq = request.seq
+  if not @therapist.has_key(key) { return Reply { seq, error: :wrong_key } }
+  Reply {
+    seq,
+    last_seq: @therapist.last_seq,
+    halted: @therapist.has_halted,
+    in_session: @game is not none,
+    status: @status(request.seen_step),
   }
 }
 
@@ -338,7 +371,7 @@ fn Game.carry_out(edit self, command: Command, limits: Limits) -> Refusal? {
       :speed(order) => @plan.set_speeds(order, limits)
       :slope(order) => @plan.set_slope(order, limits)
       :challenge(order) => @plan.add_challenge(@last_seq, order, limits)
-      :limits | :join(_) | :poll | :leave => {}
+      :limits | :join(_) | :poll | :leave | :watch(_) => {}
     }
   } catch refusal {
     return refusal

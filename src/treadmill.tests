@@ -8,6 +8,8 @@ import ./sides { Pair, both }
 import ./steps { Step }
 import ./walker { Body }
 
+const lab_key = 4242
+
 // A treadmill with a game that has joined it.
 type Lab { machine: Treadmill, session: Size = 1, seq: Size = 0 }
 
@@ -20,7 +22,7 @@ fn join(nonce: Nonce) -> Request { request(:join(JoinOrder { nonce })) }
 fn speed(left: Int, right: Int) -> Command { :speed(SpeedOrder { left, right }) }
 
 fn new_lab(limits: Limits = Limits {}, setup: Setup = Setup {}) -> Lab {
-  var machine = Treadmill.new(limits, setup, origin: 0)
+  var machine = Treadmill.new(limits, setup, origin: 0, key: lab_key)
   expect machine.handle("game", join(1)).session == 1
   Lab { machine }
 }
@@ -137,7 +139,7 @@ test "the next game may join once the belts are at rest" {
 }
 
 test "the joins of the latest 1,000 sessions are remembered, and an older one is taken as new" {
-  var machine = Treadmill.new(Limits {}, Setup {}, origin: 0)
+  var machine = Treadmill.new(Limits {}, Setup {}, origin: 0, key: lab_key)
   for nonce in 1..=1001 {
     session = machine.handle("game", join(nonce)).session else panic("not free")
     expect machine.handle("rival", join(nonce)).error == :busy  // This takes up no room.
