@@ -503,3 +503,50 @@ test "any other whole number is a wrong key, and is told only that" {
     }
   })
 }
+
+test "the therapist's orders share one seq, from any socket, and a late one isn't carried out" {
+  with_server([], () => {
+    key = printed_key()
+    expect supervise(key, 5, `"type":"halt"`).error is none
+    late = supervise(key, 4, `"type":"release"`, client: "rival")
+    expect late.error == :stale and late.halted == true and late.status is not none
+    repeated = supervise(key, 5, `"type":"release"`)
+    expect repeated.error is none and repeated.halted == true
+    for seq in [99, 1] {
+      watched = supervise(key, seq, `"type":"watch"`)
+      expect watched.error is none and watched.seq == seq and watched.last_seq == 5
+    }
+
+    expect supervise(key, 6, `"type":"release"`, client: "game").halted == false
+    session = new_session()
+    expect supervise(key, 5, `"type":"halt"`).error == :stale
+    expect order(session, 1, `"type":"poll"`).error is none
+  })
+}
+
+test "a restart draws another key, whatever the seed" {
+  with_server(["--seed", "5"], () => {
+    old_key = printed_key()
+    restart_server()
+    key = printed_key()
+    expect key != old_key
+    expect send("therapist", "\{\"type\":\"halt\",\"key\":{old_key},\"seq\":50}")
+      == `{"seq":50,"error":"wrong_key"}`
+    expect ask("therapist", `{"type":"halt","seq":50}`).error == :malformed
+    reply = supervise(key, 1, `"type":"halt"`)
+    expect reply.error is none and reply.halted == true
+  })
+}
+
+test "of a halt and joins that come at once, the halt wins" {
+  with_server([], () => {
+    key = printed_key()
+    replies = simulate(only: [], () => tasks.map(["game", "therapist", "rival"], name => {
+      if name == "therapist" { supervise(key, 1, `"type":"halt"`) } else { join(name) }
+    }))
+
+    expect replies.count(reply => reply.session is not none) <= 1
+    after = supervise(key, 1, `"type":"watch"`)
+    expect after.halted == true and after.in_session == false
+  })
+}

@@ -86,7 +86,8 @@ pub spec fn Plan.has_room_for(self, command: Command, limits: Limits) -> Bool {
         and order.change.abs() <= limits.max_jolt
         and limits.allow_speeds(speed + order.change, beside)
     }
-    :limits | :join(_) | :poll | :leave | :watch(_) => true
+    :limits | :join(_) | :poll | :leave => true
+    :watch(_) | :halt(_) | :release(_) => false
   }
 }
 
@@ -111,7 +112,8 @@ pub spec fn Plan.has_taken(self, earlier: Plan, command: Command) -> Bool {
       and latest.after_step == order.after_step
       and @belts == earlier.belts
       and @slope == earlier.slope
-    :limits | :join(_) | :poll | :leave | :watch(_) => self == earlier
+    :limits | :join(_) | :poll | :leave => self == earlier
+    :watch(_) | :halt(_) | :release(_) => false
   }
 }
 

@@ -33,13 +33,15 @@ pub type Command =
   | challenge(ChallengeOrder)
   | leave
   | watch(KeyOrder)
+  | halt(KeyOrder)
+  | release(KeyOrder)
 
 pub Command is Json { tag = :member("type") }
 
 // The key that it came with, if it's one of the therapist's commands.
 pub fn Command.key(self) -> Whole? {
   match self {
-    :watch(order) => order.key
+    :watch(order) | :halt(order) | :release(order) => order.key
     :limits | :join(_) | :poll | :speed(_) | :slope(_) | :challenge(_) | :leave => none
   }
 }
@@ -69,6 +71,7 @@ pub type Refusal =
   | over_jolt_limit
   | not_walking
   | challenge_in_progress
+  | halted
   | wrong_key
 
 // The motors would keep to the limits anyway. Refusing a request lets the game know.

@@ -12,6 +12,8 @@ const commands: List<Text> = [
   `"type":"challenge","side":"left","change":100,"after_step":3`,
   `"type":"leave"`,
   `"type":"watch","key":7`,
+  `"type":"halt","key":7`,
+  `"type":"release","key":7`,
 ]
 
 // Only the therapist's numbers can be this large.

@@ -49,6 +49,8 @@ pub type Treadmill {
       <= max(top_speed - gentle * (@silence - patience), 0)
   }
 
+  claim if @therapist.has_halted { @game is none }
+
   // A challenge keeps track of what it has added, so its closing jump can take off just that.
   claim if @game is some(game) and game.plan.challenge is some(latest) {
     latest.accounts_for(@motors)
@@ -148,7 +150,7 @@ pub fn Treadmill.tick(edit self) {
 
   // Time can end a session, but only by silence, and it never makes an old request news again.
   claim (@game is none) == (old @game is none or @silence >= patience)
-  claim @sessions == old @sessions
+  claim @sessions == old @sessions and @therapist == old @therapist
   claim if @game is some(game) {
     old @game is some(earlier) and game == Game { ..earlier, plan: game.plan }
   }
@@ -199,15 +201,17 @@ spec fn was_begun_by(game: Game?, caller: Str, nonce: Int) -> Bool {
 pub fn Treadmill.handle(edit self, caller: Str, request: Request) -> Reply {
   spec command = request.command.value
   spec is_new = is_news(old @game, caller, request)
-  spec has_key = command.key() is some(key) and (old @therapist).has_key(key)
+  spec has_key = (old @therapist).has_sent(command)
+  spec is_order = has_key and command is not :watch(_) and request.seq > old @therapist.last_seq
   spec is_joining = command is :join(order)
     and not (old @sessions).remembers(caller, order.nonce)
     and old @game is none
     and old @motors.is_at_rest()
+    and not old @therapist.has_halted
 
   // Nothing else has any effect. So a repeated or late request, or a stranger's, can't even keep
   // the belts running.
-  claim is_joining or is_new or identical(self, old self)
+  claim is_joining or is_new or is_order or identical(self, old self)
   claim if is_joining or is_new { @silence == 0 }
 
   // Only `leave` ends the session. After any other request, neither it nor an earlier one is news.
@@ -265,7 +269,13 @@ pub fn Treadmill.handle(edit self, caller: Str, request: Request) -> Reply {
     } else {
       result.session is none
         and result.error
-          == if @sessions.remembers(caller, order.nonce) { :no_session } else { :busy }
+          == if @sessions.remembers(caller, order.nonce) {
+            :no_session
+          } else if @therapist.has_halted {
+            :halted
+          } else {
+            :busy
+          }
     }
   }
 
@@ -298,6 +308,29 @@ pub fn Treadmill.handle(edit self, caller: Str, request: Request) -> Reply {
     game.steps_before == (old @game?.steps_before else @gait.steps.count)
   }
 
+  // Only a new order with the right key halts or releases, and a halt ends the session.
+  claim if is_order {
+    @therapist.last_seq == request.seq
+      and @therapist.last_refusal == result.error
+      and @therapist.has_halted
+        == (command is :halt(_) or (old @therapist.has_halted and command is not :release(_)))
+      and (@game is none) == (old @game is none or command is :halt(_))
+  } else {
+    @therapist == old @therapist
+  }
+
+  // A late order is told so, and a repeat gets the verdict that it got before.
+  claim if has_key and not is_order {
+    result.error
+      == if command is :watch(_) {
+        none
+      } else if request.seq == @therapist.last_seq {
+        @therapist.last_refusal
+      } else {
+        :stale
+      }
+  }
+
   // The right key is told how things stand, and a wrong one is told nothing.
   claim if has_key {
     result.last_seq == @therapist.last_seq
@@ -313,20 +346,37 @@ pub fn Treadmill.handle(edit self, caller: Str, request: Request) -> Reply {
     :limits => Reply { limits: @motors.limits }
     :join(order) => @join(caller, order.nonce)
     :poll | :speed(_) | :slope(_) | :challenge(_) | :leave => @obey(caller, request)
-    :watch(order) => @answer_therapist(order.key, request)
+    :watch(order) | :halt(order) | :release(order) => @answer_therapist(order.key, request)
   }
 }
 
-fn Treadmill.answer_therapist(self, key: Whole, request: Request) -> Reply {
+fn Treadmill.answer_therapist(edit self, key: Whole, request: Request) -> Reply {
   seq = request.seq
   if not @therapist.has_key(key) { return Reply { seq, error: :wrong_key } }
+  error = if request.command.value is :watch(_) { none } else { @obey_therapist(request) }
   Reply {
     seq,
+    error,
     last_seq: @therapist.last_seq,
     halted: @therapist.has_halted,
     in_session: @game is not none,
     status: @status(request.seen_step),
   }
+}
+
+fn Treadmill.obey_therapist(edit self, request: Request) -> Refusal? {
+  if request.seq < @therapist.last_seq { return :stale }
+  if request.seq == @therapist.last_seq { return @therapist.last_refusal }
+
+  command = request.command.value
+  if command is :halt(_) {
+    @game = none
+    @therapist.has_halted = true
+  }
+
+  if command is :release(_) { @therapist.has_halted = false }
+  @therapist.last_seq = request.seq
+  none
 }
 
 // A join that's repeated, as when its reply was lost, gets its session for as long as that runs.
@@ -336,6 +386,7 @@ fn Treadmill.join(edit self, caller: Str, nonce: Nonce) -> Reply {
   }
 
   if @sessions.remembers(caller, nonce) { return Reply { nonce, error: :no_session } }
+  if @therapist.has_halted { return Reply { nonce, error: :halted } }
   if @game is not none or not @motors.is_at_rest() { return Reply { nonce, error: :busy } }
 
   session = @sessions.begin(caller, nonce)
@@ -371,7 +422,8 @@ fn Game.carry_out(edit self, command: Command, limits: Limits) -> Refusal? {
       :speed(order) => @plan.set_speeds(order, limits)
       :slope(order) => @plan.set_slope(order, limits)
       :challenge(order) => @plan.add_challenge(@last_seq, order, limits)
-      :limits | :join(_) | :poll | :leave | :watch(_) => {}
+      :limits | :join(_) | :poll | :leave => {}
+      :watch(_) | :halt(_) | :release(_) => {}
     }
   } catch refusal {
     return refusal

@@ -1,8 +1,9 @@
 import format
+import json
 import random
 import ./limits { Speed }
 import ./protocol {
-  ChallengeOrder, ChallengeReport, ChallengeState, JoinOrder, SlopeOrder, SpeedOrder,
+  ChallengeOrder, ChallengeReport, ChallengeState, JoinOrder, KeyOrder, SlopeOrder, SpeedOrder,
 }
 import ./sides { Pair, both }
 import ./steps { Step }
@@ -11,7 +12,7 @@ import ./walker { Body }
 const lab_key = 4242
 
 // A treadmill with a game that has joined it.
-type Lab { machine: Treadmill, session: Size = 1, seq: Size = 0 }
+type Lab { machine: Treadmill, session: Size = 1, seq: Size = 0, therapist_seq: Size = 0 }
 
 fn request(command: Command, session: Size = 0, seq: Size = 0) -> Request {
   Request { command: format.Flat(command), session, seq }
@@ -738,4 +739,58 @@ test "a challenge adds its change to the speed that its belt would have had" (
 
 test "and it does so in long games with the default limits" {
   expect check_challenges(Limits {}, seed: each(1..5), seconds: 400) > 30
+}
+
+fn keyed(key: Int = lab_key) -> KeyOrder { KeyOrder { key: json.Number.from_int(key) } }
+
+fn Lab.supervise(edit self, command: Command) -> Reply {
+  @therapist_seq += 1
+  @machine.handle("therapist", request(command, seq: @therapist_seq))
+}
+
+test "a halt ends the session and stops the belts, and nobody joins until it's released" {
+  var lab = walking_at(1000, 1000)
+  reply = lab.supervise(:halt(keyed()))
+  expect reply.error is none and reply.halted == true and reply.in_session == false
+  expect lab.send(:poll).error == :no_session
+  expect lab.machine.handle("game", join(1)).error == :no_session
+  for tick in 0..300 {
+    slowed = max(1000 - 5 * tick, 0)
+    expect lab.speeds() == (slowed, slowed)
+    expect lab.machine.handle("game", join(8)) == Reply { nonce: 8, error: :halted }
+    lab.wait(1)
+  }
+
+  expect lab.supervise(:release(keyed())).in_session == false
+  expect lab.machine.handle("game", join(8)).session == 2
+}
+
+test "a halt drops all that's scheduled, and a release at once brings none of it back" {
+  var lab = walking_at(900, 900)
+  _ = lab.send(:slope(SlopeOrder { slope: 200 }))
+  _ = lab.send(challenge(:right, 400))
+  _ = lab.jolts_until(:running)
+  _ = lab.send(at_liftoff(600, 600))
+  expect lab.supervise(:watch(keyed())).status?.challenge == lab.report()
+  expect lab.supervise(:halt(keyed())).status is some(status) and status.challenge is none
+  _ = lab.supervise(:release(keyed()))
+  for tick in 1..=260 {
+    expect lab.machine.handle("game", join(8)).error == :busy
+    expect lab.send(speed(900, 900)).error == :no_session
+    lab.wait(1)
+    expect lab.speeds() == (max(900 - 5 * tick, 0), 1300 - 5 * tick)
+  }
+
+  expect lab.machine.motors.slope == 0
+}
+
+test "it's no error to release when not halted, or to halt twice" {
+  var lab = walking_at(500, 500)
+  released = lab.supervise(:release(keyed()))
+  expect released.error is none and released.in_session == true
+  for _ in 0..2 { expect lab.supervise(:halt(keyed())).error is none }
+
+  expect lab.supervise(:release(keyed(lab_key + 1))).error == :wrong_key
+  expect lab.supervise(:watch(keyed())).halted == true
+  expect lab.supervise(:release(keyed())).halted == false
 }
