@@ -26,5 +26,13 @@ pub spec fn Limits.allow_speeds(self, one: Int, other: Int) -> Bool {
   0 <= one <= @max_speed and 0 <= other <= @max_speed and (one - other).abs() <= @max_split
 }
 
+pub fn Limits.is_within(self, widest: Limits) -> Bool {
+  @max_speed <= widest.max_speed
+    and @max_split <= widest.max_split
+    and @max_jolt <= widest.max_jolt
+    and @max_uphill <= widest.max_uphill
+    and @max_downhill <= widest.max_downhill
+}
+
 // The deck's slope, in hundredths of a degree. Uphill is positive.
 pub type Slope = Int where -top_slope <= it <= top_slope

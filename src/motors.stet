@@ -7,19 +7,46 @@ import ./sides { Pair, Side, both }
 pub const gentle = 5
 
 pub type Motors {
+  pub readonly widest: Limits,  // those at startup
   pub readonly limits: Limits,
   pub readonly speeds: Pair<Speed> = Pair { left: 0, right: 0 },
   pub readonly slope: Slope = 0,
 }
-  claim @speeds.left <= @limits.max_speed and @speeds.right <= @limits.max_speed
-  claim (@speeds.left - @speeds.right).abs() <= @limits.max_split
-  claim -@limits.max_downhill <= @slope <= @limits.max_uphill
-  claim every method { @limits == old @limits }
+  claim @speeds.left <= @widest.max_speed and @speeds.right <= @widest.max_speed
+  claim (@speeds.left - @speeds.right).abs() <= @widest.max_split
+  claim -@widest.max_downhill <= @slope <= @widest.max_uphill
+  claim @limits.is_within(@widest)
+  claim every method { @widest == old @widest }
+  claim every method except [set_limits] { @limits == old @limits }
 
 pub fn Motors.new(limits: Limits) -> Motors {
-  claim result.limits == limits and result.is_at_rest()
+  claim result.widest == limits and result.limits == limits and result.is_at_rest()
 
-  Motors { limits }
+  Motors { widest: limits, limits }
+}
+
+// Nothing moves until the next tick, so this can leave the belts or the deck outside the limits.
+pub fn Motors.set_limits(edit self, limits: Limits) {
+  proved require limits.is_within(@widest)
+
+  @limits = limits
+}
+
+pub fn Motors.is_settling(self) -> Bool {
+  claim result == not @limits.allow_speeds(@speeds.left, @speeds.right)
+
+  max(@speeds.left, @speeds.right) > @limits.max_speed
+    or (@speeds.left - @speeds.right).abs() > @limits.max_split
+}
+
+// Whether these are inside each limit, or else no further outside it than the earlier ones were.
+pub spec fn Motors.is_no_further_out(self, earlier: Motors) -> Bool {
+  (was, now) = (earlier.speeds, @speeds)
+  now.left <= max(was.left, @limits.max_speed)
+    and now.right <= max(was.right, @limits.max_speed)
+    and (now.left - now.right).abs() <= max((was.left - was.right).abs(), @limits.max_split)
+    and min(earlier.slope, -@limits.max_downhill) <= @slope
+    and @slope <= max(earlier.slope, @limits.max_uphill)
 }
 
 pub fn Motors.is_at_rest(self) -> Bool {
@@ -55,8 +82,10 @@ pub fn Motors.gives_way(self, speeds: Pair<Speed>, side: Side) -> Bool {
   allowed_speed(@limits, speeds, side) < speeds.at(side)
 }
 
-// Runs for one tick. A belt changes suddenly only if that's demanded and its foot has just lifted.
+// Runs for one tick. A belt changes suddenly only if that's demanded and its foot has just lifted,
+// and never while the belts are settling.
 pub fn Motors.run(edit self, demand: Demand, has_lifted: Pair<Bool>) {
+  claim @is_no_further_out(old self)
   claim every side: Side {
     spec change = (@speeds.at(side) - (old @speeds).at(side)).abs()
     change <= gentle
@@ -80,7 +109,7 @@ pub fn Motors.run(edit self, demand: Demand, has_lifted: Pair<Bool>) {
       min(min(wanted, @limits.max_speed), demand.speeds.at(side.other()) + @limits.max_split)
     spec jolt = max(@limits.max_jolt, gentle)
     spec beside = @speeds.at(side.other())
-    if not demand.jumps(side, has_lifted) {
+    if (old self).is_settling() or not demand.jumps(side, has_lifted) {
       @speeds.at(side) == allowed.clamp(from - gentle, from + gentle)
     } else if wanted == allowed and not demand.jumps(side.other(), has_lifted) {
       @speeds.at(side) == wanted
@@ -95,6 +124,7 @@ pub fn Motors.run(edit self, demand: Demand, has_lifted: Pair<Bool>) {
   }
 
   before = @speeds
+  may_jump = not @is_settling()
   goals: Pair<Speed> = Pair {
     left: allowed_speed(@limits, demand.speeds, :left),
     right: allowed_speed(@limits, demand.speeds, :right),
@@ -105,12 +135,12 @@ pub fn Motors.run(edit self, demand: Demand, has_lifted: Pair<Bool>) {
     right: toward(before.right, goals.right, gentle),
   }
 
-  if has_lifted.left and demand.is_sudden.left {
+  if may_jump and has_lifted.left and demand.is_sudden.left {
     goal = sudden_goal(demand.speeds.left, allowed: goals.left, ramped: @speeds.left)
     @speeds.left = jump(@limits, before.left, goal, beside: @speeds.right)
   }
 
-  if has_lifted.right and demand.is_sudden.right {
+  if may_jump and has_lifted.right and demand.is_sudden.right {
     goal = sudden_goal(demand.speeds.right, allowed: goals.right, ramped: @speeds.right)
     @speeds.right = jump(@limits, before.right, goal, beside: @speeds.left)
   }

@@ -52,3 +52,15 @@ test "a demand that's over the limits gets what they allow" {
   expect running_at(100, 1500).speeds == speeds(100, 800)
   expect running_at(900, 900, Limits { max_split: 0 }).speeds == speeds(900, 900)
 }
+
+test "belts that are outside a lowered limit ramp to it, even if a jump is demanded" {
+  var motors = running_at(1400, 700)
+  motors.set_limits(each(Limits { max_speed: 800 }, Limits { max_split: 100 }))
+  for tick in 1..=120 {
+    expect motors.is_settling()
+    motors.run(Demand { speeds: speeds(800, 700), is_sudden: both(true) }, both(true))
+    expect motors.speeds == speeds(1400 - 5 * tick, 700)
+  }
+
+  expect not motors.is_settling()
+}
