@@ -64,6 +64,12 @@ pub fn Challenge.cancel(edit self) {
   if not @is_over() { @state = :canceled }
 }
 
+pub fn Challenge.carry_on_under(edit self, limits: Limits) {
+  proved require if @state is :running { limits.is_within(@unchallenged.widest) }
+
+  if @state is :running { @unchallenged.set_limits(limits) }
+}
+
 // What to demand at this tick, from the opening jump to the closing one. These are one tick's
 // speeds and not a ramp's goals, so that a jump can't skip the rest of the ramp.
 pub fn Challenge.speeds(self) -> Pair<Speed> {
@@ -75,12 +81,14 @@ pub fn Challenge.speeds(self) -> Pair<Speed> {
   speeds
 }
 
-// It's within the limit on jolts. While it runs, its belt is no further than `change` from the
-// speed that it would have had.
+// Until it's over, it's within the limit on jolts. While it runs, its belt is no further than
+// `change` from the speed that it would have had.
 pub spec fn Challenge.accounts_for(self, motors: Motors) -> Bool {
-  @change.abs() <= motors.limits.max_jolt
+  (@is_over() or @change.abs() <= motors.limits.max_jolt)
     and if @state is :running {
       @unchallenged.limits == motors.limits
+        and @unchallenged.widest == motors.widest
+        and not @unchallenged.is_settling()
         and (motors.speeds.at(@side) - @unchallenged.speeds.at(@side)).abs() <= @change.abs()
     }
 }

@@ -34,5 +34,9 @@ pub fn Limits.is_within(self, widest: Limits) -> Bool {
     and @max_downhill <= widest.max_downhill
 }
 
+pub fn Limits.tighten_belts(self, earlier: Limits) -> Bool {
+  @max_speed < earlier.max_speed or @max_split < earlier.max_split or @max_jolt < earlier.max_jolt
+}
+
 // The deck's slope, in hundredths of a degree. Uphill is positive.
 pub type Slope = Int where -top_slope <= it <= top_slope

@@ -44,8 +44,8 @@ data Options is cli.Cli {
   seed: Int = usual_setup.seed,                    // for the noise and the walker's unevenness
 }
 
-// There's only ever one treadmill, and it has the limits that the therapist gave. Nothing can
-// change a treadmill's limits, so those hold for the whole run.
+// There's only ever one treadmill, and it starts with the limits in the options. Nothing can widen
+// a treadmill's limits past those, so they hold for the whole run.
 claim before Treadmill.new(given, _, _, _) {
   not Treadmill.new called and any cli.read<Options>(_, _, _, _, _) returned options {
     given.max_speed == options.max_speed

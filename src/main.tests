@@ -303,7 +303,9 @@ test "a status has the speeds, the walker, the unseen steps and the challenge" {
       == `{"seq":11,"status":{"time":4090,"left":800,"right":1200,"slope":0,"position":-132,`
         + `"feet_down":["right"],"last_step":5,`
         + `"steps":[{"number":5,"side":"right","time":3510,"length":542,"symmetry":16}],`
-        + `"challenge":{"seq":2,"state":"running","step":5}}}`
+        + `"challenge":{"seq":2,"state":"running","step":5},`
+        + `"limits":{"max_speed":1500,"max_split":700,"max_jolt":500,"max_uphill":600,`
+        + `"max_downhill":300}}}`
   })
 }
 
@@ -548,5 +550,35 @@ test "of a halt and joins that come at once, the halt wins" {
     expect replies.count(reply => reply.session is not none) <= 1
     after = supervise(key, 1, `"type":"watch"`)
     expect after.halted == true and after.in_session == false
+  })
+}
+
+test "each limit can be set from 0 up to its value at startup, and leaves the others" {
+  flags = "--max-speed 900 --max-split 300 --max-jolt 200 --max-uphill 150 --max-downhill 50"
+  with_server(flags.words().list(), () => {
+    key = printed_key()
+    at_startup = send("game", `{"type":"limits"}`)
+    var seq = 0
+    for limit in json.parse(at_startup).at("limits").entries() {
+      (field, widest) = ("\"{limit.name}\":", limit.value.int())
+      verdicts: List<(Text, Refusal?, Int)> = [
+        ("0", none, 0),
+        ("-1", :out_of_range, 0),
+        ("{widest + 1}", :out_of_range, 0),
+        ("18446744073709551617", :out_of_range, 0),
+        ("null", :malformed, 0),
+        ("{widest}", none, widest),
+      ]
+
+      for (asked, refusal, kept) in verdicts {
+        seq += 1
+        for _ in 0..2 {
+          expect supervise(key, seq, "\"type\":\"set_limits\",{field}{asked}").error == refusal
+        }
+
+        expect send("game", `{"type":"limits"}`)
+          == at_startup.replace("{field}{widest}", "{field}{kept}")
+      }
+    }
   })
 }

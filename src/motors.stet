@@ -73,7 +73,7 @@ fn toward(from: Int, goal: Int, at_most: Speed) -> Int {
 }
 
 // Where the demand is over a limit, it's the faster belt that gives way.
-fn allowed_speed(limits: Limits, speeds: Pair<Speed>, side: Side) -> Speed {
+pub fn allowed_speed(limits: Limits, speeds: Pair<Speed>, side: Side) -> Speed {
   min(min(speeds.at(side), limits.max_speed), speeds.at(side.other()) + limits.max_split)
 }
 

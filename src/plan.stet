@@ -1,7 +1,7 @@
 // What a game has asked for, and so what to demand of the motors at each tick.
 import ./challenge { Challenge, Stride }
 import ./limits { Limits, Slope, Speed }
-import ./motors { Demand, Motors }
+import ./motors { Demand, Motors, allowed_speed }
 import ./promises { Tick }
 import ./protocol { ChallengeOrder, Command, Refusal, SlopeOrder, SpeedOrder }
 import ./sides { Pair, Side, both }
@@ -38,6 +38,10 @@ pub type Plan {
 
 pub fn Plan.new() -> Plan { Plan {} }
 
+fn Plan.requested(self) -> Pair<Speed> {
+  Pair { left: @belts.left.requested(), right: @belts.right.requested() }
+}
+
 pub fn Plan.set_speeds(edit self, order: SpeedOrder, limits: Limits) {
   claim succeeds
     == (0 <= order.left <= limits.max_speed
@@ -69,8 +73,25 @@ pub fn Plan.add_challenge(edit self, seq: Size, order: ChallengeOrder, limits: L
   claim if fails { self == old self }
 
   if @challenge is some(latest) and not latest.is_over() { fail Refusal.challenge_in_progress }
-  requested = Pair { left: @belts.left.requested(), right: @belts.right.requested() }
-  @challenge = Challenge.new(seq, order, requested, limits)
+  @challenge = Challenge.new(seq, order, @requested(), limits)
+}
+
+// Gives the motors new limits, and cuts what the game has asked for to fit them.
+pub fn Plan.set_limits(edit self, edit motors: Motors, limits: Limits) {
+  proved require limits.is_within(motors.widest)
+  proved require if @challenge is some(latest) { latest.accounts_for(motors) }
+
+  @slope = @slope.clamp(-limits.max_downhill, limits.max_uphill)
+  if limits.tighten_belts(motors.limits) {
+    requested = @requested()
+    @belts.left.request(allowed_speed(limits, requested, :left), at_liftoff: false)
+    @belts.right.request(allowed_speed(limits, requested, :right), at_liftoff: false)
+    if edit @challenge is some(latest) { latest.cancel() }
+  } else if edit @challenge is some(latest) {
+    latest.carry_on_under(limits)
+  }
+
+  motors.set_limits(limits)
 }
 
 // Whether a request must be accepted. Any other must be refused.
@@ -87,7 +108,7 @@ pub spec fn Plan.has_room_for(self, command: Command, limits: Limits) -> Bool {
         and limits.allow_speeds(speed + order.change, beside)
     }
     :limits | :join(_) | :poll | :leave => true
-    :watch(_) | :halt(_) | :release(_) => false
+    :watch(_) | :halt(_) | :release(_) | :set_limits(_) => false
   }
 }
 
@@ -113,7 +134,7 @@ pub spec fn Plan.has_taken(self, earlier: Plan, command: Command) -> Bool {
       and @belts == earlier.belts
       and @slope == earlier.slope
     :limits | :join(_) | :poll | :leave => self == earlier
-    :watch(_) | :halt(_) | :release(_) => false
+    :watch(_) | :halt(_) | :release(_) | :set_limits(_) => false
   }
 }
 

@@ -24,6 +24,33 @@ pub data SlopeOrder { slope: Int }
 pub data ChallengeOrder { side: Side, change: Int, after_step: Size = 0 }
 pub data KeyOrder { key: Whole }
 
+pub data LimitsOrder {
+  key: Whole,
+  max_speed: Whole? = none,
+  max_split: Whole? = none,
+  max_jolt: Whole? = none,
+  max_uphill: Whole? = none,
+  max_downhill: Whole? = none,
+}
+
+pub LimitsOrder is Json { null_is_none = false }
+
+// Returns none if any limit that it names is out of range.
+pub fn LimitsOrder.applied_to(self, present: Limits, widest: Limits) -> Limits? {
+  Limits {
+    max_speed: try new_limit(@max_speed, present.max_speed, widest.max_speed),
+    max_split: try new_limit(@max_split, present.max_split, widest.max_split),
+    max_jolt: try new_limit(@max_jolt, present.max_jolt, widest.max_jolt),
+    max_uphill: try new_limit(@max_uphill, present.max_uphill, widest.max_uphill),
+    max_downhill: try new_limit(@max_downhill, present.max_downhill, widest.max_downhill),
+  }
+}
+
+fn new_limit(asked: Whole?, present: Int, widest: Int) -> Int? {
+  number = asked else return present
+  if number.int() is some(limit) and 0 <= limit <= widest { limit } else { none }
+}
+
 pub type Command =
   | limits
   | join(JoinOrder)
@@ -35,6 +62,7 @@ pub type Command =
   | watch(KeyOrder)
   | halt(KeyOrder)
   | release(KeyOrder)
+  | set_limits(LimitsOrder)
 
 pub Command is Json { tag = :member("type") }
 
@@ -42,6 +70,7 @@ pub Command is Json { tag = :member("type") }
 pub fn Command.key(self) -> Whole? {
   match self {
     :watch(order) | :halt(order) | :release(order) => order.key
+    :set_limits(order) => order.key
     :limits | :join(_) | :poll | :speed(_) | :slope(_) | :challenge(_) | :leave => none
   }
 }
@@ -73,6 +102,7 @@ pub type Refusal =
   | challenge_in_progress
   | halted
   | wrong_key
+  | out_of_range
 
 // The motors would keep to the limits anyway. Refusing a request lets the game know.
 pub fn speed_refusal(limits: Limits, one: Int, other: Int) -> Refusal? {
@@ -101,6 +131,7 @@ pub data Status {
   last_step: Size,
   steps: List<Step>,
   challenge: ChallengeReport?,  // the game's latest
+  limits: Limits,
 }
 
 // A reply has no "type", so it's never taken for a request.

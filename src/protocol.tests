@@ -14,6 +14,8 @@ const commands: List<Text> = [
   `"type":"watch","key":7`,
   `"type":"halt","key":7`,
   `"type":"release","key":7`,
+  `"type":"set_limits","key":7,"max_speed":1,"max_split":2,"max_jolt":3`,
+  `"type":"set_limits","key":7,"max_uphill":4,"max_downhill":5`,
 ]
 
 // Only the therapist's numbers can be this large.
@@ -65,7 +67,7 @@ test "whatever is wrong with a request, its reply says where, and can be matched
     return
   }
 
-  if flawed == "key" and value == past_int {
+  if (flawed == "key" or flawed.starts_with("max_")) and value == past_int {
     expect answer(datagram, _ => Reply {}) == `{}`
     return
   }

@@ -6,7 +6,7 @@ import ./limits { Limits, top_speed }
 import ./motors { Demand, Motors, gentle }
 import ./plan { Plan }
 import ./promises { Tick }
-import ./protocol { Command, Nonce, Refusal, Reply, Request, Status, Whole }
+import ./protocol { Command, LimitsOrder, Nonce, Refusal, Reply, Request, Status, Whole }
 import ./sessions { Origin, SessionLog }
 import ./sides { Side }
 import ./therapist { Key, Therapist }
@@ -56,13 +56,16 @@ pub type Treadmill {
     latest.accounts_for(@motors)
   }
 
-  claim every method { @motors.limits == old @motors.limits }
+  claim every method { @motors.widest == old @motors.widest }
   claim every method except [tick] {
-    @time == old @time and @motors == old @motors and identical(@gait, old @gait)
+    @time == old @time
+      and @motors.speeds == old @motors.speeds
+      and @motors.slope == old @motors.slope
+      and identical(@gait, old @gait)
   }
 
 pub fn Treadmill.new(limits: Limits, setup: Setup, origin: Origin, key: Key) -> Treadmill {
-  claim result.motors.limits == limits and result.time == 0
+  claim result.motors.widest == limits and result.motors.limits == limits and result.time == 0
   claim result.game is none and result.sessions.joins.is_empty()
   claim result.sessions.last_number == origin
 
@@ -151,6 +154,7 @@ pub fn Treadmill.tick(edit self) {
   // Time can end a session, but only by silence, and it never makes an old request news again.
   claim (@game is none) == (old @game is none or @silence >= patience)
   claim @sessions == old @sessions and @therapist == old @therapist
+  claim @motors.limits == old @motors.limits and @motors.is_no_further_out(old @motors)
   claim if @game is some(game) {
     old @game is some(earlier) and game == Game { ..earlier, plan: game.plan }
   }
@@ -347,6 +351,7 @@ pub fn Treadmill.handle(edit self, caller: Str, request: Request) -> Reply {
     :join(order) => @join(caller, order.nonce)
     :poll | :speed(_) | :slope(_) | :challenge(_) | :leave => @obey(caller, request)
     :watch(order) | :halt(order) | :release(order) => @answer_therapist(order.key, request)
+    :set_limits(order) => @answer_therapist(order.key, request)
   }
 }
 
@@ -376,6 +381,18 @@ fn Treadmill.obey_therapist(edit self, request: Request) -> Refusal? {
 
   if command is :release(_) { @therapist.has_halted = false }
   @therapist.last_seq = request.seq
+  @therapist.last_refusal = if command is :set_limits(order) { @set_limits(order) } else { none }
+  @therapist.last_refusal
+}
+
+fn Treadmill.set_limits(edit self, order: LimitsOrder) -> Refusal? {
+  limits = order.applied_to(@motors.limits, @motors.widest) else return :out_of_range
+  if edit @game is some(game) {
+    game.plan.set_limits(edit @motors, limits)
+  } else {
+    @motors.set_limits(limits)
+  }
+
   none
 }
 
@@ -423,7 +440,7 @@ fn Game.carry_out(edit self, command: Command, limits: Limits) -> Refusal? {
       :slope(order) => @plan.set_slope(order, limits)
       :challenge(order) => @plan.add_challenge(@last_seq, order, limits)
       :limits | :join(_) | :poll | :leave => {}
-      :watch(_) | :halt(_) | :release(_) => {}
+      :watch(_) | :halt(_) | :release(_) | :set_limits(_) => {}
     }
   } catch refusal {
     return refusal
@@ -440,6 +457,7 @@ spec fn Treadmill.is_shown_by(self, status: Status, seen: Int) -> Bool {
     and status.left == @motors.speeds.left
     and status.right == @motors.speeds.right
     and status.slope == @motors.slope
+    and status.limits == @motors.limits
     and status.last_step == log.count
     and status.steps.size == min(max(log.count - skipped, 0), 8)
     and every at, step in status.steps {
@@ -458,5 +476,6 @@ fn Treadmill.status(self, seen_step: Size) -> Status {
     last_step: @gait.steps.count,
     steps: @gait.steps.after(seen_step, protocol.steps_per_reply),
     challenge: @game?.plan.challenge.map(latest => latest.report()),
+    limits: @motors.limits,
   }
 }

@@ -794,3 +794,119 @@ test "it's no error to release when not halted, or to halt twice" {
   expect lab.supervise(:watch(keyed())).halted == true
   expect lab.supervise(:release(keyed())).halted == false
 }
+
+fn set_limits(
+  max_speed: Int? = none,
+  max_split: Int? = none,
+  max_jolt: Int? = none,
+  max_uphill: Int? = none,
+  max_downhill: Int? = none,
+) -> Command {
+  :set_limits(LimitsOrder {
+    key: keyed().key,
+    max_speed: whole(max_speed),
+    max_split: whole(max_split),
+    max_jolt: whole(max_jolt),
+    max_uphill: whole(max_uphill),
+    max_downhill: whole(max_downhill),
+  })
+}
+
+fn whole(number: Int?) -> Whole? { json.Number.from_int(try number) }
+
+test "what a game asked for is cut to fit new limits, which outlast its session and a halt" {
+  var lab = walking_at(1400, 700)
+  _ = lab.send(:slope(SlopeOrder { slope: 500 }))
+  lab.play(500)
+  lowered = Limits {
+    max_speed: 1000,
+    max_split: 100,
+    max_jolt: 500,
+    max_uphill: 200,
+    max_downhill: 300,
+  }
+
+  reply = lab.supervise(set_limits(max_speed: 1000, max_split: 100, max_uphill: 200))
+  expect reply.error is none and reply.status?.limits == lowered
+  for tick in 0..400 {
+    status = lab.status()
+    expect status.left == max(1400 - 5 * tick, 800) and status.right == 700
+    expect status.slope == max(500 - tick, 200) and status.limits == lowered
+    lab.wait(1)
+  }
+
+  _ = lab.send(:leave)
+  _ = lab.supervise(:halt(keyed()))
+  _ = lab.supervise(:release(keyed()))
+  lab.wait(160)
+  expect lab.machine.handle("game", join(2)).limits == lowered
+}
+
+test "raising a limit brings back nothing that was cut or canceled" {
+  var lab = walking_at(1200, 1200)
+  _ = lab.send(:slope(SlopeOrder { slope: -300 }))
+  _ = lab.send(challenge(:left, 200))
+  _ = lab.supervise(set_limits(max_speed: 800, max_downhill: 100))
+  expect lab.supervise(set_limits(max_speed: 1500, max_downhill: 300)).status?.limits == Limits {}
+  expect lab.jolts(400).is_empty() and lab.speeds() == (800, 800)
+  expect lab.status().slope == -100 and lab.report().state == :canceled
+}
+
+test "lowering a limit on the belts at all cancels a challenge, and ramps off what it added" {
+  var lab = walking_at(900, 900)
+  _ = lab.send(challenge(:right, 400))
+  _ = lab.jolts_until(:running)
+  command = each(
+    set_limits(max_jolt: 100),
+    set_limits(max_jolt: 499),
+    set_limits(max_speed: 1499),
+    set_limits(max_split: 699),
+  )
+  expect lab.supervise(command).status?.challenge?.state == :canceled
+  for tick in 0..300 {
+    expect lab.speeds() == (900, max(1300 - 5 * tick, 900))
+    lab.play(1)
+  }
+}
+
+test "if no limit on the belts goes down, a challenge and a change at liftoff carry on" {
+  var lab = walking_at(900, 900)
+  _ = lab.send(challenge(:right, 400))
+  _ = lab.jolts_until(:running)
+  expect lab.supervise(set_limits(max_jolt: 500, max_uphill: 0)).error is none
+  expect lab.jolts(300) == [(:right, -400)] and lab.report().state == :done
+  _ = lab.send(at_liftoff(1200, 900))
+  expect lab.supervise(set_limits()).error is none
+  expect lab.jolts(300) == [(:left, 300)]
+}
+
+test "a game can use a limit that's raised while its challenge runs" {
+  var lab = walking_at(900, 900)
+  _ = lab.supervise(set_limits(max_speed: 1000))
+  _ = lab.send(challenge(:left, 100))
+  _ = lab.jolts_until(:running)
+  _ = lab.supervise(set_limits(max_speed: 1500))
+  expect lab.send(speed(1200, 1200)).error is none
+  expect lab.jolts_at_split(100) == [(:left, -100)] and lab.speeds() == (1200, 1200)
+}
+
+test "a lowered limit turns a change that's waiting for a liftoff into a ramp" {
+  var lab = walking_at(600, 600)
+  _ = lab.send(at_liftoff(1100, 1100))
+  _ = lab.supervise(set_limits(max_speed: 900))
+  for tick in 0..300 {
+    ramped = min(600 + 5 * tick, 900)
+    expect lab.speeds() == (ramped, ramped)
+    lab.play(1)
+  }
+}
+
+test "if only one belt has made its change, it's the speeds that were asked for that are cut" {
+  var lab = walking_at(600, 600)
+  lab.play(each(0, 70))  // Either foot may lift first.
+  _ = lab.send(at_liftoff(1100, 1100))
+  while lab.speeds() == (600, 600) { lab.play(1) }
+
+  _ = lab.supervise(set_limits(max_split: 100))
+  expect lab.jolts(100).is_empty() and lab.speeds() == (1100, 1100)
+}
