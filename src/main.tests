@@ -305,7 +305,7 @@ test "a status has the speeds, the walker, the unseen steps and the challenge" {
         + `"steps":[{"number":5,"side":"right","time":3510,"length":542,"symmetry":16}],`
         + `"challenge":{"seq":2,"state":"running","step":5},`
         + `"limits":{"max_speed":1500,"max_split":700,"max_jolt":500,"max_uphill":600,`
-        + `"max_downhill":300}}}`
+        + `"max_downhill":300},"settling":false}}`
   })
 }
 

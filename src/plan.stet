@@ -95,8 +95,11 @@ pub fn Plan.set_limits(edit self, edit motors: Motors, limits: Limits) {
 }
 
 // Whether a request must be accepted. Any other must be refused.
-pub spec fn Plan.has_room_for(self, command: Command, limits: Limits) -> Bool {
+pub spec fn Plan.has_room_for(self, command: Command, motors: Motors) -> Bool {
+  limits = motors.limits
   match command {
+    :speed(order) if motors.is_settling() => order.left == 0 and order.right == 0
+    :challenge(_) if motors.is_settling() => false
     :speed(order) => limits.allow_speeds(order.left, order.right)
     :slope(order) => -limits.max_downhill <= order.slope <= limits.max_uphill
     :challenge(order) => {
@@ -114,10 +117,12 @@ pub spec fn Plan.has_room_for(self, command: Command, limits: Limits) -> Bool {
 
 // Whether this is the earlier plan with just what a request asks for. So only a `speed` request
 // with `at_liftoff` starts a wait for a liftoff, and only a `challenge` request makes a challenge.
-pub spec fn Plan.has_taken(self, earlier: Plan, command: Command) -> Bool {
+// While the belts are settling, nothing waits.
+pub spec fn Plan.has_taken(self, earlier: Plan, command: Command, is_settling: Bool) -> Bool {
+  waits = not is_settling and command is :speed(SpeedOrder { at_liftoff: true, .. })
   match command {
-    :speed(order) => @belts.left.has_taken(earlier.belts.left, order.left, order.at_liftoff)
-      and @belts.right.has_taken(earlier.belts.right, order.right, order.at_liftoff)
+    :speed(order) => @belts.left.has_taken(earlier.belts.left, order.left, waits)
+      and @belts.right.has_taken(earlier.belts.right, order.right, waits)
       and @slope == earlier.slope
       and if order.left == 0 and order.right == 0 {
         not (@challenge is some(latest) and latest.state is :waiting | :running)

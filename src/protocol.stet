@@ -100,6 +100,7 @@ pub type Refusal =
   | over_jolt_limit
   | not_walking
   | challenge_in_progress
+  | settling
   | halted
   | wrong_key
   | out_of_range
@@ -132,6 +133,7 @@ pub data Status {
   steps: List<Step>,
   challenge: ChallengeReport?,  // the game's latest
   limits: Limits,
+  settling: Bool,
 }
 
 // A reply has no "type", so it's never taken for a request.

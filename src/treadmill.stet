@@ -6,7 +6,9 @@ import ./limits { Limits, top_speed }
 import ./motors { Demand, Motors, gentle }
 import ./plan { Plan }
 import ./promises { Tick }
-import ./protocol { Command, LimitsOrder, Nonce, Refusal, Reply, Request, Status, Whole }
+import ./protocol {
+  Command, LimitsOrder, Nonce, Refusal, Reply, Request, SpeedOrder, Status, Whole,
+}
 import ./sessions { Origin, SessionLog }
 import ./sides { Side }
 import ./therapist { Key, Therapist }
@@ -242,12 +244,12 @@ pub fn Treadmill.handle(edit self, caller: Str, request: Request) -> Reply {
   // refused and changes no plan.
   claim if is_joining { @game is some(game) and game.plan.asks_for_nothing() }
   claim if is_new and old @game is some(earlier) {
-    (result.error is none) == earlier.plan.has_room_for(command, @motors.limits)
+    (result.error is none) == earlier.plan.has_room_for(command, @motors)
   }
 
   claim if is_new and old @game is some(earlier) and @game is some(game) {
     if result.error is none {
-      game.plan.has_taken(earlier.plan, command)
+      game.plan.has_taken(earlier.plan, command, @motors.is_settling())
     } else {
       game.plan == earlier.plan
     }
@@ -426,16 +428,20 @@ fn Treadmill.obey(edit self, caller: Str, request: Request) -> Reply {
   }
 
   game.last_seq = seq
-  game.last_refusal = game.carry_out(request.command.value, @motors.limits)
+  game.last_refusal = game.carry_out(request.command.value, @motors)
   reply = Reply { seq, error: game.last_refusal, status: @status(seen_step) }
   @silence = 0
   if request.command.value is :leave { @game = none }
   reply
 }
 
-fn Game.carry_out(edit self, command: Command, limits: Limits) -> Refusal? {
+fn Game.carry_out(edit self, command: Command, motors: Motors) -> Refusal? {
+  limits = motors.limits
   {
     match command {
+      :speed(order) if motors.is_settling() and order.left == 0 and order.right == 0 =>
+        @plan.set_speeds(SpeedOrder { ..order, at_liftoff: false }, limits)
+      :speed(_) | :challenge(_) if motors.is_settling() => return :settling
       :speed(order) => @plan.set_speeds(order, limits)
       :slope(order) => @plan.set_slope(order, limits)
       :challenge(order) => @plan.add_challenge(@last_seq, order, limits)
@@ -458,6 +464,7 @@ spec fn Treadmill.is_shown_by(self, status: Status, seen: Int) -> Bool {
     and status.right == @motors.speeds.right
     and status.slope == @motors.slope
     and status.limits == @motors.limits
+    and status.settling == not status.limits.allow_speeds(status.left, status.right)
     and status.last_step == log.count
     and status.steps.size == min(max(log.count - skipped, 0), 8)
     and every at, step in status.steps {
@@ -477,5 +484,6 @@ fn Treadmill.status(self, seen_step: Size) -> Status {
     steps: @gait.steps.after(seen_step, protocol.steps_per_reply),
     challenge: @game?.plan.challenge.map(latest => latest.report()),
     limits: @motors.limits,
+    settling: @motors.is_settling(),
   }
 }

@@ -832,6 +832,7 @@ test "what a game asked for is cut to fit new limits, which outlast its session 
     status = lab.status()
     expect status.left == max(1400 - 5 * tick, 800) and status.right == 700
     expect status.slope == max(500 - tick, 200) and status.limits == lowered
+    expect status.settling == (tick < 120)
     lab.wait(1)
   }
 
@@ -864,7 +865,7 @@ test "lowering a limit on the belts at all cancels a challenge, and ramps off wh
   )
   expect lab.supervise(command).status?.challenge?.state == :canceled
   for tick in 0..300 {
-    expect lab.speeds() == (900, max(1300 - 5 * tick, 900))
+    expect lab.speeds() == (900, max(1300 - 5 * tick, 900)) and not lab.status().settling
     lab.play(1)
   }
 }
@@ -909,4 +910,48 @@ test "if only one belt has made its change, it's the speeds that were asked for 
 
   _ = lab.supervise(set_limits(max_split: 100))
   expect lab.jolts(100).is_empty() and lab.speeds() == (1100, 1100)
+}
+
+test "a game can't change speed until the belts have settled inside a lowered limit" {
+  var lab = walking_at(1200, 1200)
+  expect lab.supervise(set_limits(max_speed: 800)).status?.settling == true
+  for tick in 0..80 {
+    expect lab.speeds() == (1200 - 5 * tick, 1200 - 5 * tick) and lab.status().settling
+    expect lab.send(speed(600, 600)).error == :settling
+    expect lab.send(speed(900, 900)).error == :settling
+    lab.wait(1)
+  }
+
+  repeated = lab.machine.handle("game", request(speed(900, 900), 1, lab.seq))
+  expect repeated.error == :settling and repeated.status?.settling == false
+  expect lab.send(speed(900, 900)).error == :over_speed_limit
+  expect lab.supervise(set_limits(max_speed: 1500)).error is none
+  lab.play(300)
+  expect lab.speeds() == (800, 800)
+  refused = lab.supervise(set_limits(max_speed: 1501, max_jolt: 100))
+  expect refused.error == :out_of_range and refused.status?.limits == Limits {}
+  expect refused.last_seq == refused.seq
+}
+
+test "settling comes ahead of other reasons to refuse, and still keeps the session alive" {
+  command = each(speed(9000, 0), at_liftoff(0, 1), challenge(:left, 0), challenge(:left, 9000))
+  var lab = walking_at(1200, 1200)
+  _ = lab.supervise(set_limits(max_speed: 0))
+  expect lab.send(:slope(SlopeOrder { slope: 100 })).error is none
+  for _ in 0..3 {
+    expect lab.send(command).error == :settling
+    lab.wait(99)
+  }
+
+  expect lab.status().slope == 100
+}
+
+test "a stop while settling is ramped at once, even if it asks to wait for a liftoff" {
+  var lab = walking_at(1400, 700)
+  _ = lab.supervise(set_limits(max_split: 100))
+  expect lab.send(each(speed(0, 0), at_liftoff(0, 0))).error is none
+  for tick in 1..=300 {
+    lab.play(1)
+    expect lab.speeds() == (max(1400 - 5 * tick, 0), max(700 - 5 * tick, 0))
+  }
 }
