@@ -101,3 +101,41 @@ test "the reply fits in one packet, however long the unknown name is" {
   expect refusal_of("\{\"type\":\"join\",\"nonce\":9007199254740991,\"{name}\":1}").nonce
     == max_exact
 }
+
+test "so does the therapist's longest reply, after years of walking" {
+  var log = steps.StepLog.new()
+  for at in 0..8 {
+    log.record(Side.all[at % 2], 999_999_999_999, i32([1000, 9999][at % 2]))
+  }
+
+  status = Status {
+    time: 999_999_999_999,
+    left: 2000,
+    right: 2000,
+    slope: -1500,
+    position: -1000,
+    feet_down: [:left, :right],
+    last_step: 999_999_999,
+    steps: log.after(0, steps_per_reply),
+    challenge: ChallengeReport { seq: 1 << 56, state: :over_limits, step: 999_999_999 },
+    limits: Limits {
+      max_speed: 2000,
+      max_split: 2000,
+      max_jolt: 1000,
+      max_uphill: 1500,
+      max_downhill: 1500,
+    },
+    settling: false,
+  }
+
+  reply = Reply {
+    seq: 1 << 56,
+    error: :out_of_range,
+    last_seq: 1 << 56,
+    halted: false,
+    in_session: false,
+    status,
+  }
+
+  expect json.encode(reply).replace(`"number":`, `"number":99999999`).size <= 1200
+}

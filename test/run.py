@@ -92,6 +92,33 @@ def check_stall(server, last_session):
     assert json.loads(game.recv(65536)) == {"seq": 1, "error": "no_session"}
 
 
+def check_therapist(key):
+    """The therapist lowers a limit under a game, and then halts it, with the largest seqs."""
+    game, therapist, seq = connect(), connect(), 2**56
+    session = ask(game, type="join", nonce=3)["session"]
+    assert "error" not in ask(game, type="speed", session=session, seq=1, left=800, right=800)
+    time.sleep(0.3)
+    limits = dict(max_speed=100, max_split=0, max_jolt=0, max_uphill=0, max_downhill=0)
+    reply = ask(therapist, type="set_limits", key=key, seq=seq - 2, **limits)
+    assert reply["in_session"] and reply["status"]["limits"] == limits, reply
+    assert ask(therapist, type="halt", key=10**900, seq=seq) == {"seq": seq, "error": "wrong_key"}
+    assert not ask(therapist, type="halt", key=key, seq=seq - 1)["in_session"]
+
+    time.sleep(1.7)
+    status = ask(therapist, type="watch", key=key, seq=seq)["status"]
+    assert (status["left"], status["right"], status["settling"]) == (0, 0, False), status
+    assert [step["number"] for step in status["steps"]] == list(range(1, 9)), status
+    assert ask(game, type="join", nonce=4)["error"] == "halted"
+    assert not ask(connect(), type="release", key=key, seq=seq)["halted"]
+    assert ask(connect(), type="join", nonce=4)["limits"] == limits
+
+
+def read_key(server):
+    line = server.stdout.readline()
+    assert line.startswith(b"therapist key "), line
+    return int(line.split()[2])
+
+
 def check_any_port():
     """With port 0 the system picks one, and the server says which."""
     server = subprocess.Popen([PROGRAM, "--port", "0"], stdout=subprocess.PIPE)
@@ -105,18 +132,21 @@ def check_any_port():
 
 
 def check_restart():
-    """The same port and seed give other session numbers, so an earlier run's requests stay dead."""
+    """The same port and seed give another session and key, so an earlier run's requests stay dead."""
     game, earlier = connect(), []
     for nonce in (7, 8, 9):
         server = subprocess.Popen([PROGRAM, "--port", str(PORT)], stdout=subprocess.PIPE)
         try:
             assert server.stdout.readline().startswith(b"listening")
+            key = read_key(server)
             session = ask(game, type="join", nonce=nonce)["session"]
             assert 1 <= session < 2**53
-            for old in earlier:
+            for old, old_key in earlier:
                 reply = ask(game, type="speed", session=old, seq=40, left=1500, right=1500)
                 assert reply == {"seq": 40, "error": "no_session"}, reply
-            earlier.append(session)
+                reply = ask(game, type="halt", key=old_key, seq=50)
+                assert reply == {"seq": 50, "error": "wrong_key"}, reply
+            earlier.append((session, key))
         finally:
             server.kill()
             server.wait()
@@ -129,8 +159,10 @@ check_restart()
 server = subprocess.Popen([PROGRAM, "--port", str(PORT)], stdout=subprocess.PIPE)
 try:
     assert server.stdout.readline().startswith(b"listening")
+    key = read_key(server)
     first_session = check_walk()
     check_stall(server, first_session)
+    check_therapist(key)
     server.terminate()
     assert server.wait(10) == 0
 finally:
