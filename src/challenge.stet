@@ -81,10 +81,10 @@ pub fn Challenge.speeds(self) -> Pair<Speed> {
   speeds
 }
 
-// Until it's over, it's within the limit on jolts. While it runs, its belt is no further than
-// `change` from the speed that it would have had.
+// Until it's over, it's within the limit on jolts, and the belts aren't settling. While it runs,
+// its belt is no further than `change` from the speed that it would have had.
 pub spec fn Challenge.accounts_for(self, motors: Motors) -> Bool {
-  (@is_over() or @change.abs() <= motors.limits.max_jolt)
+  (@is_over() or (@change.abs() <= motors.limits.max_jolt and not motors.is_settling()))
     and if @state is :running {
       @unchallenged.limits == motors.limits
         and @unchallenged.widest == motors.widest
@@ -107,6 +107,12 @@ pub spec fn Challenge.follows(self, earlier: Challenge, has_lifted: Bool, last_s
       :running => @state is :running and @ticks_run == earlier.ticks_run + 1
       :waiting | :done | :canceled | :over_limits => self == earlier
     }
+}
+
+// Whether this is the earlier challenge, apart from the limits that it runs under.
+pub spec fn Challenge.carries_on(self, earlier: Challenge) -> Bool {
+  self == Challenge { ..earlier, unchallenged: @unchallenged }
+    and @unchallenged.speeds == earlier.unchallenged.speeds
 }
 
 // Moves on by one tick, and returns true if the belt should jump now.

@@ -154,6 +154,36 @@ spec fn BeltPlan.has_taken(self, earlier: BeltPlan, speed: Int, at_liftoff: Bool
   }
 }
 
+// Whether this is the earlier plan, after the therapist has changed the limits from `were`.
+pub spec fn Plan.is_cut_from(self, earlier: Plan, were: Limits, limits: Limits) -> Bool {
+  is_lowered = limits.max_speed < were.max_speed
+    or limits.max_split < were.max_split
+    or limits.max_jolt < were.max_jolt
+  left = min(earlier.asked_speed(:left), limits.max_speed)
+  right = min(earlier.asked_speed(:right), limits.max_speed)
+  fastest = min(left, right) + limits.max_split
+  are_belts_cut = if is_lowered {
+    @belts.left.has_taken(earlier.belts.left, min(left, fastest), at_liftoff: false)
+      and @belts.right.has_taken(earlier.belts.right, min(right, fastest), at_liftoff: false)
+  } else {
+    @belts == earlier.belts
+  }
+
+  are_belts_cut
+    and @slope == max(min(earlier.slope, limits.max_uphill), -limits.max_downhill)
+    and match earlier.challenge {
+      none => @challenge is none
+      some(was) if is_lowered and was.state is :waiting | :running => @challenge?.state == :canceled
+      some(was) => @challenge is some(latest) and latest.carries_on(was)
+    }
+}
+
+// Whether all that the game has asked for is within these limits.
+pub spec fn Plan.fits(self, limits: Limits) -> Bool {
+  limits.allow_speeds(@asked_speed(:left), @asked_speed(:right))
+    and -limits.max_downhill <= @slope <= limits.max_uphill
+}
+
 // Whether this is the earlier plan one tick later, when the latest step is number `last_step`.
 pub spec fn Plan.follows(self, earlier: Plan, has_lifted: Pair<Bool>, last_step: Int) -> Bool {
   @belts.left.follows(earlier.belts.left, has_lifted.left)

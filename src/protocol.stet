@@ -35,6 +35,27 @@ pub data LimitsOrder {
 
 pub LimitsOrder is Json { null_is_none = false }
 
+pub spec fn LimitsOrder.is_in_range(self, widest: Limits) -> Bool {
+  is_up_to(@max_speed, widest.max_speed)
+    and is_up_to(@max_split, widest.max_split)
+    and is_up_to(@max_jolt, widest.max_jolt)
+    and is_up_to(@max_uphill, widest.max_uphill)
+    and is_up_to(@max_downhill, widest.max_downhill)
+}
+
+spec fn is_up_to(asked: Whole?, top: Int) -> Bool {
+  if asked is some(number) { number.int() is some(limit) and 0 <= limit <= top }
+}
+
+// Whether these are the earlier limits, but for those that it names.
+pub spec fn LimitsOrder.has_set(self, limits: Limits, earlier: Limits) -> Bool {
+  limits.max_speed == (@max_speed?.int() else earlier.max_speed)
+    and limits.max_split == (@max_split?.int() else earlier.max_split)
+    and limits.max_jolt == (@max_jolt?.int() else earlier.max_jolt)
+    and limits.max_uphill == (@max_uphill?.int() else earlier.max_uphill)
+    and limits.max_downhill == (@max_downhill?.int() else earlier.max_downhill)
+}
+
 // Returns none if any limit that it names is out of range.
 pub fn LimitsOrder.applied_to(self, present: Limits, widest: Limits) -> Limits? {
   Limits {
@@ -68,6 +89,8 @@ pub Command is Json { tag = :member("type") }
 
 // The key that it came with, if it's one of the therapist's commands.
 pub fn Command.key(self) -> Whole? {
+  claim (result is not none) == (self is :watch(_) | :halt(_) | :release(_) | :set_limits(_))
+
   match self {
     :watch(order) | :halt(order) | :release(order) => order.key
     :set_limits(order) => order.key

@@ -52,6 +52,7 @@ pub type Treadmill {
   }
 
   claim if @therapist.has_halted { @game is none }
+  claim if @game is some(game) { game.plan.fits(@motors.limits) }
 
   // A challenge keeps track of what it has added, so its closing jump can take off just that.
   claim if @game is some(game) and game.plan.challenge is some(latest) {
@@ -59,6 +60,7 @@ pub type Treadmill {
   }
 
   claim every method { @motors.widest == old @motors.widest }
+  claim every method { @therapist.secret() == old @therapist.secret() }
   claim every method except [tick] {
     @time == old @time
       and @motors.speeds == old @motors.speeds
@@ -69,7 +71,8 @@ pub type Treadmill {
 pub fn Treadmill.new(limits: Limits, setup: Setup, origin: Origin, key: Key) -> Treadmill {
   claim result.motors.widest == limits and result.motors.limits == limits and result.time == 0
   claim result.game is none and result.sessions.joins.is_empty()
-  claim result.sessions.last_number == origin
+  claim result.sessions.last_number == origin and result.therapist.secret() == key
+  claim result.therapist.last_seq == 0 and not result.therapist.has_halted
 
   Treadmill {
     motors: Motors.new(limits),
@@ -220,7 +223,8 @@ pub fn Treadmill.handle(edit self, caller: Str, request: Request) -> Reply {
   claim is_joining or is_new or is_order or identical(self, old self)
   claim if is_joining or is_new { @silence == 0 }
 
-  // Only `leave` ends the session. After any other request, neither it nor an earlier one is news.
+  // A game ends its session by `leave`. After any other request, neither it nor an earlier one is
+  // news.
   claim if is_new {
     if command is :leave {
       @game is none
@@ -324,6 +328,32 @@ pub fn Treadmill.handle(edit self, caller: Str, request: Request) -> Reply {
   } else {
     @therapist == old @therapist
   }
+
+  // Only an accepted `set_limits` changes a limit, and it cuts the game's plan to fit.
+  spec were = old @motors.limits
+  spec is_setting =
+    is_order and command is :set_limits(order) and order.is_in_range(old @motors.widest)
+  claim if is_order {
+    result.error == if command is :set_limits(_) and not is_setting { :out_of_range } else { none }
+  }
+
+  claim if is_setting and command is :set_limits(order) {
+    order.has_set(@motors.limits, were)
+  } else {
+    @motors.limits == were
+  }
+
+  claim if has_key and old @game is some(earlier) and @game is some(game) {
+    game == Game { ..earlier, plan: game.plan }
+      and if is_setting {
+        game.plan.is_cut_from(earlier.plan, were, @motors.limits)
+      } else {
+        game.plan == earlier.plan
+      }
+  }
+
+  // The therapist keeps no session alive.
+  claim if has_key { @silence == old @silence }
 
   // A late order is told so, and a repeat gets the verdict that it got before.
   claim if has_key and not is_order {
