@@ -39,6 +39,11 @@ pub fn Motors.is_settling(self) -> Bool {
     or (@speeds.left - @speeds.right).abs() > @limits.max_split
 }
 
+// Whether a ramp would get both belts to these speeds in this many ms. It takes 2 for each mm/s.
+pub spec fn Motors.can_ramp_to(self, goals: Pair<Int>, time: Int) -> Bool {
+  2 * max((@speeds.left - goals.left).abs(), (@speeds.right - goals.right).abs()) <= time
+}
+
 // Whether these are inside each limit, or else no further outside it than the earlier ones were.
 pub spec fn Motors.is_no_further_out(self, earlier: Motors) -> Bool {
   (was, now) = (earlier.speeds, @speeds)

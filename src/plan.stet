@@ -216,6 +216,8 @@ pub spec fn Plan.asks_for_nothing(self) -> Bool {
 // The speed that this belt is heading for now, apart from any challenge.
 pub spec fn Plan.goal(self, side: Side) -> Speed { @belts.at(side).speed }
 
+pub spec fn Plan.goals(self) -> Pair<Int> { Pair { left: @goal(:left), right: @goal(:right) } }
+
 // The speed that the game last asked of this belt.
 pub spec fn Plan.asked_speed(self, side: Side) -> Int {
   @belts.at(side).next_speed else @belts.at(side).speed

@@ -10,7 +10,7 @@ import ./protocol {
   Command, LimitsOrder, Nonce, Refusal, Reply, Request, SpeedOrder, Status, Whole,
 }
 import ./sessions { Origin, SessionLog }
-import ./sides { Side }
+import ./sides { Side, both }
 import ./therapist { Key, Therapist }
 import ./ticks
 
@@ -42,6 +42,9 @@ pub type Treadmill {
   therapist: Therapist,
   pub readonly time: Size = 0,  // in ms since the start
   silence: Size = 0,            // the ticks since a game joined or sent a new request
+
+  driven_at: ProofOnly<Size> = proof_only(0),   // the time of the latest tick in a session
+  lowered_at: ProofOnly<Size> = proof_only(0),  // when a limit on the belts last went down
 }
   // A second of silence ends the session, and after five the belts are at rest.
   claim if @silence >= patience { @game is none }
@@ -51,7 +54,27 @@ pub type Treadmill {
       <= max(top_speed - gentle * (@silence - patience), 0)
   }
 
+  // There's no session during a halt, and after four seconds with none the belts are at rest.
   claim if @therapist.has_halted { @game is none }
+  claim @driven_at <= @time and @motors.can_ramp_to(both(0), max(@driven_at + 4000 - @time, 0))
+  claim if @time >= @driven_at + 4000 { @motors.is_at_rest() }
+
+  // Settling takes under eight seconds. The ramp to the cut speeds takes four at most, and all that
+  // can interrupt it is a stop, which takes four more.
+  claim @lowered_at <= @time and if @motors.is_settling() { @time < @lowered_at + 8000 }
+  claim if @motors.is_settling() and @game is some(game) {
+    not game.plan.awaits_liftoff(:left) and not game.plan.awaits_liftoff(:right)
+  }
+
+  claim if @motors.is_settling() {
+    if @game is some(game) and game.plan.goals() != both(0) {
+      @motors.can_ramp_to(game.plan.goals(), @lowered_at + 4000 - @time)
+    } else {
+      @motors.can_ramp_to(both(0), @lowered_at + 8000 - @time)
+    }
+  }
+
+  // What a game has asked for always fits, so raising a limit has nothing to bring back.
   claim if @game is some(game) { game.plan.fits(@motors.limits) }
 
   // A challenge keeps track of what it has added, so its closing jump can take off just that.
@@ -63,6 +86,7 @@ pub type Treadmill {
   claim every method { @therapist.secret() == old @therapist.secret() }
   claim every method except [tick] {
     @time == old @time
+      and @driven_at == old @driven_at
       and @motors.speeds == old @motors.speeds
       and @motors.slope == old @motors.slope
       and identical(@gait, old @gait)
@@ -159,10 +183,20 @@ pub fn Treadmill.tick(edit self) {
   // Time can end a session, but only by silence, and it never makes an old request news again.
   claim (@game is none) == (old @game is none or @silence >= patience)
   claim @sessions == old @sessions and @therapist == old @therapist
-  claim @motors.limits == old @motors.limits and @motors.is_no_further_out(old @motors)
   claim if @game is some(game) {
     old @game is some(earlier) and game == Game { ..earlier, plan: game.plan }
   }
+
+  // Nothing moves further outside a limit, or leaves it once inside. Settling belts never jump.
+  claim @motors.limits == old @motors.limits and @lowered_at == old @lowered_at
+  claim @motors.is_no_further_out(old @motors)
+  claim if old @motors.is_settling() {
+    every side: Side {
+      (@motors.speeds.at(side) - (old @motors).speeds.at(side)).abs() <= gentle
+    }
+  }
+
+  claim @driven_at == if @game is none { old @driven_at } else { @time }
 
   // With no game, both belts slow down, and do it gently. The deck returns to level.
   claim if @game is none {
@@ -182,6 +216,7 @@ pub fn Treadmill.tick(edit self) {
   has_lifted = @gait.observe(readings, @motors.speeds, @time)
   if edit @game is some(game) {
     game.plan.drive(edit @motors, has_lifted, @gait.steps)
+    @driven_at = proof_only(@time)
   } else {
     @motors.run(Demand {}, has_lifted)
   }
@@ -343,6 +378,7 @@ pub fn Treadmill.handle(edit self, caller: Str, request: Request) -> Reply {
     @motors.limits == were
   }
 
+  claim @lowered_at == if @motors.limits.tighten_belts(were) { @time } else { old @lowered_at }
   claim if has_key and old @game is some(earlier) and @game is some(game) {
     game == Game { ..earlier, plan: game.plan }
       and if is_setting {
@@ -419,6 +455,7 @@ fn Treadmill.obey_therapist(edit self, request: Request) -> Refusal? {
 
 fn Treadmill.set_limits(edit self, order: LimitsOrder) -> Refusal? {
   limits = order.applied_to(@motors.limits, @motors.widest) else return :out_of_range
+  @lowered_at = proof_only(if limits.tighten_belts(@motors.limits) { @time } else { @lowered_at })
   if edit @game is some(game) {
     game.plan.set_limits(edit @motors, limits)
   } else {
