@@ -1,6 +1,6 @@
 # Split Belt Treadmill
 
-A UDP server that simulates a two-belt treadmill and a person walking on it, so that a walking game can be tried before anyone steps aboard. A game asks for speeds, slopes and balance challenges. The server finds the footfalls in noisy force readings, saves each sudden change for when that belt's foot is in the air, and answers with step lengths, symmetry and position.
+A UDP server that simulates a two-belt treadmill and a person walking on it, so that a walking game can be tried before anyone steps aboard. A game asks for speeds, slopes and balance challenges. The server finds the footfalls in noisy force readings, saves each sudden change for when that belt's foot is in the air, and answers with step lengths, symmetry and position. A therapist can watch, halt the walk, or change its limits.
 
 The walker is a simple model, and not a clinical one. They step unevenly on split belts, adapt over a minute or two, and show an aftereffect. They never fall.
 
@@ -9,7 +9,7 @@ The walker is a simple model, and not a clinical one. They step unevenly on spli
     stet build
     tmp/main --max-speed 1200 --limp 40
 
-It listens on 127.0.0.1, at port 7400 unless you give `--port`. With `--port 0` it picks a free one, and prints it. The `--max-` flags are the therapist's limits, and `--mass`, `--limp`, `--noise` and `--seed` make up the walker. `--help` has their ranges. In another terminal, this plays a game for half a minute, and draws each step:
+It listens on 127.0.0.1, at port 7400 unless you give `--port`. With `--port 0` it picks a free one, and prints it. The `--max-` flags are the therapist's limits at startup, and `--mass`, `--limp`, `--noise` and `--seed` make up the walker. `--help` has their ranges. In another terminal, this plays a game for half a minute, and draws each step:
 
     python3 demo/game.py
 
@@ -47,11 +47,14 @@ Each of those requests is answered with the status. It has up to eight steps, st
     {"seq":11,"status":{"time":4090,"left":800,"right":1200,"slope":0,"position":-132,
      "feet_down":["right"],"last_step":5,
      "steps":[{"number":5,"side":"right","time":3510,"length":542,"symmetry":16}],
-     "challenge":{"seq":2,"state":"running","step":5}}}
+     "challenge":{"seq":2,"state":"running","step":5},
+     "limits":{"max_speed":1500,"max_split":700,"max_jolt":500,"max_uphill":600,"max_downhill":300},
+     "settling":false}}
 
 - `position` is how far the walker is ahead of the deck's middle. It's estimated from the plates and the belts, in a way that's tuned to this walker.
 - A step's `length` is how far it landed ahead of the other foot. Its `symmetry` compares it with the step before, as 1000 × (left − right) / (left + right), so 0 is even.
 - `challenge` is the session's latest. Its `state` is `waiting`, `running`, `done`, `canceled` or `over_limits`, and `step` is the step that landed on the changed belt.
+- `limits` are the present ones. `settling` is true while the belts' real speeds are over a `max_speed` or `max_split` that the therapist has lowered.
 
 A reply has its request's `seq`, unless it's to `limits` or `join`. A reply to `join` has its `nonce`. A `malformed` reply has any request's `seq` and a `join`'s `nonce`, where those are valid. A refused request has an `error` in its reply:
 
@@ -59,27 +62,66 @@ A reply has its request's `seq`, unless it's to `limits` or `join`. A reply to `
 |-|-|
 | `malformed` | A field is missing, unknown or of the wrong type. `detail` says which. The request changes nothing, and its `seq` can be used again. |
 | `busy` | Another session is running, or the belts are still slowing after the last one. |
+| `halted` | The therapist has halted the treadmill. The same `join` may be sent again. |
 | `no_session` | The session has ended, or isn't yours. |
 | `stale` | A higher `seq` has already arrived. |
+| `settling` | Until the belts have settled, any `speed` or `challenge` gets this, ahead of the reasons below. A stop, 0/0, is still accepted, and is ramped at once even with `at_liftoff`. |
 | `over_speed_limit`, `over_split_limit`, `over_jolt_limit`, `over_slope_limit` | The therapist doesn't allow it. |
 | `not_walking` | A challenge needs a speed to have been asked for. |
 | `challenge_in_progress` | There can be only one at a time. |
 
 NOTES.md has the finer rules.
 
+## The therapist's requests
+
+The server's second line of output is `therapist key N`. The key is from 1 to 2^53 − 1, and is drawn afresh in each run, whatever the `--seed`. Each of these requests needs that `key` and a `seq`, may have `seen_step`, and may come from any socket. None needs a session, or keeps one alive.
+
+| `type` | Other fields | What it does |
+|-|-|-|
+| `watch` | | Only returns the status. |
+| `halt` | | Ends any session, which brings the belts to rest. No game can join until `release`. |
+| `release` | | Lets a game join again. It restarts nothing. |
+| `set_limits` | any of `max_speed`, `max_split`, `max_jolt`, `max_uphill`, `max_downhill` | Sets those limits at once, and leaves the others. They outlast sessions and halts. |
+
+    {"type":"set_limits","key":1618033988749894,"seq":1,"max_speed":800}
+
+    {"seq":1,"last_seq":1,"halted":false,"in_session":true,"status":{…}}
+
+Every well-formed request with the right key gets those fields, even if it's refused. The status has steps from any game, and the running session's `challenge`. To halt the demo from a third terminal, put in your key:
+
+    bash -c 'echo "$0" > /dev/udp/127.0.0.1/7400' '{"type":"halt","key":1618033988749894,"seq":2}'
+
+`halt`, `release` and `set_limits` share one rising `seq` for the run, apart from any game's, and it's safe to send one again. `last_seq` is the highest so far, or 0. A `watch` may have any `seq`, and doesn't use it up.
+
+| `error` | Why |
+|-|-|
+| `wrong_key` | The `key` is any other whole number. The reply has only this and the `seq`, and nothing changes. |
+| `stale` | The `seq` is below `last_seq`. |
+| `out_of_range` | A limit is below 0, or above its value at startup. None is set, and the `seq` is used up. |
+
+New limits cut what the game has asked for: each speed to `max_speed`, then the faster to the slower plus `max_split`, and the slope to its limits. The belts and the deck go there at their usual pace. If `max_speed`, `max_split` or `max_jolt` goes down at all, a waiting or running challenge is `canceled` and what it added is ramped off, and a change that's waiting for a liftoff becomes a ramp. Raising a limit brings back nothing.
+
 ## What's proved, and what's only tested
 
 Proved, for any requests and any force readings, with time counted in the simulation's 10 ms ticks. A liftoff here is a detected one.
 
 The limits and the clock
-- The speeds, the split, each sudden change and the slope stay within the limits in the options that the server read at startup, and nothing changes those.
+- The speeds, the split, each sudden change, the slope and the present limits stay within the limits in the options that the server read at startup.
 - The treadmill catches up with the clock before it handles each request, and never runs ahead of it.
 
+The therapist
+- Only a new request with the key changes a limit, halts or releases. The key comes from the system's randomness, and never changes. A `watch`, a repeat, a late request and a wrong key change nothing, and a wrong key is told only its `seq` and `wrong_key`.
+- `set_limits` is accepted just when each limit that it names is in range. It then sets just those, and cuts or cancels what the game asked for as described above.
+- No request moves the belts or the deck by itself, and none of the therapist's schedules a jump. No belt jumps while settling, or by more than the present `max_jolt`.
+- Neither belt's speed, nor the split, nor the slope ever moves further outside a limit, or leaves it once inside. The belts are inside in under eight seconds from the latest lowering of `max_speed`, `max_split` or `max_jolt`.
+- A halt ends the session, and there's none until a release. The belts are at rest within four seconds, and stay so until a game joins afresh.
+- The right key is told the true `last_seq`, `halted`, `in_session` and status, and keeps no session alive.
+
 Sessions
-- A second without a new request ends the session, and so does `leave`. Nothing else does, and every new request restarts that second, even if it's over a limit.
+- A second without a new request ends the session, and so do `leave` and `halt`. Nothing else does, and every new request of the game's restarts that second, even if it's over a limit.
 - With no session both belts slow gently, and they're at rest within five seconds of the last new request. The deck returns to level.
 - A repeated or late request in a session changes nothing, and nor does one from another sender or session.
-- A `join` begins a session just when the treadmill is free and none of the latest 1,000 sessions had its sender and `nonce`. The belts are then at rest, and nothing is scheduled. Any other `join` changes nothing. It gets the running session if it began that, `no_session` if it began another of those 1,000, and otherwise `busy`.
+- A `join` begins a session just when the treadmill is free and not halted, and none of the latest 1,000 sessions had its sender and `nonce`. The belts are then at rest, and nothing is scheduled. Any other `join` changes nothing. It gets the running session if it began that, `no_session` if it began another of those 1,000, and otherwise `halted` during a halt, or else `busy`.
 - Session numbers stay below 2^53, and none is used twice in a run. They count up from one of 2^52 numbers, which the system draws at random. That two runs share none is a matter of chance, and not proved.
 - The limits that a game is told are the real ones. A reply in a session has its request's `seq`, and a reply to `join` has its `nonce`.
 - A datagram that can't be decoded as a request changes nothing.
@@ -92,23 +134,25 @@ Speeds
 - With no challenge running, each belt ramps toward the requested speed at full pace, as far as the split allows, and the deck tilts toward the requested slope. A change at liftoff jumps as far as the limits allow, unless that belt is giving way or both jump at once.
 
 Challenges
-- At the first liftoff of its foot after `after_step`, a challenge begins if it has room, and is dropped if it hasn't. It ends at the next one, or after three seconds if none comes.
+- At the first liftoff of its foot after `after_step`, a challenge begins if it has room, and is dropped if it hasn't. It ends at the next one, or after three seconds if none comes, unless it's canceled first.
 - Its opening jump adds all of its `change` to the speed that the belt would have had, or up to 5 mm/s less where a ramp would take it over the limit on jolts. This leaves out a tick at which the other belt jumps too.
 - While the limits leave it room, it keeps that change, and the other belt's ramp carries on.
 - Its closing jump returns to the speed that the belt would have had, with the same 5 mm/s of slack, as far as the split allows. If a change at liftoff is due, it may go on from there toward that speed, and only the limits stop it short. This too leaves out a tick at which the other belt jumps.
 
 Steps
 - Each detected heel strike adds one step, for that foot. The numbers go up from 1 with no gap or repeat, and a step never changes.
-- A status has the treadmill's time, speeds and slope. Its steps are the first eight after `seen_step`, just as they were logged, of those among the latest 1,000 that were taken since the game joined.
+- A status has the treadmill's time, speeds, slope and limits, and says whether it's settling. Its steps are the first eight after `seen_step`, just as they were logged, of the latest 1,000. A game's has only those taken since it joined.
 
 This program's own code also can't overflow or index out of range, apart from counters that would take millions of years to fill. It stops if it runs out of session numbers, which takes at least 2^52 sessions.
 
 Apart from the line on datagrams that can't be decoded, the proofs begin once a request has been decoded, and end before its reply is encoded. Only tested:
 - That the detector is right, so that a detected liftoff is a real one. It's tried against the worst noise that a plate can give. Random games are checked against the walker's real feet too, up to the widest limits: no belt jumps under a foot, and the steps match the real footfalls one for one.
+- That the therapist's rules add up as intended. Random games in which a therapist keeps changing the limits and halting are checked against a model, and against the real feet.
 - The cases that are left out above, and how far the limits squeeze a challenge. These have examples, and random games are checked against a twin treadmill that gets no challenges. Two belts that jump in the same tick are tried only on the motors, since the walker never lifts both feet at once.
-- Which error a request that's over a limit gets, and a status's `feet_down` and `challenge`.
+- Which error a game's request gets when it's over a limit or the belts are settling, and a status's `feet_down` and `challenge`.
 - The walker, and how close the step lengths, symmetry and position are to the truth. In random games the position is within 70 mm at every tick. Step lengths are held to the bounds below.
 - That sessions stay apart across a restart of the server. Random runs with two sockets, restarts and repeated datagrams are checked against a model.
+- That the key that's printed is the one that works, and differs after a restart. That no reply has it is tested too, and only a small module can read the treadmill's copy.
 - Which requests are `malformed`, and what that reply says.
 - Parsing the flags, the JSON, telling senders apart, and sending each reply.
 
@@ -126,7 +170,8 @@ The worst is the lightest walker on the noisiest plates. Five steady walks with 
 | In src/ | |
 |-|-|
 | main, protocol | The socket, the clock and the messages |
-| treadmill | The game in charge, and what happens in a tick |
+| treadmill | The game in charge, what each request does, and what happens in a tick |
+| therapist | The key, the therapist's `seq`, and the halt |
 | sessions | Session numbers, and the `join`s that are remembered |
 | plan, challenge | What the game wants, and when in the stride |
 | promises | What the claims say that the belts do in a tick |
