@@ -26,7 +26,7 @@ pub spec fn Limits.allow_speeds(self, one: Int, other: Int) -> Bool {
   0 <= one <= @max_speed and 0 <= other <= @max_speed and (one - other).abs() <= @max_split
 }
 
-pub fn Limits.is_within(self, widest: Limits) -> Bool {
+pub spec fn Limits.is_within(self, widest: Limits) -> Bool {
   @max_speed <= widest.max_speed
     and @max_split <= widest.max_split
     and @max_jolt <= widest.max_jolt
