@@ -1,7 +1,7 @@
 # Notes
 
 ## Open questions about the spec
-None.
+- **Should a cooldown hold back a challenge's closing jump?** The ticket for `--cooldown` says that whatever is due at a liftoff waits. But a challenge's opening jump starts a cooldown, so the patient would then land on the changed belt again and again, against rule 6. Ramping it off can take longer than the foot is in the air. So rule 6 is kept, and the closing jump is made on time. That means that a challenge's two jumps are one stride apart, whatever the cooldown. If that's too much for a frail patient, challenges would have to be refused, or allowed to last longer.
 
 ## Rules that must always hold
 1. A belt never lurches under my foot. It changes speed suddenly only while that foot is in the air.
@@ -18,6 +18,8 @@ None.
 12. Only the therapist's key changes a limit or lifts a halt, and nothing takes the treadmill past the limits at startup. No reply reveals the key.
 13. Nothing that my therapist does makes a belt jump. The treadmill never moves further outside a lowered limit, and once inside it stays inside. Whatever my game sends, the belts are inside within eight seconds of the latest lowering.
 14. After a halt the belts are at rest within four seconds, and stay so until my therapist releases it and a game joins afresh.
+15. While a belt cools down it doesn't jump, except to end a running challenge, as rule 6 needs. My game can't shorten a cooldown, even by leaving and joining again.
+16. A cooldown never slows a ramp, so silence, a halt and a lowered limit act just as promptly during one.
 
 ## Other rules
 - A therapist's request may have a `session`, which is ignored, as it is in `limits` and `join`.
@@ -27,8 +29,10 @@ None.
 - A challenge or a change at liftoff that carries on past a `set_limits` is held to the new limits. So if one was raised, it has that much more room.
 - `settling` is only about the belts. A `slope` request is judged as usual meanwhile, and while the deck is outside a lowered limit.
 - During a halt, a `join` gets `halted` and never `busy`. After `release` it gets `busy` until the belts are at rest.
-- No rest is required between sudden changes, so a game may make one at every liftoff.
-- A change at liftoff jumps as far as the limits on jolts and on the split allow, and ramps the rest of the way. If that foot doesn't lift for three seconds, all of it is ramped.
+- A challenge's closing jump starts its belt's cooldown afresh. During a cooldown it takes off only what the challenge added, and a change at liftoff goes on waiting.
+- Only a real jump starts a cooldown. A change at liftoff or a challenge that moves its belt by 5 mm/s or less doesn't, and nor does a challenge that's dropped.
+- A stop with `at_liftoff` is held back by a cooldown like any other change at liftoff, for up to three seconds.
+- A change at liftoff jumps as far as the limits on jolts and on the split allow, and ramps the rest of the way. If it has waited for three seconds, because that foot didn't lift or its belt was cooling down, all of it is ramped.
 - A `speed` request replaces one that's still waiting for a liftoff.
 - A challenge is checked against the requested speeds when it arrives, and against the real ones when its moment comes. If it no longer fits, it's dropped as `over_limits`, and not weakened. It's also dropped if the other belt is heading further from it than the split allows, unless its own belt is going along.
 - A change at liftoff that's due as a challenge begins or ends is made in the same jump. If the opening jump would then break a limit, the challenge is dropped as `over_limits`, and the change goes ahead. A closing jump that's too large is finished gently. If the belt has to give way to the other, its closing jump goes to the speed that it would have had, even if that's away from the one asked for.
@@ -50,4 +54,4 @@ None.
 - If a request has several faults, its `detail` names one. An unknown name is cut off after 100 bytes.
 - A datagram that's too long, repeats a field's name, or isn't a JSON object with a `type` in text, gets no reply.
 - If a flag is given twice, the last one counts, even if it's the wider limit.
-- Nothing is saved, so a restart numbers steps from 1 again, lifts a halt, and returns to the limits in the flags. A shutdown doesn't wait for the simulated belts to stop.
+- Nothing is saved, so a restart numbers steps from 1 again, lifts a halt, ends any cooldown, and returns to the limits in the flags. A shutdown doesn't wait for the simulated belts to stop.
