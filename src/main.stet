@@ -12,6 +12,7 @@ import json
 import net
 import serving
 import tasks
+import ./cooldown { Cooldown }
 import ./deck { Setup }
 import ./limits { Jolt, Limits, Speed, Tilt }
 import ./plate { Noise }
@@ -32,21 +33,22 @@ const usual_setup = Setup {}
 
 // Simulates a split-belt treadmill and its walker, for a game to drive over UDP.
 data Options is cli.Cli {
-  port: net.Port = 7400,                           // where to listen, on this machine
-  max_speed: Speed = usual_limits.max_speed,       // the fastest a belt may run, in mm/s
-  max_split: Speed = usual_limits.max_split,       // how far the belts may differ, in mm/s
-  max_jolt: Jolt = usual_limits.max_jolt,          // the largest sudden change, in mm/s
-  max_uphill: Tilt = usual_limits.max_uphill,      // in hundredths of a degree
+  port: net.Port = 7400,  // where to listen, on this machine
+  max_speed: Speed = usual_limits.max_speed,  // the fastest a belt may run, in mm/s
+  max_split: Speed = usual_limits.max_split,  // how far the belts may differ, in mm/s
+  max_jolt: Jolt = usual_limits.max_jolt,  // the largest sudden change, in mm/s
+  max_uphill: Tilt = usual_limits.max_uphill,  // in hundredths of a degree
   max_downhill: Tilt = usual_limits.max_downhill,  // in hundredths of a degree
-  mass: Kilograms = usual_setup.body.mass,         // the walker's, in kg
-  limp: Limp = usual_setup.body.limp,              // how much longer the left step is, in mm
-  noise: Noise = usual_setup.noise,                // in the force readings, in newtons
-  seed: Int = usual_setup.seed,                    // for the noise and the walker's unevenness
+  cooldown: Cooldown = 0,  // how long a belt rests from jumping after a jump, in ms
+  mass: Kilograms = usual_setup.body.mass,  // the walker's, in kg
+  limp: Limp = usual_setup.body.limp,  // how much longer the left step is, in mm
+  noise: Noise = usual_setup.noise,  // in the force readings, in newtons
+  seed: Int = usual_setup.seed,  // for the noise and the walker's unevenness
 }
 
 // There's only ever one treadmill, and it starts with the limits in the options. Nothing can widen
 // a treadmill's limits past those, so they hold for the whole run.
-claim before Treadmill.new(given, _, _, _) {
+claim before Treadmill.new(given, _, _, _, _) {
   not Treadmill.new called and any cli.read<Options>(_, _, _, _, _) returned options {
     given.max_speed == options.max_speed
       and given.max_split == options.max_split
@@ -57,10 +59,10 @@ claim before Treadmill.new(given, _, _, _) {
 }
 
 // Its session numbers start from the system's own randomness, whatever the seed.
-claim before Treadmill.new(_, _, origin, _) { last random_id(1 << 52) returned origin }
+claim before Treadmill.new(_, _, _, origin, _) { last random_id(1 << 52) returned origin }
 
 // So does the therapist's key, by a draw of its own.
-claim before Treadmill.new(_, _, _, key) {
+claim before Treadmill.new(_, _, _, _, key) {
   last random_id((1 << 53) - 1) returned drawn and key == drawn + 1
 }
 
@@ -137,7 +139,8 @@ fn main() -> u8 {
   Console.line("listening on 127.0.0.1:{bound_port}")
   key = 1 + random_id(protocol.max_exact)
   Console.line("therapist key {key}")
-  var machine = Treadmill.new(options.limits(), options.setup(), random_id(sessions.origins), key)
+  origin = random_id(sessions.origins)
+  var machine = Treadmill.new(options.limits(), options.cooldown, options.setup(), origin, key)
   started = Clock.monotonic()
   was_told_to_stop = tasks.cancel_when(
     () => serve(socket, started, edit machine),

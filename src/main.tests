@@ -582,3 +582,18 @@ test "each limit can be set from 0 up to its value at startup, and leaves the ot
     }
   })
 }
+
+test "a belt jumps again only after the cooldown in the flags, which is 0 unless it's given" {
+  (flags, expected) = each(("", 800), ("--cooldown 0", 800), ("--cooldown 10000", 1000))
+  with_server(flags.words().list(), () => {
+    session = new_session()
+    _ = order(session, 1, `"type":"speed","left":800,"right":800`)
+    _ = keep_polling(session, 2, 9)
+    _ = order(session, 10, `"type":"speed","left":1000,"right":1000,"at_liftoff":true`)
+    jumped = keep_polling(session, 11, 14)
+    expect jumped.left == 1000 and jumped.right == 1000
+    _ = order(session, 15, `"type":"speed","left":800,"right":800,"at_liftoff":true`)
+    later = keep_polling(session, 16, 19)
+    expect later.left == expected and later.right == expected
+  })
+}

@@ -238,7 +238,13 @@ pub spec fn Plan.challenge_size(self, side: Side) -> Int {
 pub spec fn Plan.is_challenging(self, side: Side) -> Bool { is_challenged(@challenge, side) }
 
 // Moves on by one tick, and runs the motors for it.
-pub fn Plan.drive(edit self, edit motors: Motors, has_lifted: Pair<Bool>, steps: StepLog) {
+pub fn Plan.drive(
+  edit self,
+  edit motors: Motors,
+  has_lifted: Pair<Bool>,
+  is_cooling: Pair<Bool>,
+  steps: StepLog,
+) {
   proved require if @challenge is some(latest) { latest.accounts_for(motors) }
   claim if @challenge is some(latest) { latest.accounts_for(motors) }
   claim Tick {
@@ -249,12 +255,18 @@ pub fn Plan.drive(edit self, edit motors: Motors, has_lifted: Pair<Bool>, steps:
     has_lifted,
   }.keeps_promises()
 
-  demand = @advance(has_lifted, motors, steps)
+  demand = @advance(has_lifted, is_cooling, motors, steps)
   motors.run(demand, has_lifted)
 }
 
 // Moves on by one tick, and returns what to demand of the motors.
-pub fn Plan.advance(edit self, has_lifted: Pair<Bool>, motors: Motors, steps: StepLog) -> Demand {
+pub fn Plan.advance(
+  edit self,
+  has_lifted: Pair<Bool>,
+  is_cooling: Pair<Bool>,
+  motors: Motors,
+  steps: StepLog,
+) -> Demand {
   // A belt departs from the game's speed, or from its way there, only for a running challenge,
   // which its liftoff ends.
   claim every side: Side {
@@ -272,9 +284,10 @@ pub fn Plan.advance(edit self, has_lifted: Pair<Bool>, motors: Motors, steps: St
     }
   }
 
+  // While a belt cools down, its foot's liftoffs are passed over.
   is_sudden = Pair {
-    left: @belts.left.advance(has_lifted.left),
-    right: @belts.right.advance(has_lifted.right),
+    left: @belts.left.advance(has_lifted.left and not is_cooling.left),
+    right: @belts.right.advance(has_lifted.right and not is_cooling.right),
   }
 
   planned = Pair { left: @belts.left.speed, right: @belts.right.speed }

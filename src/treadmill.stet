@@ -1,5 +1,6 @@
 // The whole machine, its therapist, and the one game that may drive it. Time passes only in `tick`.
 import ./contact
+import ./cooldown { Cooldown, Cooldowns }
 import ./deck { Deck, Setup }
 import ./gait { Gait, landings, liftoffs }
 import ./limits { Limits, top_speed }
@@ -35,6 +36,7 @@ type Game {
 
 pub type Treadmill {
   motors: Motors,
+  cooldowns: Cooldowns,
   deck: Deck,
   gait: Gait = Gait.new(),
   game: Game? = none,
@@ -92,7 +94,13 @@ pub type Treadmill {
       and identical(@gait, old @gait)
   }
 
-pub fn Treadmill.new(limits: Limits, setup: Setup, origin: Origin, key: Key) -> Treadmill {
+pub fn Treadmill.new(
+  limits: Limits,
+  cooldown: Cooldown,
+  setup: Setup,
+  origin: Origin,
+  key: Key,
+) -> Treadmill {
   claim result.motors.widest == limits and result.motors.limits == limits and result.time == 0
   claim result.game is none and result.sessions.joins.is_empty()
   claim result.sessions.last_number == origin and result.therapist.secret() == key
@@ -100,6 +108,7 @@ pub fn Treadmill.new(limits: Limits, setup: Setup, origin: Origin, key: Key) -> 
 
   Treadmill {
     motors: Motors.new(limits),
+    cooldowns: Cooldowns.new(cooldown),
     deck: Deck.new(setup),
     sessions: SessionLog.new(origin),
     therapist: Therapist.new(key),
@@ -214,12 +223,15 @@ pub fn Treadmill.tick(edit self) {
   if @silence >= patience { @game = none }
   readings = @deck.advance(@motors)
   has_lifted = @gait.observe(readings, @motors.speeds, @time)
+  before = @motors.speeds
   if edit @game is some(game) {
-    game.plan.drive(edit @motors, has_lifted, @gait.steps)
+    game.plan.drive(edit @motors, has_lifted, @cooldowns.cooling_at(@time), @gait.steps)
     @driven_at = proof_only(@time)
   } else {
     @motors.run(Demand {}, has_lifted)
   }
+
+  @cooldowns.observe(before, @motors.speeds, @time)
 }
 
 // Whether a request is from the game in charge, and newer than all that it has sent.

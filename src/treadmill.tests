@@ -22,8 +22,8 @@ fn join(nonce: Nonce) -> Request { request(:join(JoinOrder { nonce })) }
 
 fn speed(left: Int, right: Int) -> Command { :speed(SpeedOrder { left, right }) }
 
-fn new_lab(limits: Limits = Limits {}, setup: Setup = Setup {}) -> Lab {
-  var machine = Treadmill.new(limits, setup, origin: 0, key: lab_key)
+fn new_lab(limits: Limits = Limits {}, setup: Setup = Setup {}, cooldown: Cooldown = 0) -> Lab {
+  var machine = Treadmill.new(limits, cooldown, setup, origin: 0, key: lab_key)
   expect machine.handle("game", join(1)).session == 1
   Lab { machine }
 }
@@ -49,8 +49,8 @@ fn Lab.speeds(self) -> (Speed, Speed) {
   (@machine.motors.speeds.left, @machine.motors.speeds.right)
 }
 
-fn walking_at(left: Int, right: Int) -> Lab {
-  var lab = new_lab()
+fn walking_at(left: Int, right: Int, cooldown: Cooldown = 0) -> Lab {
+  var lab = new_lab(cooldown: cooldown)
   expect lab.send(speed(left, right)).error is none
   lab.play(600)
   lab
@@ -140,7 +140,7 @@ test "the next game may join once the belts are at rest" {
 }
 
 test "the joins of the latest 1,000 sessions are remembered, and an older one is taken as new" {
-  var machine = Treadmill.new(Limits {}, Setup {}, origin: 0, key: lab_key)
+  var machine = Treadmill.new(Limits {}, cooldown: 0, setup: Setup {}, origin: 0, key: lab_key)
   for nonce in 1..=1001 {
     session = machine.handle("game", join(nonce)).session else panic("not free")
     expect machine.handle("rival", join(nonce)).error == :busy  // This takes up no room.
@@ -662,7 +662,7 @@ fn Lab.play_with(edit self, edit twin: Twin) -> Pair<Bool> {
     right: before.right.is_down and not after.right.is_down,
   }
 
-  twin.motors.run(twin.plan.advance(has_lifted, twin.motors, @machine.gait.steps), has_lifted)
+  twin.plan.drive(edit twin.motors, has_lifted, is_cooling: both(false), steps: @machine.gait.steps)
   has_lifted
 }
 
@@ -1102,4 +1102,121 @@ test "whatever a game and its therapist send, the treadmill heads gently for the
 test "and it does so in long games, with the default limits and the widest" {
   widest = each(Limits {}, Limits { max_speed: 2000, max_split: 2000, max_jolt: 1000 })
   expect check_supervised_game(widest, Setup { seed: each(1..5) }, seconds: 600) > 500
+}
+
+// Plays until this foot's next liftoff is detected, and returns the jolts on the way.
+fn Lab.jolts_until_liftoff(edit self, side: Side) -> List<(Side, Int)> {
+  var jolts = List<(Side, Int)>()
+  for _ in 0..300 {
+    was_down = @machine.gait.contacts.at(side).is_down
+    jolts += @jolts(1)
+    if was_down and not @machine.gait.contacts.at(side).is_down { return jolts }
+  }
+
+  panic("the {side} foot never lifted")
+}
+
+// Returns as soon as both belts have jumped from a steady speed to 200 more, the right one last.
+fn jolted_from(start: Int, cooldown: Cooldown) -> Lab {
+  var lab = walking_at(start, start, cooldown)
+  _ = lab.jolts_until_liftoff(:right)
+  expect lab.send(at_liftoff(start + 200, start + 200)).error is none
+  expect lab.jolts_until_liftoff(:left) == [(:left, 200)]
+  expect lab.jolts_until_liftoff(:right) == [(:right, 200)]
+  lab
+}
+
+// Expects both belts to ramp at full pace, from the next tick until they reach the goal.
+fn Lab.check_ramp(edit self, from: Int, goal: Int) {
+  for tick in 1..=(goal - from).abs() / 5 {
+    @wait(1)
+    _ = @send(:poll)
+    ramped = from + (goal - from).sign() * 5 * tick
+    expect @speeds() == (ramped, ramped)
+  }
+}
+
+// Expects a change at liftoff that's asked for now to be ramped, from 3,000 ms later.
+fn Lab.check_late_ramp(edit self, from: Int, goal: Int) {
+  expect @send(at_liftoff(goal, goal)).error is none
+  for _ in 0..299 {
+    @play(1)
+    expect @speeds() == (from, from)
+  }
+
+  @check_ramp(from, goal)
+}
+
+test "a change at liftoff waits for the first liftoff after its belt's cooldown" {
+  (cooldown, passed_over) = each((2000, 1), (500, 0), (0, 0))
+  var lab = jolted_from(800, cooldown)
+  expect lab.send(at_liftoff(800, 800)).error is none
+  for _ in 0..passed_over {
+    expect lab.jolts_until_liftoff(:right).is_empty() and lab.speeds() == (1000, 1000)
+  }
+
+  expect lab.jolts_until_liftoff(:left) == [(:left, -200)]
+  expect lab.jolts_until_liftoff(:right) == [(:right, -200)] and lab.speeds() == (800, 800)
+}
+
+test "a liftoff just as the cooldown ends is after it, and one a millisecond sooner isn't" {
+  var trial = jolted_from(800, cooldown: 0)
+  jumped_at = trial.machine.time
+  _ = trial.jolts_until_liftoff(:right)
+  stride = trial.machine.time - jumped_at
+
+  (cooldown, reached) = each((stride, 800), (stride + 1, 1000))
+  var lab = jolted_from(800, cooldown)
+  _ = lab.jolts_until_liftoff(:left)
+  _ = lab.send(at_liftoff(1000, 800))
+  _ = lab.jolts_until_liftoff(:right)
+  expect lab.machine.time == jumped_at + stride and lab.speeds() == (1000, reached)
+}
+
+test "each belt has its own cooldown, which only a change of more than 5 mm/s starts" {
+  (right, jolts): (Int, List<(Side, Int)>) =
+    each((800, [(:right, 200)]), (805, [(:right, 195)]), (806, []))
+  var lab = walking_at(800, 800, cooldown: 5000)
+  _ = lab.jolts_until_liftoff(:right)
+  _ = lab.send(at_liftoff(1000, right))
+  _ = lab.jolts_until_liftoff(:right)
+  expect lab.speeds() == (1000, right)
+  _ = lab.send(at_liftoff(1000, 1000))
+  expect lab.jolts_until_liftoff(:right) == jolts
+}
+
+test "a change that a cooldown has held back for three seconds is ramped" {
+  var lab = jolted_from(800, cooldown: 5000)
+  lab.check_late_ramp(from: 1000, goal: 800)
+}
+
+test "a cooldown doesn't slow a ramp, a slope or the counting of steps" {
+  var lab = jolted_from(800, cooldown: 5000)
+  last_step = lab.status().last_step
+  _ = lab.send(speed(800, 800))
+  _ = lab.send(:slope(SlopeOrder { slope: 200 }))
+  lab.check_ramp(from: 1000, goal: 800)
+  expect lab.status().slope == 40
+  lab.play(220)
+  expect lab.status().last_step == last_step + 4
+}
+
+test "a cooldown carries on into the next session" {
+  var lab = jolted_from(600, cooldown: 10_000)
+  expect lab.send(:leave).error is none
+  lab.check_ramp(from: 800, goal: 0)
+  lab.session = lab.machine.handle("game", join(2)).session else panic("not free")
+  _ = lab.send(speed(400, 400))
+  lab.check_ramp(from: 0, goal: 400)
+  lab.check_late_ramp(from: 400, goal: 600)
+}
+
+test "a halt, a lowered limit and silence act as promptly during a cooldown" {
+  var lab = jolted_from(800, cooldown: 10_000)
+  order: Command? = each(:halt(keyed()), set_limits(max_speed: 0), none)
+  if order is some(command) { expect lab.supervise(command).error is none } else { lab.wait(99) }
+  for tick in 1..=200 {
+    lab.wait(1)
+    expect lab.speeds() == (1000 - 5 * tick, 1000 - 5 * tick)
+  }
 }

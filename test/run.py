@@ -119,6 +119,14 @@ def read_key(server):
     return int(line.split()[2])
 
 
+def check_cooldown_flag():
+    assert b"--cooldown" in subprocess.run([PROGRAM, "--help"], capture_output=True).stdout
+    for value in ("10001", "-1"):
+        refused = subprocess.run([PROGRAM, "--cooldown", value], capture_output=True, timeout=10)
+        assert (refused.returncode, refused.stdout) == (2, b""), refused
+        assert b"--cooldown must be 0 to 10000" in refused.stderr, refused
+
+
 def check_any_port():
     """With port 0 the system picks one, and the server says which."""
     server = subprocess.Popen([PROGRAM, "--port", "0"], stdout=subprocess.PIPE)
@@ -153,6 +161,7 @@ def check_restart():
 
 
 assert subprocess.run([PROGRAM, "--max-speed", "2001"], capture_output=True).returncode == 2
+check_cooldown_flag()
 check_any_port()
 check_restart()
 
