@@ -26,6 +26,7 @@ pub type Challenge {
 // for.
 pub data Stride {
   has_lifted: Pair<Bool>,
+  is_cooling: Pair<Bool>,
   planned: Demand,
   motors: read Motors,
   steps: read StepLog,
@@ -138,8 +139,11 @@ pub fn Challenge.advance(edit self, stride: Stride) -> Bool {
     @unchallenged == stride.motors.after(stride.planned, stride.has_lifted)
   }
 
+  // A cooldown holds back only the opening jump. If the closing one waited too, the walker would
+  // land on the changed belt more than once.
   has_lifted = stride.has_lifted.at(@side)
   match @state {
+    :waiting if stride.is_cooling.at(@side) => false
     :waiting => has_lifted and stride.steps.count >= @after_step and @begin(stride)
     :running => {
       if stride.steps.kept.last() is some(step)

@@ -293,7 +293,7 @@ pub fn Plan.advance(
   planned = Pair { left: @belts.left.speed, right: @belts.right.speed }
   var demand = Demand { speeds: planned, is_sudden, slope: @slope }
   if edit @challenge is some(latest) {
-    jumps = latest.advance(Stride { has_lifted, planned: demand, motors, steps })
+    jumps = latest.advance(Stride { has_lifted, is_cooling, planned: demand, motors, steps })
     if jumps { demand.is_sudden.at(latest.side) = true }
 
     // If a change at liftoff is due as it ends, the closing jump heads straight for that speed. But

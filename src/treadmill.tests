@@ -1220,3 +1220,56 @@ test "a halt, a lowered limit and silence act as promptly during a cooldown" {
     expect lab.speeds() == (1000 - 5 * tick, 1000 - 5 * tick)
   }
 }
+
+test "a challenge stays waiting through a cooldown, and a stop still cancels it" {
+  var lab = walking_at(800, 800, cooldown: 5000)
+  _ = lab.send(at_liftoff(1000, 800))
+  expect lab.jolts_until_liftoff(:left) == [(:left, 200)]
+  expect lab.send(challenge(:left, 200)).error is none
+  for _ in 0..2 { expect lab.jolts_until_liftoff(:left).is_empty() }
+
+  expect lab.report().state == :waiting and lab.speeds() == (1000, 800)
+  expect lab.send(challenge(:left, 200)).error == :challenge_in_progress
+  expect lab.send(speed(0, 0)).status?.challenge?.state == :canceled
+  for tick in 1..=200 {
+    lab.play(1)
+    expect lab.speeds() == (1000 - 5 * tick, max(800 - 5 * tick, 0))
+  }
+}
+
+test "a challenge that's held back is checked against the speeds when its moment does come" {
+  (goal, state, left) = each((1200, ChallengeState.running, 1500), (1201, :over_limits, 1201))
+  var lab = jolted_from(800, cooldown: 3000)
+  expect lab.send(challenge(:left, 300)).error is none
+  _ = lab.send(speed(1400, 1400))  // This leaves it no room at the liftoffs that are passed over.
+  for _ in 0..2 { expect lab.jolts_until_liftoff(:left).is_empty() }
+
+  expect lab.report().state == :waiting
+  _ = lab.send(speed(goal, goal))
+  _ = lab.jolts_until_liftoff(:left)
+  expect lab.report().state == state and lab.speeds() == (left, goal)
+}
+
+test "a challenge lasts for one footfall whatever the cooldown, which doesn't hold the other belt" {
+  side = each(Side.all)
+  change = each(-500, 500)
+  var lab = walking_at(900, 900, cooldown: each(500, 2000, 10_000))
+  for belt in [side, side.other()] {
+    _ = lab.send(challenge(belt, change))
+    expect lab.jolts_until_liftoff(belt) == [(belt, change)]
+    expect lab.jolts_until_liftoff(belt) == [(belt, -change)] and lab.report().state == :done
+  }
+}
+
+test "a closing jump in a cooldown makes no change at liftoff, and starts the cooldown afresh" {
+  var lab = walking_at(800, 800, cooldown: 2000)
+  _ = lab.send(challenge(:left, 200))
+  expect lab.jolts_until_liftoff(:left) == [(:left, 200)]
+  _ = lab.jolts_until_liftoff(:right)
+  while lab.status().feet_down != [:left, :right] { lab.play(1) }
+
+  _ = lab.send(at_liftoff(600, 800))
+  expect lab.jolts_until_liftoff(:left) == [(:left, -200)] and lab.speeds() == (800, 800)
+  expect lab.jolts_until_liftoff(:left).is_empty() and lab.speeds() == (800, 800)
+  expect lab.jolts_until_liftoff(:left) == [(:left, -200)] and lab.speeds() == (600, 800)
+}
