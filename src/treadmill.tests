@@ -580,9 +580,40 @@ fn length_tolerance(limits: Limits, setup: Setup, speeds: Pair<Speed>) -> F64 {
   if has_default_flags { 10.0 + split / 20.0 } else { 20.0 + split / 10.0 }
 }
 
+// A plain model of the cooldowns, which counts down the ms that each belt has left.
+type Rests { cooldown: Int, remaining: Pair<Int> = both(0) }
+
+// Plays a tick, in which a belt that's resting may jump only to end its challenge. Returns which
+// feet had a liftoff that wasn't passed over.
+fn Rests.check_tick(edit self, edit lab: Lab) -> Pair<Bool> {
+  before = lab.machine.motors.speeds
+  contacts = lab.machine.gait.contacts
+  was = lab.machine.game?.plan.challenge
+  lab.wait(1)
+  var counts = both(false)
+  for side in Side.all {
+    has_lifted = contacts.at(side).is_down and not lab.machine.gait.contacts.at(side).is_down
+    edit remaining = @remaining.at(side)
+    remaining -= 10
+    counts.at(side) = has_lifted and remaining <= 0
+    change = (lab.machine.motors.speeds.at(side) - before.at(side)).abs()
+    var allowed = 5
+    if has_lifted and was is some(latest) and latest.side == side and latest.state is :running {
+      expect lab.machine.game is none or lab.machine.status(0).challenge?.state == :done
+      allowed += latest.change.abs()
+    }
+
+    expect remaining <= 0 or change <= allowed
+    if change > 5 { remaining = @cooldown }
+  }
+
+  counts
+}
+
 // Judges by the walker's real feet, which the treadmill can't see. Returns the number of jolts.
-fn check_rough_game(limits: Limits, setup: Setup, seconds: Int) -> Int {
-  var lab = new_lab(limits, setup), rng = random.new(setup.seed)
+fn check_rough_game(limits: Limits, setup: Setup, seconds: Int, cooldown: Cooldown = 0) -> Int {
+  var lab = new_lab(limits, setup, cooldown), rng = random.new(setup.seed)
+  var rests = Rests { cooldown }
   var landings = List<Side>(), jolts = 0, quiet_until = 0
   for tick in 0..(seconds + 10) * 100 {
     if rng.chance(0.0005) { quiet_until = tick + rng.below(600) }
@@ -597,7 +628,7 @@ fn check_rough_game(limits: Limits, setup: Setup, seconds: Int) -> Int {
     before = lab.machine.motors
     feet_before = lab.machine.deck.walker.feet
     steps_before = lab.machine.gait.steps.count
-    lab.wait(1)
+    _ = rests.check_tick(edit lab)
     after = lab.machine.motors
     for step in lab.machine.status(steps_before).steps {
       expect lab.length_error(step) < length_tolerance(limits, setup, after.speeds)
@@ -648,22 +679,22 @@ test "nor does it with the widest limits and the noisiest plates" {
   expect check_rough_game(limits, Setup { body, noise: 30, seed: each(1..4) }, seconds: 400) > 100
 }
 
-// A treadmill that gets the same speed requests and the same liftoffs, but no challenges.
+test "nor does it with a cooldown, which it can't shorten" (cooldown: Cooldown, seed: Int) {
+  _ = check_rough_game(Limits {}, Setup { seed }, seconds: 60, cooldown: cooldown)
+}
+
+// A treadmill that gets the same speed requests, but no challenges. It has no cooldown of its own,
+// and just isn't told of the liftoffs that should be passed over.
 type Twin { plan: Plan = Plan.new(), motors: Motors }
 
-// Plays one tick on both. The twin starts from the real speeds unless a challenge is running.
-fn Lab.play_with(edit self, edit twin: Twin) -> Pair<Bool> {
+// Plays one tick on both, and returns the liftoffs that count. The twin starts from the real speeds
+// unless a challenge is running.
+fn Lab.play_with(edit self, edit twin: Twin, edit rests: Rests) -> Pair<Bool> {
   if @status().challenge?.state != :running { twin.motors = @machine.motors }
-  before = @machine.gait.contacts
-  @play(1)
-  after = @machine.gait.contacts
-  has_lifted = Pair {
-    left: before.left.is_down and not after.left.is_down,
-    right: before.right.is_down and not after.right.is_down,
-  }
-
-  twin.plan.drive(edit twin.motors, has_lifted, is_cooling: both(false), steps: @machine.gait.steps)
-  has_lifted
+  counts = rests.check_tick(edit self)
+  expect @send(:poll).error is none
+  twin.plan.drive(edit twin.motors, counts, is_cooling: both(false), steps: @machine.gait.steps)
+  counts
 }
 
 fn is_near(one: Pair<Int>, other: Pair<Speed>) -> Bool {
@@ -672,9 +703,9 @@ fn is_near(one: Pair<Int>, other: Pair<Speed>) -> Bool {
 
 // Plays a game that mixes challenges with changes of speed, and judges each challenge by the twin.
 // Returns how many of them ran.
-fn check_challenges(limits: Limits, seed: Int, seconds: Int) -> Int {
-  var lab = new_lab(limits, Setup { seed }), rng = random.new(seed), count = 0
-  var twin = Twin { motors: Motors.new(limits) }
+fn check_challenges(limits: Limits, seed: Int, seconds: Int, cooldown: Cooldown = 0) -> Int {
+  var lab = new_lab(limits, Setup { seed }, cooldown), rng = random.new(seed), count = 0
+  var twin = Twin { motors: Motors.new(limits) }, rests = Rests { cooldown }
   var latest = ChallengeOrder { side: :left, change: 0 }, has_had_room = true
   var asked_at_liftoff = both(false)
   for _ in 0..seconds * 100 {
@@ -689,10 +720,14 @@ fn check_challenges(limits: Limits, seed: Int, seconds: Int) -> Int {
 
     was = lab.status().challenge?.state
     before = lab.machine.motors.speeds
-    has_lifted = lab.play_with(edit twin)
+    was_down = lab.machine.gait.contacts.at(latest.side).is_down
+    counts = lab.play_with(edit twin, edit rests)
     state = lab.status().challenge?.state
     after = lab.machine.motors.speeds
     side = latest.side
+    has_lifted = was_down and not lab.machine.gait.contacts.at(side).is_down
+    if was == :waiting { expect (state != :waiting) == counts.at(side) }
+
     usual = twin.motors.speeds
     var wanted: Pair<Int> = Pair { left: usual.left, right: usual.right }
     if state == :running {
@@ -715,7 +750,7 @@ fn check_challenges(limits: Limits, seed: Int, seconds: Int) -> Int {
       expect after == usual
     } else {
       expect state == :done
-      if has_lifted.at(side) and has_had_room and not asked_at_liftoff.at(side) {
+      if has_lifted and has_had_room and not (counts.at(side) and asked_at_liftoff.at(side)) {
         expect is_near(wanted, after)
       }
     }
@@ -723,7 +758,7 @@ fn check_challenges(limits: Limits, seed: Int, seconds: Int) -> Int {
     for belt in Side.all {
       size = if belt == side { latest.change.abs() } else { 0 }
       expect asked_at_liftoff.at(belt) or (after.at(belt) - before.at(belt)).abs() <= size + 5
-      if has_lifted.at(belt) { asked_at_liftoff.at(belt) = false }
+      if counts.at(belt) { asked_at_liftoff.at(belt) = false }
     }
   }
 
@@ -739,6 +774,19 @@ test "a challenge adds its change to the speed that its belt would have had" (
 
 test "and it does so in long games with the default limits" {
   expect check_challenges(Limits {}, seed: each(1..5), seconds: 400) > 30
+}
+
+test "and with a cooldown, where all else waits for a liftoff that isn't passed over" (
+  limits: Limits,
+  seed: Int,
+  cooldown: Cooldown,
+) {
+  _ = check_challenges(limits, seed, seconds: 30, cooldown: cooldown)
+}
+
+test "and in long games with a cooldown" {
+  cooldown = each(1205, 3000, 10_000)
+  expect check_challenges(Limits {}, seed: each(1..4), seconds: 400, cooldown: cooldown) > 10
 }
 
 fn keyed(key: Int = lab_key) -> KeyOrder { KeyOrder { key: json.Number.from_int(key) } }
@@ -1050,9 +1098,9 @@ fn Wishes.check_command(edit self, edit lab: Lab, command: Command) {
   }
 }
 
-fn Wishes.check_tick(self, edit lab: Lab) {
+fn Wishes.check_tick(self, edit lab: Lab, edit rests: Rests) {
   before = lab.machine.motors
-  lab.wait(1)
+  _ = rests.check_tick(edit lab)
   after = lab.machine.motors
   for side in Side.all {
     (from, to) = (before.speeds.at(side), after.speeds.at(side))
@@ -1073,9 +1121,14 @@ fn Wishes.check_tick(self, edit lab: Lab) {
 }
 
 // Plays a rough game in which the therapist keeps stepping in. Returns the ticks spent settling.
-fn check_supervised_game(widest: Limits, setup: Setup, seconds: Int) -> Int {
-  var lab = new_lab(widest, setup), rng = random.new(setup.seed)
-  var wishes = Wishes { limits: widest }, settling = 0
+fn check_supervised_game(
+  widest: Limits,
+  setup: Setup,
+  seconds: Int,
+  cooldown: Cooldown = 0,
+) -> Int {
+  var lab = new_lab(widest, setup, cooldown), rng = random.new(setup.seed)
+  var wishes = Wishes { limits: widest }, rests = Rests { cooldown }, settling = 0
   for _ in 0..seconds * 100 {
     if rng.chance(0.005) { wishes.check_any_limits(edit lab, edit rng, widest) }
     if rng.chance(0.003) {
@@ -1085,7 +1138,7 @@ fn check_supervised_game(widest: Limits, setup: Setup, seconds: Int) -> Int {
 
     command = if rng.chance(0.025) { any_command(edit rng, wishes.limits) } else { :poll }
     wishes.check_command(edit lab, command)
-    wishes.check_tick(edit lab)
+    wishes.check_tick(edit lab, edit rests)
     if lab.machine.motors.is_settling() { settling += 1 }
   }
 
@@ -1102,6 +1155,11 @@ test "whatever a game and its therapist send, the treadmill heads gently for the
 test "and it does so in long games, with the default limits and the widest" {
   widest = each(Limits {}, Limits { max_speed: 2000, max_split: 2000, max_jolt: 1000 })
   expect check_supervised_game(widest, Setup { seed: each(1..5) }, seconds: 600) > 500
+}
+
+test "and just as promptly with a cooldown, which no halt or new limit shortens" {
+  (setup, cooldown) = (Setup { seed: each(1..4) }, each(2000, 10_000))
+  expect check_supervised_game(Limits {}, setup, seconds: 600, cooldown: cooldown) > 500
 }
 
 // Plays until this foot's next liftoff is detected, and returns the jolts on the way.
