@@ -95,14 +95,21 @@ pub spec fn Challenge.accounts_for(self, motors: Motors) -> Bool {
 }
 
 // Whether this is the earlier challenge one tick later. Its moment is the first liftoff of its foot
-// once `after_step` has been taken. It ends at the next one, or after three seconds without one.
-pub spec fn Challenge.follows(self, earlier: Challenge, has_lifted: Bool, last_step: Int) -> Bool {
+// outside a cooldown, once `after_step` has been taken. It ends at the very next one, or after
+// three seconds without one.
+pub spec fn Challenge.follows(
+  self,
+  earlier: Challenge,
+  has_lifted: Bool,
+  is_cooling: Bool,
+  last_step: Int,
+) -> Bool {
   @seq == earlier.seq
     and @side == earlier.side
     and @change == earlier.change
     and @after_step == earlier.after_step
     and match earlier.state {
-      :waiting if has_lifted and last_step >= @after_step =>
+      :waiting if has_lifted and not is_cooling and last_step >= @after_step =>
         (@state is :running and @ticks_run == 0) or @state is :over_limits
       :running if has_lifted or earlier.ticks_run + 1 == longest_stride => @state is :done
       :running => @state is :running and @ticks_run == earlier.ticks_run + 1

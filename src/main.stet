@@ -47,14 +47,15 @@ data Options is cli.Cli {
 }
 
 // There's only ever one treadmill, and it starts with the limits in the options. Nothing can widen
-// a treadmill's limits past those, so they hold for the whole run.
-claim before Treadmill.new(given, _, _, _, _) {
+// a treadmill's limits past those, or change its cooldown, so they hold for the whole run.
+claim before Treadmill.new(given, cooldown, _, _, _) {
   not Treadmill.new called and any cli.read<Options>(_, _, _, _, _) returned options {
     given.max_speed == options.max_speed
       and given.max_split == options.max_split
       and given.max_jolt == options.max_jolt
       and given.max_uphill == options.max_uphill
       and given.max_downhill == options.max_downhill
+      and cooldown == options.cooldown
   }
 }
 

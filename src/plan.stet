@@ -185,22 +185,30 @@ pub spec fn Plan.fits(self, limits: Limits) -> Bool {
 }
 
 // Whether this is the earlier plan one tick later, when the latest step is number `last_step`.
-pub spec fn Plan.follows(self, earlier: Plan, has_lifted: Pair<Bool>, last_step: Int) -> Bool {
-  @belts.left.follows(earlier.belts.left, has_lifted.left)
-    and @belts.right.follows(earlier.belts.right, has_lifted.right)
+pub spec fn Plan.follows(
+  self,
+  earlier: Plan,
+  has_lifted: Pair<Bool>,
+  is_cooling: Pair<Bool>,
+  last_step: Int,
+) -> Bool {
+  @belts.left.follows(earlier.belts.left, has_lifted.left, is_cooling.left)
+    and @belts.right.follows(earlier.belts.right, has_lifted.right, is_cooling.right)
     and @slope == earlier.slope
     and if earlier.challenge is some(was) {
-      @challenge is some(latest) and latest.follows(was, has_lifted.at(was.side), last_step)
+      @challenge is some(latest)
+        and latest.follows(was, has_lifted.at(was.side), is_cooling.at(was.side), last_step)
     } else {
       @challenge is none
     }
 }
 
-// Time never starts a wait. The foot's liftoff ends it, and so do three seconds without one.
-spec fn BeltPlan.follows(self, earlier: BeltPlan, has_lifted: Bool) -> Bool {
+// Time never starts a wait. The foot's first liftoff outside a cooldown ends it, and so do three
+// seconds without one.
+spec fn BeltPlan.follows(self, earlier: BeltPlan, has_lifted: Bool, is_cooling: Bool) -> Bool {
   if earlier.next_speed is none {
     self == earlier
-  } else if has_lifted or earlier.waited + 1 == longest_stride {
+  } else if (has_lifted and not is_cooling) or earlier.waited + 1 == longest_stride {
     @next_speed is none and @speed == earlier.next_speed
   } else {
     @next_speed == earlier.next_speed and @speed == earlier.speed and @waited == earlier.waited + 1
@@ -253,6 +261,7 @@ pub fn Plan.drive(
     before: old motors,
     after: motors,
     has_lifted,
+    is_cooling,
   }.keeps_promises()
 
   demand = @advance(has_lifted, is_cooling, motors, steps)

@@ -3,13 +3,15 @@ import ./motors { Demand, Motors, gentle }
 import ./plan { Plan }
 import ./sides { Pair, Side }
 
-// The game's plan and the motors, before and after a tick, and the liftoffs that it detected.
+// The game's plan and the motors, before and after a tick, the liftoffs that it detected, and the
+// belts that were cooling down.
 pub spec data Tick {
   earlier: Plan,
   plan: Plan,
   before: Motors,
   after: Motors,
   has_lifted: Pair<Bool>,
+  is_cooling: Pair<Bool>,
 }
 
 pub spec fn Tick.keeps_promises(self) -> Bool {
@@ -31,7 +33,7 @@ spec fn Tick.usual_demand(self) -> Demand {
 }
 
 spec fn Tick.is_change_due(self, side: Side) -> Bool {
-  @earlier.awaits_liftoff(side) and @has_lifted.at(side)
+  @earlier.awaits_liftoff(side) and @has_lifted.at(side) and not @is_cooling.at(side)
 }
 
 // The motors do just what the game asked for. While a challenge runs, its `unchallenged` does that

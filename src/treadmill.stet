@@ -11,7 +11,7 @@ import ./protocol {
   Command, LimitsOrder, Nonce, Refusal, Reply, Request, SpeedOrder, Status, Whole,
 }
 import ./sessions { Origin, SessionLog }
-import ./sides { Side, both }
+import ./sides { Pair, Side, both }
 import ./therapist { Key, Therapist }
 import ./ticks
 
@@ -79,16 +79,21 @@ pub type Treadmill {
   // What a game has asked for always fits, so raising a limit has nothing to bring back.
   claim if @game is some(game) { game.plan.fits(@motors.limits) }
 
+  // No jump is in the future, so a cooldown of 0 holds nothing back.
+  claim every side: Side { (@cooldowns.jumped_at.at(side) else 0) <= @time }
+
   // A challenge keeps track of what it has added, so its closing jump can take off just that.
   claim if @game is some(game) and game.plan.challenge is some(latest) {
     latest.accounts_for(@motors)
   }
 
   claim every method { @motors.widest == old @motors.widest }
+  claim every method { @cooldowns.length == old @cooldowns.length }
   claim every method { @therapist.secret() == old @therapist.secret() }
   claim every method except [tick] {
     @time == old @time
       and @driven_at == old @driven_at
+      and @cooldowns == old @cooldowns
       and @motors.speeds == old @motors.speeds
       and @motors.slope == old @motors.slope
       and identical(@gait, old @gait)
@@ -102,6 +107,7 @@ pub fn Treadmill.new(
   key: Key,
 ) -> Treadmill {
   claim result.motors.widest == limits and result.motors.limits == limits and result.time == 0
+  claim result.cooldowns.length == cooldown and result.cooldowns.jumped_at == both(none)
   claim result.game is none and result.sessions.joins.is_empty()
   claim result.sessions.last_number == origin and result.therapist.secret() == key
   claim result.therapist.last_seq == 0 and not result.therapist.has_halted
@@ -170,10 +176,31 @@ pub fn Treadmill.tick(edit self) {
     }
   }
 
-  // What's scheduled keeps to the detected liftoffs. So the exception above ends with its liftoff,
+  // Each jump starts its own belt's cooldown, and nothing else does.
+  claim every side: Side {
+    spec change = (@motors.speeds.at(side) - (old @motors).speeds.at(side)).abs()
+    @cooldowns.jumped_at.at(side)
+      == if change > gentle { @time } else { (old @cooldowns).jumped_at.at(side) }
+  }
+
+  // Until the cooldown has passed, the walker gets no new jolt from that belt. It can only end its
+  // challenge, by a jump that's no larger than that, whatever else the game has asked for.
+  spec is_cooling = cooling(old @cooldowns, old @time + ticks.tick_ms)
+  claim every side: Side {
+    spec change = (@motors.speeds.at(side) - (old @motors).speeds.at(side)).abs()
+    if is_cooling.at(side) and change > gentle {
+      old @game is some(earlier)
+        and earlier.plan.is_challenging(side)
+        and change <= earlier.plan.challenge_size(side) + gentle
+        and @game?.plan.challenge?.state == :done
+    }
+  }
+
+  // What's scheduled keeps to the detected liftoffs. So a change at liftoff ends with its liftoff,
   // and a challenge lasts for one footfall.
   claim if old @game is some(earlier) and @game is some(game) {
-    game.plan.follows(earlier.plan, liftoffs(old @gait.contacts, @gait.contacts), @gait.steps.count)
+    spec has_lifted = liftoffs(old @gait.contacts, @gait.contacts)
+    game.plan.follows(earlier.plan, has_lifted, is_cooling, @gait.steps.count)
   }
 
   // The belts do what the game asked for, and a challenge with room to run adds all of its change.
@@ -184,6 +211,7 @@ pub fn Treadmill.tick(edit self) {
       before: old @motors,
       after: @motors,
       has_lifted: liftoffs(old @gait.contacts, @gait.contacts),
+      is_cooling,
     }
 
     tick.keeps_promises()
@@ -232,6 +260,14 @@ pub fn Treadmill.tick(edit self) {
   }
 
   @cooldowns.observe(before, @motors.speeds, @time)
+}
+
+// Which belts jumped less than a cooldown before this time.
+spec fn cooling(cooldowns: Cooldowns, time: Int) -> Pair<Bool> {
+  Pair {
+    left: cooldowns.jumped_at.left is some(jump) and time < jump + cooldowns.length,
+    right: cooldowns.jumped_at.right is some(jump) and time < jump + cooldowns.length,
+  }
 }
 
 // Whether a request is from the game in charge, and newer than all that it has sent.
