@@ -9,7 +9,7 @@ The walker is a simple model, and not a clinical one. They step unevenly on spli
     stet build
     tmp/main --max-speed 1200 --limp 40
 
-It listens on 127.0.0.1, at port 7400 unless you give `--port`. With `--port 0` it picks a free one, and prints it. The `--max-` flags are the therapist's limits at startup, and `--mass`, `--limp`, `--noise` and `--seed` make up the walker. `--help` has their ranges. In another terminal, this plays a game for half a minute, and draws each step:
+It listens on 127.0.0.1, at port 7400 unless you give `--port`. With `--port 0` it picks a free one, and prints it. The `--max-` flags are the therapist's limits at startup, and `--mass`, `--limp`, `--noise` and `--seed` make up the walker. `--cooldown` gives the walker time to recover between jolts, as described below. `--help` has their ranges. In another terminal, this plays a game for half a minute, and draws each step:
 
     python3 demo/game.py
 
@@ -26,6 +26,8 @@ A request is one JSON object in a datagram of at most 1,024 bytes, and gets one 
 | `slope` | `slope` | Tilts the deck, by one degree a second. |
 | `challenge` | `side`, `change`, optional `after_step` | Adds `change` to that belt's speed when its foot next lifts, and takes off what it added when it lifts again. Ramps carry on meanwhile, so the belt stays `change` away from the speed that it would have had, as far as the limits allow. With `after_step`, it first waits for the step with that number. |
 | `leave` | | Ends the session, which brings the belts to rest. |
+
+With `--cooldown`, a change at liftoff or a challenge may wait for a later liftoff: see "Time to recover".
 
 A game begins by joining. Session numbers are below 2^53, and start from a random one in each run of the server, whatever the `--seed`.
 
@@ -101,6 +103,17 @@ Every well-formed request with the right key gets those fields, even if it's ref
 
 New limits cut what the game has asked for: each speed to `max_speed`, then the faster to the slower plus `max_split`, and the slope to its limits. The belts and the deck go there at their usual pace. If `max_speed`, `max_split` or `max_jolt` goes down at all, a waiting or running challenge is `canceled` and what it added is ramped off, and a change that's waiting for a liftoff becomes a ramp. Raising a limit brings back nothing.
 
+## Time to recover
+
+A jump is a change of more than 5 mm/s in one tick. With `--cooldown 3000`, a belt that jumps then cools down for 3,000 ms. The flag takes 0 to 10,000, and is 0 by default, which lets a belt jump at every liftoff. Each belt has its own cooldown, which carries on from one session to the next. No request changes it, and no reply shows it.
+
+While a belt cools down, its foot's liftoffs are passed over, and whatever was due waits for the first liftoff after the cooldown. One that's detected just as the cooldown ends is after it.
+
+- Requests are accepted and refused as usual. A challenge that's held back stays `waiting`, and is checked against the real speeds when its moment does come.
+- A change at liftoff that has waited for three seconds is ramped, even if it was the cooldown that held it back.
+- Ramps, slopes and the counting of steps carry on, and start no cooldown.
+- **A running challenge still ends at its foot's next liftoff,** so that it lasts for one footfall. That jump takes off only what the challenge added, and starts the cooldown afresh. So the steady strides come after a challenge, and not between its two jumps.
+
 ## What's proved, and what's only tested
 
 Proved, for any requests and any force readings, with time counted in the simulation's 10 ms ticks. A liftoff here is a detected one.
@@ -130,14 +143,19 @@ Sessions
 Speeds
 - A belt changes by more than 0.5 m/s² only at the tick of its foot's liftoff, after eight readings in a row of 30 N or less.
 - Unless a change at liftoff is waiting on that belt, a belt jumps only for its own challenge, and by no more than that challenge's `change` plus 5 mm/s.
-- Only an accepted `at_liftoff` request starts that wait. It ends at that foot's liftoff, or after three seconds without one. Meanwhile the bound grows only by the distance to the requested speed, or during the other belt's challenge, to the speed that this one would have had.
+- Only an accepted `at_liftoff` request starts that wait. It ends at that foot's first liftoff outside a cooldown, or after three seconds without one. Meanwhile the bound grows only by the distance to the requested speed, or during the other belt's challenge, to the speed that this one would have had.
 - With no challenge running, each belt ramps toward the requested speed at full pace, as far as the split allows, and the deck tilts toward the requested slope. A change at liftoff jumps as far as the limits allow, unless that belt is giving way or both jump at once.
 
 Challenges
-- At the first liftoff of its foot after `after_step`, a challenge begins if it has room, and is dropped if it hasn't. It ends at the next one, or after three seconds if none comes, unless it's canceled first.
+- At the first liftoff of its foot that's after `after_step` and outside a cooldown, a challenge begins if it has room, and is dropped if it hasn't. It ends at the very next one, or after three seconds if none comes, unless it's canceled first.
 - Its opening jump adds all of its `change` to the speed that the belt would have had, or up to 5 mm/s less where a ramp would take it over the limit on jolts. This leaves out a tick at which the other belt jumps too.
 - While the limits leave it room, it keeps that change, and the other belt's ramp carries on.
 - Its closing jump returns to the speed that the belt would have had, with the same 5 mm/s of slack, as far as the split allows. If a change at liftoff is due, it may go on from there toward that speed, and only the limits stop it short. This too leaves out a tick at which the other belt jumps.
+
+Cooldowns
+- The cooldown is the one in the options that the server read at startup. Each jump starts its own belt's, and nothing else does. No request changes or shortens it, even a `leave` or a `join`.
+- While a belt cools down, it jumps only to end its running challenge, and by no more than that challenge's `change` plus 5 mm/s.
+- What's said above of ramps, silence, a halt and a lowered limit holds whatever the cooldown.
 
 Steps
 - Each detected heel strike adds one step, for that foot. The numbers go up from 1 with no gap or repeat, and a step never changes.
@@ -148,6 +166,7 @@ This program's own code also can't overflow or index out of range, apart from co
 Apart from the line on datagrams that can't be decoded, the proofs begin once a request has been decoded, and end before its reply is encoded. Only tested:
 - That the detector is right, so that a detected liftoff is a real one. It's tried against the worst noise that a plate can give. Random games are checked against the walker's real feet too, up to the widest limits: no belt jumps under a foot, and the steps match the real footfalls one for one.
 - That the therapist's rules add up as intended. Random games in which a therapist keeps changing the limits and halting are checked against a model, and against the real feet.
+- That cooldowns add up as intended. Random games, with and without a therapist, are checked against a model that counts them down.
 - The cases that are left out above, and how far the limits squeeze a challenge. These have examples, and random games are checked against a twin treadmill that gets no challenges. Two belts that jump in the same tick are tried only on the motors, since the walker never lifts both feet at once.
 - Which error a game's request gets when it's over a limit or the belts are settling, and a status's `feet_down` and `challenge`.
 - The walker, and how close the step lengths, symmetry and position are to the truth. In random games the position is within 70 mm at every tick. Step lengths are held to the bounds below.
@@ -174,6 +193,7 @@ The worst is the lightest walker on the noisiest plates. Five steady walks with 
 | therapist | The key, the therapist's `seq`, and the halt |
 | sessions | Session numbers, and the `join`s that are remembered |
 | plan, challenge | What the game wants, and when in the stride |
+| cooldown | When each belt last jumped, and whether it may again |
 | promises | What the claims say that the belts do in a tick |
 | limits, motors | The only code that moves the belts, and what it keeps to |
 | contact, gait, steps | From force readings to numbered steps |
