@@ -116,22 +116,22 @@ While a belt cools down, its foot's liftoffs are passed over, and whatever was d
 
 ## What's proved, and what's only tested
 
-Proved, for any requests and any force readings, with time counted in the simulation's 10 ms ticks. A liftoff here is a detected one.
+Proved, for any requests and any force readings, with time counted in the simulation's 10 ms ticks. A liftoff or a heel strike here is a detected one, and that it's a real one is only tested. If both belts are due to jump in the same tick, it's proved that neither jump is too large, but not the exact speeds that they reach.
 
 The limits and the clock
 - The speeds, the split, each sudden change, the slope and the present limits stay within the limits in the options that the server read at startup.
 - The treadmill catches up with the clock before it handles each request, and never runs ahead of it.
 
 The therapist
-- Only a new request with the key changes a limit, halts or releases. The key comes from the system's randomness, and never changes. A `watch`, a repeat, a late request and a wrong key change nothing, and a wrong key is told only its `seq` and `wrong_key`.
+- Only a new request with the key changes a limit, halts or releases. It's new if its `seq` is above `last_seq`, so a `halt` that reuses a `seq` halts nothing. The key comes from the system's randomness, and never changes. A `watch`, a repeat, a late request and a wrong key change nothing, and a wrong key is told only its `seq` and `wrong_key`.
 - `set_limits` is accepted just when each limit that it names is in range. It then sets just those, and cuts or cancels what the game asked for as described above.
 - No request moves the belts or the deck by itself, and none of the therapist's schedules a jump. No belt jumps while settling, or by more than the present `max_jolt`.
 - Neither belt's speed, nor the split, nor the slope ever moves further outside a limit, or leaves it once inside. The belts are inside in under eight seconds from the latest lowering of `max_speed`, `max_split` or `max_jolt`.
 - A halt ends the session, and there's none until a release. The belts are at rest within four seconds, and stay so until a game joins afresh.
-- The right key is told the true `last_seq`, `halted`, `in_session` and status, and keeps no session alive.
+- A request with the right key is told the true `last_seq`, `halted` and `in_session`, and gets a status as under "Steps". It keeps no session alive.
 
 Sessions
-- A second without a new request ends the session, and so do `leave` and `halt`. Nothing else does, and every new request of the game's restarts that second, even if it's over a limit.
+- A second without a new request ends the session, and so do `leave` and `halt`. Nothing else does. Each new request in the session restarts that second, even if it's over a limit, but a `limits` or a repeated `join` doesn't.
 - With no session both belts slow gently, and they're at rest within five seconds of the last new request. The deck returns to level.
 - A repeated or late request in a session changes nothing, and nor does one from another sender or session.
 - A `join` begins a session just when the treadmill is free and not halted, and none of the latest 1,000 sessions had its sender and `nonce`. The belts are then at rest, and nothing is scheduled. Any other `join` changes nothing. It gets the running session if it began that, `no_session` if it began another of those 1,000, and otherwise `halted` during a halt, or else `busy`.
@@ -143,23 +143,25 @@ Sessions
 Speeds
 - A belt changes by more than 0.5 m/s² only at the tick of its foot's liftoff, after eight readings in a row of 30 N or less.
 - Unless a change at liftoff is waiting on that belt, a belt jumps only for its own challenge, and by no more than that challenge's `change` plus 5 mm/s.
-- Only an accepted `at_liftoff` request starts that wait. It ends at that foot's first liftoff outside a cooldown, or after three seconds without one. Meanwhile the bound grows only by the distance to the requested speed, or during the other belt's challenge, to the speed that this one would have had.
-- With no challenge running, each belt ramps toward the requested speed at full pace, as far as the split allows, and the deck tilts toward the requested slope. A change at liftoff jumps as far as the limits allow, unless that belt is giving way or both jump at once.
+- Only an accepted `at_liftoff` request starts that wait. It ends at that foot's first liftoff outside a cooldown, or after three seconds without one. Another such request replaces the speed, but doesn't restart the three seconds.
+- If a change at liftoff is waiting, a jump can be larger than that only by the distance to the requested speed. During the other belt's challenge, it can instead be as large as the distance to the speed that this belt would have had.
+- With no challenge running, each belt ramps toward the requested speed at full pace, as far as the split allows, and the deck tilts toward the requested slope. A change at liftoff jumps as far as the limits allow, unless the split is holding that belt below its requested speed.
+- While a change at liftoff waits, its belt goes on toward the earlier speed. So a belt can still speed up for three seconds after a stop with `at_liftoff`.
 
 Challenges
-- At the first liftoff of its foot that's after `after_step` and outside a cooldown, a challenge begins if it has room, and is dropped if it hasn't. It ends at the very next one, or after three seconds if none comes, unless it's canceled first.
-- Its opening jump adds all of its `change` to the speed that the belt would have had, or up to 5 mm/s less where a ramp would take it over the limit on jolts. This leaves out a tick at which the other belt jumps too.
+- A challenge's moment is the first liftoff of its foot that's after `after_step` and outside a cooldown. It begins then if the limits leave it room, as NOTES.md sets out, and is dropped if they don't. It ends at that foot's next liftoff, or after three seconds if none comes, unless it's canceled first.
+- Its opening jump adds all of its `change` to the speed that the belt would have had, or up to 5 mm/s less where a ramp would take it over the limit on jolts.
 - While the limits leave it room, it keeps that change, and the other belt's ramp carries on.
-- Its closing jump returns to the speed that the belt would have had, with the same 5 mm/s of slack, as far as the split allows. If a change at liftoff is due, it may go on from there toward that speed, and only the limits stop it short. This too leaves out a tick at which the other belt jumps.
+- Its closing jump returns to the speed that the belt would have had, with the same 5 mm/s of slack, as far as the split allows. If a change at liftoff is due, it may go on from there toward that speed, and only the limits stop it short.
 
 Cooldowns
 - The cooldown is the one in the options that the server read at startup. Each jump starts its own belt's, and nothing else does. No request changes or shortens it, even a `leave` or a `join`.
 - While a belt cools down, it jumps only to end its running challenge, and by no more than that challenge's `change` plus 5 mm/s.
-- What's said above of ramps, silence, a halt and a lowered limit holds whatever the cooldown.
+- A cooldown never slows a ramp. What's said above of silence, a halt and a lowered limit holds during one too.
 
 Steps
 - Each detected heel strike adds one step, for that foot. The numbers go up from 1 with no gap or repeat, and a step never changes.
-- A status has the treadmill's time, speeds, slope and limits, and says whether it's settling. Its steps are the first eight after `seen_step`, just as they were logged, of the latest 1,000. A game's has only those taken since it joined.
+- A status has the treadmill's time, speeds, slope and limits, and says whether it's settling. Its `position`, `feet_down` and `challenge` are only tested. Its steps are the first eight after `seen_step`, just as they were logged, of the latest 1,000. A game's has only those taken since it joined.
 
 This program's own code also can't overflow or index out of range, apart from counters that would take millions of years to fill. It stops if it runs out of session numbers, which takes at least 2^52 sessions.
 
@@ -168,8 +170,8 @@ Apart from the line on datagrams that can't be decoded, the proofs begin once a 
 - That the therapist's rules add up as intended. Random games in which a therapist keeps changing the limits and halting are checked against a model, and against the real feet.
 - That cooldowns add up as intended. Random games, with and without a therapist, are checked against a model that counts them down.
 - The cases that are left out above, and how far the limits squeeze a challenge. These have examples, and random games are checked against a twin treadmill that gets no challenges. Two belts that jump in the same tick are tried only on the motors, since the walker never lifts both feet at once.
-- Which error a game's request gets when it's over a limit or the belts are settling, and a status's `feet_down` and `challenge`.
-- The walker, and how close the step lengths, symmetry and position are to the truth. In random games the position is within 70 mm at every tick. Step lengths are held to the bounds below.
+- Which error a game's request gets when it's over a limit or the belts are settling.
+- The walker, and how close the step lengths, symmetry and position are to the truth. In random games the position is within 70 mm at every tick, but REVIEWS.md has a sudden stop that puts it further out. Step lengths are held to the bounds below.
 - That sessions stay apart across a restart of the server. Random runs with two sockets, restarts and repeated datagrams are checked against a model.
 - That the key that's printed is the one that works, and differs after a restart. That no reply has it is tested too, and only a small module can read the treadmill's copy.
 - Which requests are `malformed`, and what that reply says.
