@@ -27,3 +27,27 @@ I saw each of these on the real build. They follow the ticket or look deliberate
 - Fifty sockets joining at once, a stranger's `leave`, an old key after a restart, and old `join`s after 1,001 sessions. Memory stayed at 2.3 MB under a flood.
 - Forty simulated hours, in tests that I didn't commit, against the walker's real feet: constant jolts, sudden stops, crawling speeds and the widest splits, with the lightest and heaviest walkers. No belt jumped under a foot, the count of steps matched the footfalls, and every length was within README.md's bounds.
 - `stet test --for 4m`, which passed.
+
+## 2027-01-07, a second review, at 83b3f44
+
+I found no new bug. The code is the same, so the bug and the eight questions above still stand.
+
+### For the owner to decide
+I saw each of these on the real build, with default flags unless one is named. They follow the tickets or look deliberate, but could spoil a trial or hurt someone.
+
+9. **A challenge can be `done`, and name its `step`, though that step landed on even belts.** At 1300/1300, just after a right step, I asked for left +100, and then for 1500/1500 while it was still `waiting`. It began at 1480/1380, and its step landed at 1500/1500. The report looks like any other, so a lab would record a trial that never happened. Should a challenge that was squeezed say so?
+10. **Stopping during a challenge makes it last for more than one footfall.** At 1000/1000, I halted as soon as left +500 was `running`. The left foot landed at 1280/780, and again at 650/150, and its belt ran on for a second after the right had stopped. A game's 0/0 does the same, and its `canceled` report names no `step`. Nothing that the therapist does may make a belt jump, but rule 6 in NOTES.md gives no such exception.
+11. **A stop with `at_liftoff` can speed a belt up with no cooldown, too** (see 1). At 700/700, I asked for it as soon as left −500 was `running`. The left belt climbed from 200 to 700, while the right stopped. So 1.2 seconds after the stop, the belts were at 700/0, the widest split.
+12. **A new game is given the last game's final step.** One game left at 500/500, and the next tried to join every 100 ms, and then only polled. In 18 of 20 tries it was told of a step, though its belts never moved. Six had a `symmetry`, as far out as −890. The walker is still finishing a stride when the belts come to rest. Should a `join` wait until they're standing?
+13. **A new game inherits the last game's aftereffect, which doesn't fade at rest.** One game walked for 90 seconds at 1200/500. A minute later, the next got a `symmetry` of about 260 at 800/800, where a fresh walker's is within 20 of even. README.md mentions the aftereffect, but not that it outlasts a session.
+14. **The deck keeps moving long after a halt.** With `--max-uphill 1500`, at 400/400 and a slope of 1500, it tilted for 15 seconds, nearly all of them with the belts at rest, when a patient would be stepping off. Should a halt hold the deck still?
+15. **Another program can share the port, and take the therapist's requests.** A second server is refused. But a Python socket with `SO_REUSEPORT`, run by the same user, bound the port, and received about half of 100 `halt`s, which hold the key. Each was sent from a fresh socket, as README.md's one-line halt is. This seems to come with Stet's `Udp.listen`.
+
+### What I tried
+- On the real build: the ticket's case 6, three limits lowered at once, and a stop, a halt and a lowered limit during a challenge. Also a challenge that stops the only moving belt, a walk on one belt, and the largest limp at a crawl.
+- Pausing the server for up to 1.5 seconds in a walk, signals, senders that close before their reply, and a stranger with the game's port on another loopback address. Two servers started together 500 times, and never both listened.
+- 19,200 requests timed to arrive just as the server's 100 ms wait ends. None was lost.
+- About 50 more odd datagrams: escaped names, deep nesting, `null`s, another request's fields, and keys and limits that are right modulo 2^64.
+- 140 simulated hours of games that repeat a short cycle, most of them after the walker had adapted to the widest split. No belt jumped under a foot, and every length was within README.md's bounds. The position was at most 41 mm out with the default flags, and 71 mm with the widest limits, the lightest walker and the most noise.
+- Three million simulated steps by the lightest walker on the noisiest plates, at 200/200. The counts matched the footfalls, and no length was over 15 mm out.
+- 64,000 simulated challenges among random requests, with narrow limits and cooldowns. Each that was `done` named a step, and the other belt never jumped past or away from its requested speed, which the claims would allow.
