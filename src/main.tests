@@ -526,6 +526,42 @@ test "the therapist's orders share one seq, from any socket, and a late one isn'
   })
 }
 
+test "only the same order is a repeat, and only a new release lifts a halt" {
+  with_server([], () => {
+    key = printed_key()
+    expect supervise(key, 1, `"type":"set_limits","max_speed":1000`).error is none
+    other = supervise(key, 1, `"type":"set_limits","max_speed":300`)
+    expect other.error == :stale and other.status?.limits.max_speed == 1000
+    expect supervise(key, 1, `"type":"release"`).error == :stale
+    expect supervise(key, 1, `"type":"set_limits","max_speed":1000,"seen_step":3`).error is none
+
+    expect supervise(key, 2, `"type":"halt"`).halted == true
+    expect supervise(key, 3, `"type":"release"`).halted == false
+    late = supervise(key, 2, `"type":"halt"`)
+    expect late.error is none and late.halted == true and late.last_seq == 3
+    repeated = supervise(key, 3, `"type":"release"`)
+    expect repeated.error is none and repeated.halted == true
+    expect supervise(key, 4, `"type":"release"`).halted == false
+  })
+}
+
+test "a repeat names the same limits with the same values, however they're written" {
+  with_server([], () => {
+    key = printed_key()
+    verdicts: List<(Str, Str, Refusal?)> = [
+      (`"max_speed":900,"max_jolt":0`, `"max_jolt":-0, "max_speed":900`, none),
+      (`"max_speed":900`, `"max_speed":900,"max_split":700`, :stale),
+      (`"max_speed":18446744073709551617`, `"max_speed":18446744073709551617`, :out_of_range),
+      (`"max_speed":18446744073709551617`, `"max_speed":18446744073709551618`, :stale),
+    ]
+
+    for at, (first, second, refusal) in verdicts {
+      _ = supervise(key, at + 1, "\"type\":\"set_limits\",{first}")
+      expect supervise(key, at + 1, "\"type\":\"set_limits\",{second}").error == refusal
+    }
+  })
+}
+
 test "a restart draws another key, whatever the seed" {
   with_server(["--seed", "5"], () => {
     old_key = printed_key()

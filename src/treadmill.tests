@@ -862,6 +862,16 @@ fn set_limits(
 
 fn whole(number: Int?) -> Whole? { json.Number.from_int(try number) }
 
+test "a halt halts whatever its seq, and last_seq never goes down" {
+  (last_seq, seq) = each((3, 3), (3, 2), (1 << 56, 1 << 56))
+  var lab = walking_at(800, 800)
+  _ = lab.machine.handle("therapist", request(set_limits(max_speed: 1000), seq: last_seq))
+  reply = lab.machine.handle("therapist", request(:halt(keyed()), seq: seq))
+  expect reply.error is none and reply.halted == true and reply.in_session == false
+  expect reply.last_seq == last_seq
+  lab.check_ramp(from: 800, goal: 0)
+}
+
 test "what a game asked for is cut to fit new limits, which outlast its session and a halt" {
   var lab = walking_at(1400, 700)
   _ = lab.send(:slope(SlopeOrder { slope: 500 }))
