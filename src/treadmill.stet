@@ -401,6 +401,18 @@ pub fn Treadmill.handle(edit self, caller: Str, request: Request) -> Reply {
     game.steps_before == (old @game?.steps_before else @gait.steps.count)
   }
 
+  // A halt with the right key always halts, and only a release with a new seq lifts it.
+  spec is_halting = has_key and command is :halt(_)
+  claim if is_halting { result.error is none and @therapist.has_halted and @game is none }
+  claim if old @therapist.has_halted and not @therapist.has_halted {
+    is_order and command is :release(_)
+  }
+
+  // If a `set_limits` gets no error, the limits that it names are in force, whatever its seq.
+  claim if command is :set_limits(order) and result.error is none {
+    order.has_set(@motors.limits, old @motors.limits)
+  }
+
   // Only a new order with the right key halts or releases, and a halt ends the session.
   claim if is_order {
     @therapist.last_seq == request.seq
