@@ -8,7 +8,7 @@
 2. Whatever a game sends, the treadmill stays within the limits that my therapist set. If one was lowered under it, rule 13 says how it gets there.
 3. If my game goes quiet, both belts come gently to rest.
 4. Each step that's detected gets one number, and no number is skipped or used again.
-5. A request that the network repeats or delays is never carried out twice, or after a newer one, and nobody but my therapist can steer my game's treadmill. README.md gives the limit on recognizing an old `join`.
+5. A request that the network repeats or delays is never carried out twice, or after a newer one, and nobody but my therapist can steer my game's treadmill. The one exception is a `halt`, so a late copy can halt again after a `release`. README.md gives the limit on recognizing an old `join`.
 6. A challenge is brief: it lasts for one footfall.
 7. Unless my game asked for a change at liftoff, no jump is larger than its challenge's `change`, plus one tick's ramp of 5 mm/s.
 8. A challenge never makes a belt jump under a foot, or break the therapist's limits.
@@ -17,7 +17,7 @@
 11. A request that was sent for one session is never carried out in another, even after my game or the server restarts.
 12. Only the therapist's key changes a limit or lifts a halt, and nothing takes the treadmill past the limits at startup. No reply reveals the key.
 13. Nothing that my therapist does makes a belt jump. The treadmill never moves further outside a lowered limit, and once inside it stays inside. Whatever my game sends, the belts are inside within eight seconds of the latest lowering.
-14. After a halt the belts are at rest within four seconds, and stay so until my therapist releases it and a game joins afresh.
+14. A halt with the right key always halts, and only a `release` with a new `seq` lifts it. After a halt the belts are at rest within four seconds, and stay so until my therapist releases it and a game joins afresh.
 15. While a belt cools down it doesn't jump, except to end a running challenge, as rule 6 needs. My game can't shorten a cooldown, even by leaving and joining again.
 16. A cooldown never slows a ramp, so silence, a halt and a lowered limit act just as promptly during one.
 
@@ -25,6 +25,7 @@
 - A therapist's request may have a `session`, which is ignored, as it is in `limits` and `join`.
 - A request that's malformed is told so whatever its `key`. A limit of `null` is malformed.
 - A `set_limits` that names no limit is accepted, and uses up its `seq`.
+- Once the therapist has used `seq` 2^56, a halt still works, but only a restart lifts it.
 - A limit goes down if it's set below its present value, even if the same request raises another.
 - A challenge or a change at liftoff that carries on past a `set_limits` is held to the new limits. So if one was raised, it has that much more room.
 - `settling` is only about the belts. A `slope` request is judged as usual meanwhile, and while the deck is outside a lowered limit.

@@ -95,10 +95,12 @@ Every well-formed request with the right key gets those fields, even if it's ref
 
 `halt`, `release` and `set_limits` share one rising `seq` for the run, apart from any game's, and it's safe to send one again. `last_seq` is the highest so far, or 0. A `watch` may have any `seq`, and doesn't use it up.
 
+**A `halt` halts whatever its `seq`,** with no error, so a late copy can halt again after a `release`. A `release` or a `set_limits` is carried out only if its `seq` is above `last_seq`. It's a repeat if it has `last_seq`, and the type, named limits and values of the request that first used that. A repeat changes nothing, and gets the same verdict as before.
+
 | `error` | Why |
 |-|-|
 | `wrong_key` | The `key` is any other whole number. The reply has only this and the `seq`, and nothing changes. |
-| `stale` | The `seq` is below `last_seq`. |
+| `stale` | A `release` or a `set_limits` has a `seq` that isn't above `last_seq`, and isn't a repeat. Nothing changes. |
 | `out_of_range` | A limit is below 0, or above its value at startup. None is set, and the `seq` is used up. |
 
 New limits cut what the game has asked for: each speed to `max_speed`, then the faster to the slower plus `max_split`, and the slope to its limits. The belts and the deck go there at their usual pace. If `max_speed`, `max_split` or `max_jolt` goes down at all, a waiting or running challenge is `canceled` and what it added is ramped off, and a change that's waiting for a liftoff becomes a ramp. Raising a limit brings back nothing.
@@ -123,8 +125,8 @@ The limits and the clock
 - The treadmill catches up with the clock before it handles each request, and never runs ahead of it.
 
 The therapist
-- Only a new request with the key changes a limit, halts or releases. It's new if its `seq` is above `last_seq`, so a `halt` that reuses a `seq` halts nothing. The key comes from the system's randomness, and never changes. A `watch`, a repeat, a late request and a wrong key change nothing, and a wrong key is told only its `seq` and `wrong_key`.
-- `set_limits` is accepted just when each limit that it names is in range. It then sets just those, and cuts or cancels what the game asked for as described above.
+- A `halt` with the key always halts, with no error. Only a new request with the key changes a limit or releases. It's new if its `seq` is above `last_seq`, which never goes down. The key comes from the system's randomness, and never changes. A `watch`, a wrong key, and a `release` or a `set_limits` that isn't new change nothing, and a wrong key is told only its `seq` and `wrong_key`.
+- A new `set_limits` is accepted just when each limit that it names is in range. It then sets just those, and cuts or cancels what the game asked for as described above. Whenever a `set_limits` gets no error, even as a repeat, the limits that it names are in force.
 - No request moves the belts or the deck by itself, and none of the therapist's schedules a jump. No belt jumps while settling, or by more than the present `max_jolt`.
 - Neither belt's speed, nor the split, nor the slope ever moves further outside a limit, or leaves it once inside. The belts are inside in under eight seconds from the latest lowering of `max_speed`, `max_split` or `max_jolt`.
 - A halt ends the session, and there's none until a release. The belts are at rest within four seconds, and stay so until a game joins afresh.
@@ -174,6 +176,7 @@ Apart from the line on datagrams that can't be decoded, the proofs begin once a 
 - The walker, and how close the step lengths, symmetry and position are to the truth. In random games the position is within 70 mm at every tick, but REVIEWS.md has a sudden stop that puts it further out. Step lengths are held to the bounds below.
 - That sessions stay apart across a restart of the server. Random runs with two sockets, restarts and repeated datagrams are checked against a model.
 - That the key that's printed is the one that works, and differs after a restart. That no reply has it is tested too, and only a small module can read the treadmill's copy.
+- Just which of the therapist's requests are repeats, and which are `stale`.
 - Which requests are `malformed`, and what that reply says.
 - Parsing the flags, the JSON, telling senders apart, and sending each reply.
 

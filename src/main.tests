@@ -506,14 +506,14 @@ test "any other whole number is a wrong key, and is told only that" {
   })
 }
 
-test "the therapist's orders share one seq, from any socket, and a late one isn't carried out" {
+test "the therapist's orders share one seq, from any socket, and only a halt is carried out late" {
   with_server([], () => {
     key = printed_key()
     expect supervise(key, 5, `"type":"halt"`).error is none
     late = supervise(key, 4, `"type":"release"`, client: "rival")
     expect late.error == :stale and late.halted == true and late.status is not none
-    repeated = supervise(key, 5, `"type":"release"`)
-    expect repeated.error is none and repeated.halted == true
+    reused = supervise(key, 5, `"type":"release"`)
+    expect reused.error == :stale and reused.halted == true
     for seq in [99, 1] {
       watched = supervise(key, seq, `"type":"watch"`)
       expect watched.error is none and watched.seq == seq and watched.last_seq == 5
@@ -521,8 +521,10 @@ test "the therapist's orders share one seq, from any socket, and a late one isn'
 
     expect supervise(key, 6, `"type":"release"`, client: "game").halted == false
     session = new_session()
-    expect supervise(key, 5, `"type":"halt"`).error == :stale
-    expect order(session, 1, `"type":"poll"`).error is none
+    expect supervise(key, 5, `"type":"set_limits","max_speed":0`).error == :stale
+    expect order(session, 1, `"type":"speed","left":400,"right":400`).error is none
+    expect supervise(key, 5, `"type":"halt"`).error is none
+    expect order(session, 2, `"type":"poll"`).error == :no_session
   })
 }
 
@@ -557,6 +559,7 @@ test "a repeat names the same limits with the same values, however they're writt
 
     for at, (first, second, refusal) in verdicts {
       _ = supervise(key, at + 1, "\"type\":\"set_limits\",{first}")
+      expect supervise(key, at + 1, `"type":"halt"`).error is none  // This wasn't the first.
       expect supervise(key, at + 1, "\"type\":\"set_limits\",{second}").error == refusal
     }
   })

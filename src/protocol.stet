@@ -72,6 +72,20 @@ fn new_limit(asked: Whole?, present: Int, widest: Int) -> Int? {
   if number.int() is some(limit) and 0 <= limit <= widest { limit } else { none }
 }
 
+// Whether the two name the same limits, with the same values.
+pub fn LimitsOrder.asks_same_as(self, other: LimitsOrder) -> Bool {
+  is_same(@max_speed, other.max_speed)
+    and is_same(@max_split, other.max_split)
+    and is_same(@max_jolt, other.max_jolt)
+    and is_same(@max_uphill, other.max_uphill)
+    and is_same(@max_downhill, other.max_downhill)
+}
+
+// `==` compares how they're written, which tells -0 from 0.
+fn is_same(one: Whole?, other: Whole?) -> Bool {
+  one == other or (one?.int() is some(value) and other?.int() == value)
+}
+
 pub type Command =
   | limits
   | join(JoinOrder)

@@ -79,6 +79,9 @@ pub type Treadmill {
   // What a game has asked for always fits, so raising a limit has nothing to bring back.
   claim if @game is some(game) { game.plan.fits(@motors.limits) }
 
+  // The latest `set_limits` stays in force for as long as it can be repeated.
+  claim @therapist.is_heeded_by(@motors.limits)
+
   // No jump is in the future, so a cooldown of 0 holds nothing back.
   claim every side: Side { (@cooldowns.jumped_at.at(side) else 0) <= @time }
 
@@ -295,6 +298,7 @@ pub fn Treadmill.handle(edit self, caller: Str, request: Request) -> Reply {
   spec is_new = is_news(old @game, caller, request)
   spec has_key = (old @therapist).has_sent(command)
   spec is_order = has_key and command is not :watch(_) and request.seq > old @therapist.last_seq
+  spec is_halting = has_key and command is :halt(_)
   spec is_joining = command is :join(order)
     and not (old @sessions).remembers(caller, order.nonce)
     and old @game is none
@@ -303,7 +307,7 @@ pub fn Treadmill.handle(edit self, caller: Str, request: Request) -> Reply {
 
   // Nothing else has any effect. So a repeated or late request, or a stranger's, can't even keep
   // the belts running.
-  claim is_joining or is_new or is_order or identical(self, old self)
+  claim is_joining or is_new or is_order or is_halting or identical(self, old self)
   claim if is_joining or is_new { @silence == 0 }
 
   // A game ends its session by `leave`. After any other request, neither it nor an earlier one is
@@ -402,8 +406,10 @@ pub fn Treadmill.handle(edit self, caller: Str, request: Request) -> Reply {
   }
 
   // A halt with the right key always halts, and only a release with a new seq lifts it.
-  spec is_halting = has_key and command is :halt(_)
-  claim if is_halting { result.error is none and @therapist.has_halted and @game is none }
+  claim if is_halting {
+    result.error is none and @therapist.has_halted and @game is none
+  }
+
   claim if old @therapist.has_halted and not @therapist.has_halted {
     is_order and command is :release(_)
   }
@@ -413,13 +419,17 @@ pub fn Treadmill.handle(edit self, caller: Str, request: Request) -> Reply {
     order.has_set(@motors.limits, old @motors.limits)
   }
 
-  // Only a new order with the right key halts or releases, and a halt ends the session.
+  // Only a new order with the right key uses up a seq, and only it can then be repeated. A halt
+  // that isn't new does nothing but halt.
   claim if is_order {
     @therapist.last_seq == request.seq
+      and (is_halting or @therapist.is_repeating(request))
       and @therapist.last_refusal == result.error
       and @therapist.has_halted
         == (command is :halt(_) or (old @therapist.has_halted and command is not :release(_)))
       and (@game is none) == (old @game is none or command is :halt(_))
+  } else if is_halting {
+    @therapist == (old @therapist).halted()
   } else {
     @therapist == old @therapist
   }
@@ -451,12 +461,12 @@ pub fn Treadmill.handle(edit self, caller: Str, request: Request) -> Reply {
   // The therapist keeps no session alive.
   claim if has_key { @silence == old @silence }
 
-  // A late order is told so, and a repeat gets the verdict that it got before.
+  // A repeat gets the verdict that it got before. Any other old `release` or `set_limits` is stale.
   claim if has_key and not is_order {
     result.error
-      == if command is :watch(_) {
+      == if command is :watch(_) | :halt(_) {
         none
-      } else if request.seq == @therapist.last_seq {
+      } else if request.seq == @therapist.last_seq and @therapist.is_repeating(request) {
         @therapist.last_refusal
       } else {
         :stale
@@ -498,31 +508,42 @@ fn Treadmill.answer_therapist(edit self, key: Whole, request: Request) -> Reply 
 }
 
 fn Treadmill.obey_therapist(edit self, request: Request) -> Refusal? {
-  if request.seq < @therapist.last_seq { return :stale }
-  if request.seq == @therapist.last_seq { return @therapist.last_refusal }
-
   command = request.command.value
+  is_new = request.seq > @therapist.last_seq
+
+  // Its seq never holds a halt back. A needless one does less harm than one that's ignored.
   if command is :halt(_) {
     @game = none
     @therapist.has_halted = true
+    if is_new { @therapist.record(request.seq, command) }
+    return none
   }
 
-  if command is :release(_) { @therapist.has_halted = false }
-  @therapist.last_seq = request.seq
-  @therapist.last_refusal = if command is :set_limits(order) { @set_limits(order) } else { none }
+  if @therapist.is_repeating(request) { return @therapist.last_refusal }
+  if not is_new { return :stale }
+
+  if command is :release(_) {
+    @therapist.has_halted = false
+    @therapist.record(request.seq, command)
+  }
+
+  if command is :set_limits(order) { @set_limits(request.seq, order) }
   @therapist.last_refusal
 }
 
-fn Treadmill.set_limits(edit self, order: LimitsOrder) -> Refusal? {
-  limits = order.applied_to(@motors.limits, @motors.widest) else return :out_of_range
+fn Treadmill.set_limits(edit self, seq: Size, order: LimitsOrder) {
+  limits = order.applied_to(@motors.limits, @motors.widest) else {
+    @therapist.record(seq, :set_limits(order), refusal: :out_of_range)
+    return
+  }
+
+  @therapist.record(seq, :set_limits(order))
   @lowered_at = proof_only(if limits.tighten_belts(@motors.limits) { @time } else { @lowered_at })
   if edit @game is some(game) {
     game.plan.set_limits(edit @motors, limits)
   } else {
     @motors.set_limits(limits)
   }
-
-  none
 }
 
 // A join that's repeated, as when its reply was lost, gets its session for as long as that runs.
