@@ -91,9 +91,11 @@ The server's second line of output is `therapist key N`. The key is from 1 to 2^
 
 Every well-formed request with the right key gets those fields, even if it's refused. The status has steps from any game, and the running session's `challenge`. To halt the demo from a third terminal, put in your key:
 
-    bash -c 'echo "$0" > /dev/udp/127.0.0.1/7400' '{"type":"halt","key":1618033988749894,"seq":2}'
+    python3 demo/halt.py 1618033988749894
 
-`halt`, `release` and `set_limits` share one rising `seq` for the run, apart from any game's, and it's safe to send one again. `last_seq` is the highest so far, or 0. A `watch` may have any `seq`, and doesn't use it up.
+A flood of datagrams can crowd out any request, so **send a halt until it's answered.** That script does, for up to three seconds. It prints `Halted`, or else `NOT HALTED` or `NO ANSWER` and exits with 1.
+
+`halt`, `release` and `set_limits` share one rising `seq` for the run, apart from any game's. If a reply is lost, send the same request again. `last_seq` is the highest so far, or 0. A `watch` may have any `seq`, and doesn't use it up.
 
 **A `halt` halts whatever its `seq`,** with no error, so a late copy can halt again after a `release`. A `release` or a `set_limits` is carried out only if its `seq` is above `last_seq`. It's a repeat if it has `last_seq`, and the type, named limits and values of the request that first used that. A repeat changes nothing, and gets the same verdict as before.
 

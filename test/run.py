@@ -5,6 +5,7 @@ import os
 import signal
 import socket
 import subprocess
+import sys
 import threading
 import time
 
@@ -160,6 +161,37 @@ def check_restart():
             server.wait()
 
 
+def run_halt_script(key, lost):
+    """Runs README.md's example through a relay that loses this many of its requests."""
+    script = os.path.join(os.path.dirname(__file__), "..", "demo", "halt.py")
+    relay = socket.socket(socket.AF_INET, socket.SOCK_DGRAM)
+    relay.bind(("127.0.0.1", 0))
+    relay.settimeout(0.05)
+    command = [sys.executable, script, str(key), str(relay.getsockname()[1])]
+    halt = subprocess.Popen(command, stdout=subprocess.PIPE, stderr=subprocess.STDOUT, text=True)
+    until = time.monotonic() + 10
+    while halt.poll() is None and time.monotonic() < until:
+        try:
+            datagram, sender = relay.recvfrom(2048)
+        except socket.timeout:
+            continue
+        lost -= 1
+        if lost < 0:
+            relay.sendto(json.dumps(ask(connect(), **json.loads(datagram))).encode(), sender)
+    halt.kill()
+    return halt.communicate()[0].strip(), halt.returncode
+
+
+def check_halt_script(key):
+    """It follows check_therapist, so every seq has been used."""
+    assert run_halt_script(key + 1, lost=0) == ("NOT HALTED: wrong_key", 1)
+    silent = "NO ANSWER in three seconds. The belts may still be running."
+    assert run_halt_script(key, lost=10**6) == (silent, 1)
+    assert not ask(connect(), type="watch", key=key, seq=1)["halted"]
+    assert run_halt_script(key, lost=5) == (f"Halted. A release needs a seq above {2**56}.", 0)
+    assert ask(connect(), type="watch", key=key, seq=1)["halted"]
+
+
 assert subprocess.run([PROGRAM, "--max-speed", "2001"], capture_output=True).returncode == 2
 check_cooldown_flag()
 check_any_port()
@@ -172,6 +204,7 @@ try:
     first_session = check_walk()
     check_stall(server, first_session)
     check_therapist(key)
+    check_halt_script(key)
     server.terminate()
     assert server.wait(10) == 0
 finally:
