@@ -1341,3 +1341,71 @@ test "a closing jump in a cooldown makes no change at liftoff, and starts the co
   expect lab.jolts_until_liftoff(:left).is_empty() and lab.speeds() == (800, 800)
   expect lab.jolts_until_liftoff(:left) == [(:left, -200)] and lab.speeds() == (600, 800)
 }
+
+test "a stop that a cooldown holds back ends the ramp that was speeding the belts up" {
+  var lab = jolted_from(100, cooldown: 10_000)
+  _ = lab.send(speed(1500, 1500))
+  lab.check_ramp(from: 300, goal: 350)
+  lab.check_late_ramp(from: 350, goal: 0)
+}
+
+test "a later request doesn't bring that ramp back" {
+  var lab = jolted_from(100, cooldown: 10_000)
+  _ = lab.send(speed(1500, 1500))
+  lab.check_ramp(from: 300, goal: 350)
+  _ = lab.send(at_liftoff(0, 0))
+  lab.check_late_ramp(from: 350, goal: 600)
+}
+
+test "a belt that was slowing goes on slowing while a stop waits, and the other holds its speed" {
+  var lab = jolted_from(600, cooldown: 10_000)
+  _ = lab.send(speed(500, 1200))
+  lab.play(10)
+  _ = lab.send(at_liftoff(0, 0))
+  for tick in 1..300 {
+    lab.play(1)
+    expect lab.speeds() == (max(750 - 5 * tick, 500), 850)
+  }
+}
+
+test "a belt that a challenge has slowed stays slow while a stop waits" {
+  var lab = walking_at(700, 700)
+  _ = lab.send(challenge(:left, -500))
+  _ = lab.jolts_until(:running)
+  expect lab.send(at_liftoff(0, 0)).status?.challenge?.state == :canceled
+  while lab.status().feet_down.has(:right) {
+    expect lab.speeds() == (200, 700)
+    lab.play(1)
+  }
+
+  for tick in 0..=40 {
+    expect lab.speeds() == (200, 200 - 5 * tick)
+    lab.play(1)
+  }
+
+  expect lab.jolts_until_liftoff(:left) == [(:left, -200)] and lab.speeds() == (0, 0)
+}
+
+test "what a challenge has added is ramped off while a stop waits" {
+  var lab = walking_at(700, 700, cooldown: 10_000)
+  _ = lab.send(challenge(:left, 200))
+  _ = lab.jolts_until(:running)
+  _ = lab.send(at_liftoff(0, 0))
+  for tick in 1..300 {
+    lab.play(1)
+    expect lab.speeds().0 == max(900 - 5 * tick, 700)
+  }
+}
+
+test "a belt that has given way during a stop doesn't speed up if the split's limit is raised" {
+  var lab = walking_at(600, 600)
+  _ = lab.supervise(set_limits(max_split: 100))
+  _ = lab.jolts_until_liftoff(:left)
+  _ = lab.send(at_liftoff(0, 0))
+  _ = lab.jolts_until_liftoff(:right)
+  lab.play(19)
+  expect lab.speeds() == (500, 400)
+  _ = lab.supervise(set_limits(max_split: 700))
+  lab.play(10)
+  expect lab.speeds() == (500, 350)
+}
