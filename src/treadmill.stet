@@ -179,6 +179,14 @@ pub fn Treadmill.tick(edit self) {
     }
   }
 
+  // Once a stop is accepted, neither belt speeds up until a game asks for another speed.
+  claim every side: Side {
+    if @motors.speeds.at(side) > (old @motors).speeds.at(side) {
+      old @game is some(game)
+        and (game.plan.asked_speed(:left) > 0 or game.plan.asked_speed(:right) > 0)
+    }
+  }
+
   // Each jump starts its own belt's cooldown, and nothing else does.
   claim every side: Side {
     spec change = (@motors.speeds.at(side) - (old @motors).speeds.at(side)).abs()

@@ -562,11 +562,12 @@ fn any_command(edit rng: random.Rng, limits: Limits) -> Command {
     one + rng.between(-limits.max_split - 50, limits.max_split + 50)
   }
 
-  match rng.below(12) {
+  match rng.below(13) {
     0 => speed(0, 0)
     1 => :slope(SlopeOrder { slope: rng.between(-1600, 1600) })
     2..=3 => speed(one, other)
     4..=7 => at_liftoff(one, other)
+    8 => at_liftoff(0, 0)
     else =>
       challenge(Side.all[rng.below(2)], rng.between(-limits.max_jolt - 50, limits.max_jolt + 50))
   }
@@ -1117,6 +1118,7 @@ fn Wishes.check_tick(self, edit lab: Lab, edit rests: Rests) {
     expect to <= max(from, @limits.max_speed)
     expect to - after.speeds.at(side.other())
       <= max(from - before.speeds.at(side.other()), @limits.max_split)
+    if @speeds == both(0) { expect to <= from }
     if not @may_jump { expect to == @speeds.at(side).clamp(from - 5, from + 5) }
     if (to - from).abs() > 5 {
       expect (to - from).abs() <= @limits.max_jolt
