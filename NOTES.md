@@ -20,6 +20,7 @@
 14. A halt with the right key always halts, and only a `release` with a new `seq` lifts it. After a halt the belts are at rest within four seconds, and stay so until my therapist releases it and a game joins afresh.
 15. While a belt cools down it doesn't jump, except to end a running challenge, as rule 6 needs. My game can't shorten a cooldown, even by leaving and joining again.
 16. A cooldown never slows a ramp, so silence, a halt and a lowered limit act just as promptly during one.
+17. Once my stop is accepted, neither belt speeds up until a game asks for another speed.
 
 ## Other rules
 - A therapist's request may have a `session`, which is ignored, as it is in `limits` and `join`.
@@ -33,6 +34,7 @@
 - A challenge's closing jump starts its belt's cooldown afresh. During a cooldown it takes off only what the challenge added, and a change at liftoff goes on waiting.
 - Only a real jump starts a cooldown. A change at liftoff or a challenge that moves its belt by 5 mm/s or less doesn't, and nor does a challenge that's dropped.
 - A stop with `at_liftoff` is held back by a cooldown like any other change at liftoff, for up to three seconds.
+- If such a stop cancels a running challenge, and its belt is above the earlier requested speed, it's ramped down to that. Otherwise it holds its speed, or if it was slowing, goes on to where the challenge was taking it.
 - A change at liftoff jumps as far as the limits on jolts and on the split allow, and ramps the rest of the way. If it has waited for three seconds, because that foot didn't lift or its belt was cooling down, all of it is ramped.
 - A `speed` request replaces one that's still waiting for a liftoff.
 - A challenge is checked against the requested speeds when it arrives, and against the real ones when its moment comes. If it no longer fits, it's dropped as `over_limits`, and not weakened. It's also dropped if the other belt is heading further from it than the split allows, unless its own belt is going along.

@@ -27,6 +27,8 @@ A request is one JSON object in a datagram of at most 1,024 bytes, and gets one 
 | `challenge` | `side`, `change`, optional `after_step` | Adds `change` to that belt's speed when its foot next lifts, and takes off what it added when it lifts again. Ramps carry on meanwhile, so the belt stays `change` away from the speed that it would have had, as far as the limits allow. With `after_step`, it first waits for the step with that number. |
 | `leave` | | Ends the session, which brings the belts to rest. |
 
+While a change waits for its liftoff, the belt goes on toward the earlier speed. A stop, 0/0, is the exception. While that waits, a belt that was slowing goes on slowing, and any other holds its speed, unless it has to give way to keep within `max_split`. A later request doesn't bring back the earlier ramp.
+
 With `--cooldown`, a change at liftoff or a challenge may wait for a later liftoff: see "Time to recover".
 
 A game begins by joining. Session numbers are below 2^53, and start from a random one in each run of the server, whatever the `--seed`.
@@ -150,7 +152,8 @@ Speeds
 - Only an accepted `at_liftoff` request starts that wait. It ends at that foot's first liftoff outside a cooldown, or after three seconds without one. Another such request replaces the speed, but doesn't restart the three seconds.
 - If a change at liftoff is waiting, a jump can be larger than that only by the distance to the requested speed. During the other belt's challenge, it can instead be as large as the distance to the speed that this belt would have had.
 - With no challenge running, each belt ramps toward the requested speed at full pace, as far as the split allows, and the deck tilts toward the requested slope. A change at liftoff jumps as far as the limits allow, unless the split is holding that belt below its requested speed.
-- While a change at liftoff waits, its belt goes on toward the earlier speed. So a belt can still speed up for three seconds after a stop with `at_liftoff`.
+- Once a stop is accepted, neither belt speeds up until a game asks for another speed.
+- While a change at liftoff waits, its belt goes on toward the earlier speed. A stop cuts that to the belt's present speed, or to where a challenge was slowing it to, and no later request puts it back.
 
 Challenges
 - A challenge's moment is the first liftoff of its foot that's after `after_step` and outside a cooldown. It begins then if the limits leave it room, as NOTES.md sets out, and is dropped if they don't. It ends at that foot's next liftoff, or after three seconds if none comes, unless it's canceled first.

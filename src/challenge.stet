@@ -7,7 +7,7 @@ import ./sides { Pair, Side }
 import ./steps { StepLog }
 import ./ticks { longest_stride }
 
-type Change = Int where -top_jolt <= it <= top_jolt
+pub type Change = Int where -top_jolt <= it <= top_jolt
 
 pub type Challenge {
   seq: Size,
@@ -60,6 +60,10 @@ pub fn Challenge.new(
 }
 
 pub fn Challenge.is_over(self) -> Bool { @state is :done | :canceled | :over_limits }
+
+pub fn Challenge.added_to(self, side: Side) -> Change {
+  if @state is :running and side == @side { @change } else { 0 }
+}
 
 pub fn Challenge.cancel(edit self) {
   if not @is_over() { @state = :canceled }

@@ -1,7 +1,7 @@
 // What a game has asked for, and so what to demand of the motors at each tick.
-import ./challenge { Challenge, Stride }
+import ./challenge { Challenge, Change, Stride }
 import ./limits { Limits, Slope, Speed }
-import ./motors { Demand, Motors, allowed_speed }
+import ./motors { Demand, Motors, allowed_speed, gentle }
 import ./promises { Tick }
 import ./protocol { ChallengeOrder, Command, Refusal, SlopeOrder, SpeedOrder }
 import ./sides { Pair, Side, both }
@@ -22,6 +22,12 @@ fn BeltPlan.request(edit self, speed: Speed, at_liftoff: Bool) {
   if at_liftoff { @next_speed = speed } else { self = BeltPlan { speed } }
 }
 
+// While a stop waits for a liftoff, a belt that was slowing goes on, and any other holds its speed.
+// `added` is the change of the challenge that it was running.
+fn BeltPlan.hold(edit self, present: Speed, added: Change = 0) {
+  if @speed >= present { @speed = (@speed + added).clamp(0, present) }
+}
+
 // Returns true if the belt should jump now.
 fn BeltPlan.advance(edit self, has_lifted: Bool) -> Bool {
   speed = @next_speed else return false
@@ -35,6 +41,7 @@ pub type Plan {
   pub readonly slope: Slope = 0,
   pub readonly challenge: Challenge? = none,
 }
+  claim if @is_stopping() and @challenge is some(latest) { latest.is_over() }
 
 pub fn Plan.new() -> Plan { Plan {} }
 
@@ -42,20 +49,26 @@ fn Plan.requested(self) -> Pair<Speed> {
   Pair { left: @belts.left.requested(), right: @belts.right.requested() }
 }
 
-pub fn Plan.set_speeds(edit self, order: SpeedOrder, limits: Limits) {
-  claim succeeds
-    == (0 <= order.left <= limits.max_speed
-      and 0 <= order.right <= limits.max_speed
-      and (order.left - order.right).abs() <= limits.max_split)
+fn Plan.is_stopping(self) -> Bool {
+  @belts.left.requested() == 0 and @belts.right.requested() == 0
+}
+
+pub fn Plan.set_speeds(edit self, order: SpeedOrder, motors: Motors) {
+  claim succeeds == motors.limits.allow_speeds(order.left, order.right)
   claim if fails { self == old self }
   claim if succeeds {
     every side: Side { @awaits_liftoff(side) == order.at_liftoff }
   }
 
+  limits = motors.limits
   if protocol.speed_refusal(limits, order.left, order.right) is some(refusal) { fail refusal }
   @belts.left.request(order.left, order.at_liftoff)
   @belts.right.request(order.right, order.at_liftoff)
-  if order.left == 0 and order.right == 0 and edit @challenge is some(latest) { latest.cancel() }
+  if order.left == 0 and order.right == 0 {
+    @belts.left.hold(motors.speeds.left, @challenge?.added_to(:left) else 0)
+    @belts.right.hold(motors.speeds.right, @challenge?.added_to(:right) else 0)
+    if edit @challenge is some(latest) { latest.cancel() }
+  }
 }
 
 pub fn Plan.set_slope(edit self, order: SlopeOrder, limits: Limits) {
@@ -118,17 +131,21 @@ pub spec fn Plan.has_room_for(self, command: Command, motors: Motors) -> Bool {
 // Whether this is the earlier plan with just what a request asks for. So only a `speed` request
 // with `at_liftoff` starts a wait for a liftoff, and only a `challenge` request makes a challenge.
 // While the belts are settling, nothing waits.
-pub spec fn Plan.has_taken(self, earlier: Plan, command: Command, is_settling: Bool) -> Bool {
-  waits = not is_settling and command is :speed(SpeedOrder { at_liftoff: true, .. })
+pub spec fn Plan.has_taken(self, earlier: Plan, command: Command, motors: Motors) -> Bool {
+  waits = not motors.is_settling() and command is :speed(SpeedOrder { at_liftoff: true, .. })
   match command {
+    :speed(order) if order.left == 0 and order.right == 0 => @belts.left.has_taken(
+      earlier.held(:left, motors),
+      0,
+      waits,
+    )
+      and @belts.right.has_taken(earlier.held(:right, motors), 0, waits)
+      and @slope == earlier.slope
+      and not (@challenge is some(latest) and latest.state is :waiting | :running)
     :speed(order) => @belts.left.has_taken(earlier.belts.left, order.left, waits)
       and @belts.right.has_taken(earlier.belts.right, order.right, waits)
       and @slope == earlier.slope
-      and if order.left == 0 and order.right == 0 {
-        not (@challenge is some(latest) and latest.state is :waiting | :running)
-      } else {
-        @challenge == earlier.challenge
-      }
+      and @challenge == earlier.challenge
     :slope(order) =>
       @slope == order.slope and @belts == earlier.belts and @challenge == earlier.challenge
     :challenge(order) => @challenge is some(latest)
@@ -140,6 +157,19 @@ pub spec fn Plan.has_taken(self, earlier: Plan, command: Command, is_settling: B
       and @slope == earlier.slope
     :limits | :join(_) | :poll | :leave => self == earlier
     :watch(_) | :halt(_) | :release(_) | :set_limits(_) => false
+  }
+}
+
+// What a stop leaves of a belt's earlier ramp. One that's above its goal slows to that. Any other
+// stays at its present speed, unless a running challenge was taking it lower.
+spec fn Plan.held(self, side: Side, motors: Motors) -> BeltPlan {
+  (belt, present) = (@belts.at(side), motors.speeds.at(side))
+  if present > belt.speed {
+    belt
+  } else if @challenge is some(latest) and @is_challenging(side) {
+    BeltPlan { ..belt, speed: min(present, max(belt.speed + latest.change, 0)) }
+  } else {
+    BeltPlan { ..belt, speed: present }
   }
 }
 
@@ -188,12 +218,19 @@ pub spec fn Plan.fits(self, limits: Limits) -> Bool {
 pub spec fn Plan.follows(
   self,
   earlier: Plan,
+  before: Motors,
   has_lifted: Pair<Bool>,
   is_cooling: Pair<Bool>,
   last_step: Int,
 ) -> Bool {
-  @belts.left.follows(earlier.belts.left, has_lifted.left, is_cooling.left)
-    and @belts.right.follows(earlier.belts.right, has_lifted.right, is_cooling.right)
+  (left, right) = if earlier.asked_speed(:left) == 0 and earlier.asked_speed(:right) == 0 {
+    (earlier.held(:left, before), earlier.held(:right, before))
+  } else {
+    (earlier.belts.left, earlier.belts.right)
+  }
+
+  @belts.left.follows(left, has_lifted.left, is_cooling.left)
+    and @belts.right.follows(right, has_lifted.right, is_cooling.right)
     and @slope == earlier.slope
     and if earlier.challenge is some(was) {
       @challenge is some(latest)
@@ -264,6 +301,17 @@ pub fn Plan.drive(
     is_cooling,
   }.keeps_promises()
 
+  // A jump goes no further than the speed that was asked for, or that the belt would have had.
+  claim every side: Side {
+    spec from = (old motors).speeds.at(side)
+    spec change = (motors.speeds.at(side) - from).abs()
+    spec asked = ((old self).asked_speed(side) - from).abs()
+    change <= asked + (old self).challenge_size(side) + gentle
+      or ((old self).is_challenging(side.other())
+        and @challenge is some(latest)
+        and change <= (latest.unchallenged.speeds.at(side) - from).abs())
+  }
+
   demand = @advance(has_lifted, is_cooling, motors, steps)
   motors.run(demand, has_lifted)
 }
@@ -291,6 +339,12 @@ pub fn Plan.advance(
     if is_challenged(old @challenge, side) and has_lifted.at(side) {
       not is_challenged(@challenge, side) and result.is_sudden.at(side)
     }
+  }
+
+  // A belt that has given way since a stop mustn't go back up, even if `max_split` is raised.
+  if @is_stopping() {
+    @belts.left.hold(motors.speeds.left)
+    @belts.right.hold(motors.speeds.right)
   }
 
   // While a belt cools down, its foot's liftoffs are passed over.

@@ -211,7 +211,7 @@ pub fn Treadmill.tick(edit self) {
   // and a challenge lasts for one footfall.
   claim if old @game is some(earlier) and @game is some(game) {
     spec has_lifted = liftoffs(old @gait.contacts, @gait.contacts)
-    game.plan.follows(earlier.plan, has_lifted, is_cooling, @gait.steps.count)
+    game.plan.follows(earlier.plan, old @motors, has_lifted, is_cooling, @gait.steps.count)
   }
 
   // The belts do what the game asked for, and a challenge with room to run adds all of its change.
@@ -348,7 +348,7 @@ pub fn Treadmill.handle(edit self, caller: Str, request: Request) -> Reply {
 
   claim if is_new and old @game is some(earlier) and @game is some(game) {
     if result.error is none {
-      game.plan.has_taken(earlier.plan, command, @motors.is_settling())
+      game.plan.has_taken(earlier.plan, command, @motors)
     } else {
       game.plan == earlier.plan
     }
@@ -596,9 +596,9 @@ fn Game.carry_out(edit self, command: Command, motors: Motors) -> Refusal? {
   {
     match command {
       :speed(order) if motors.is_settling() and order.left == 0 and order.right == 0 =>
-        @plan.set_speeds(SpeedOrder { ..order, at_liftoff: false }, limits)
+        @plan.set_speeds(SpeedOrder { ..order, at_liftoff: false }, motors)
       :speed(_) | :challenge(_) if motors.is_settling() => return :settling
-      :speed(order) => @plan.set_speeds(order, limits)
+      :speed(order) => @plan.set_speeds(order, motors)
       :slope(order) => @plan.set_slope(order, limits)
       :challenge(order) => @plan.add_challenge(@last_seq, order, limits)
       :limits | :join(_) | :poll | :leave => {}

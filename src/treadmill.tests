@@ -562,12 +562,11 @@ fn any_command(edit rng: random.Rng, limits: Limits) -> Command {
     one + rng.between(-limits.max_split - 50, limits.max_split + 50)
   }
 
-  match rng.below(13) {
-    0 => speed(0, 0)
+  match rng.below(12) {
+    0 => if rng.chance(0.5) { speed(0, 0) } else { at_liftoff(0, 0) }
     1 => :slope(SlopeOrder { slope: rng.between(-1600, 1600) })
     2..=3 => speed(one, other)
     4..=7 => at_liftoff(one, other)
-    8 => at_liftoff(0, 0)
     else =>
       challenge(Side.all[rng.below(2)], rng.between(-limits.max_jolt - 50, limits.max_jolt + 50))
   }
@@ -711,11 +710,17 @@ fn check_challenges(limits: Limits, seed: Int, seconds: Int, cooldown: Cooldown 
   var asked_at_liftoff = both(false)
   for _ in 0..seconds * 100 {
     command = if rng.chance(0.025) { any_command(edit rng, limits) } else { :poll }
+    was_slowed = lab.status().challenge?.state == :running and latest.change < 0
     if lab.send(command).error is none {
       if command is :challenge(order) { latest = order }
       if command is :speed(order) {
-        twin.plan.set_speeds(order, limits)
+        twin.plan.set_speeds(order, lab.machine.motors)
         asked_at_liftoff = both(order.at_liftoff)
+
+        // A stop leaves a belt as slow as its challenge was making it, so the twin starts afresh.
+        if was_slowed and lab.report().state == :canceled {
+          twin.plan = lab.machine.game?.plan else panic("no game")
+        }
       }
     }
 
@@ -1386,6 +1391,20 @@ test "a belt that a challenge has slowed stays slow while a stop waits" {
   }
 
   expect lab.jolts_until_liftoff(:left) == [(:left, -200)] and lab.speeds() == (0, 0)
+}
+
+test "a belt that was slowing under a challenge goes on slowing while a stop waits" {
+  (change, lowest) = each((-500, 100), (-100, 600))
+  var lab = walking_at(1000, 1000, cooldown: 10_000)
+  _ = lab.send(challenge(:left, change))
+  _ = lab.jolts_until(:running)
+  _ = lab.send(speed(600, 600))
+  lab.play(10)
+  _ = lab.send(at_liftoff(0, 0))
+  for tick in 1..300 {
+    lab.play(1)
+    expect lab.speeds().0 == max(950 + change - 5 * tick, lowest)
+  }
 }
 
 test "what a challenge has added is ramped off while a stop waits" {
