@@ -636,3 +636,30 @@ test "a belt jumps again only after the cooldown in the flags, which is 0 unless
     expect later.left == expected and later.right == expected
   })
 }
+
+// Returns the challenge's report from a poll with this seq, as it's written.
+fn written_report(session: Int, seq: Int) -> Text {
+  reply = send("game", "\{\"type\":\"poll\",\"session\":{session},\"seq\":{seq}}")
+  json.parse(reply).at("status").at("challenge").json()
+}
+
+test "a challenge's report says how much of it was delivered, once it has a step" {
+  (asked, delivered) = each((1300, 100), (1450, 50))
+  with_server([], () => {
+    session = new_session()
+    _ = order(session, 1, `"type":"speed","left":1300,"right":1300`)
+    _ = keep_polling(session, 2, 9)
+    _ = order(session, 10, `"type":"challenge","side":"left","change":100`)
+    var seq = 11
+    while written_report(session, seq) == `{"seq":10,"state":"waiting"}` {
+      wait(10ms)
+      seq += 1
+    }
+
+    expect written_report(session, seq) == `{"seq":10,"state":"running"}`
+    _ = order(session, seq + 1, "\"type\":\"speed\",\"left\":{asked},\"right\":{asked}")
+    _ = keep_polling(session, seq + 2, seq + 5)
+    expect written_report(session, seq + 6)
+      == "\{\"seq\":10,\"state\":\"done\",\"step\":8,\"delivered\":{delivered}}"
+  })
+}
