@@ -205,5 +205,5 @@ fn Challenge.fits(self, stride: Stride) -> Bool {
 }
 
 pub fn Challenge.report(self) -> ChallengeReport {
-  ChallengeReport { seq: @seq, state: @state, step: @step }
+  ChallengeReport { seq: @seq, state: @state, step: @step, delivered: none }
 }

@@ -21,6 +21,7 @@ pub spec fn Tick.keeps_promises(self) -> Bool {
     and @lets_the_other_belt_ramp()
     and @takes_off_all_of_a_change()
     and @leaves_nothing_of_a_change()
+    and @reports_what_was_delivered()
 }
 
 // What the game's `speed` and `slope` requests ask of the motors, with no challenge.
@@ -123,6 +124,21 @@ spec fn Tick.leaves_nothing_of_a_change(self) -> Bool {
       asked = if @is_change_due(side) { @plan.goal(side) } else { usual }
       nearest = @after.speeds.at(side).clamp(min(usual, asked), max(usual, asked))
       @jumps_as_far_as_allowed(side, nearest)
+    }
+  }
+}
+
+// As a challenge's report gets its step, it also gets how far the belt really is from the speed
+// that it would have had. That figure changes at no other time.
+spec fn Tick.reports_what_was_delivered(self) -> Bool {
+  if @earlier.challenge is some(was) and @plan.challenge is some(latest) {
+    side = latest.side
+    if latest.report().step == was.report().step {
+      latest.report().delivered == was.report().delivered
+    } else {
+      was.state is :running
+        and latest.report().delivered
+          == @after.speeds.at(side) - latest.unchallenged.speeds.at(side)
     }
   }
 }

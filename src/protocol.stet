@@ -156,8 +156,8 @@ pub fn speed_refusal(limits: Limits, one: Int, other: Int) -> Refusal? {
 pub type ChallengeState = waiting | running | done | canceled | over_limits
 
 // `seq` is that of the request, and `step` is the number of the step that landed on the changed
-// belt.
-pub data ChallengeReport { seq: Size, state: ChallengeState, step: Int? }
+// belt. `delivered` is that belt's speed at the step's time, less the speed it would have had.
+pub data ChallengeReport { seq: Size, state: ChallengeState, step: Int?, delivered: Int? }
 
 pub data Status {
   time: Size,

@@ -117,7 +117,12 @@ test "so does the therapist's longest reply, after years of walking" {
     feet_down: [:left, :right],
     last_step: 999_999_999,
     steps: log.after(0, steps_per_reply),
-    challenge: ChallengeReport { seq: 1 << 56, state: :over_limits, step: 999_999_999 },
+    challenge: ChallengeReport {
+      seq: 1 << 56,
+      state: :over_limits,
+      step: 999_999_999,
+      delivered: -1000,
+    },
     limits: Limits {
       max_speed: 2000,
       max_split: 2000,

@@ -707,12 +707,17 @@ fn check_challenges(limits: Limits, seed: Int, seconds: Int, cooldown: Cooldown 
   var lab = new_lab(limits, Setup { seed }, cooldown), rng = random.new(seed), count = 0
   var twin = Twin { motors: Motors.new(limits) }, rests = Rests { cooldown }
   var latest = ChallengeOrder { side: :left, change: 0 }, has_had_room = true
-  var asked_at_liftoff = both(false)
+  var asked_at_liftoff = both(false), step: Int? = none, delivered: Int? = none
   for _ in 0..seconds * 100 {
     command = if rng.chance(0.025) { any_command(edit rng, limits) } else { :poll }
     was_slowed = lab.status().challenge?.state == :running and latest.change < 0
     if lab.send(command).error is none {
-      if command is :challenge(order) { latest = order }
+      if command is :challenge(order) {
+        latest = order
+        step = none
+        delivered = none
+      }
+
       if command is :speed(order) {
         twin.plan.set_speeds(order, lab.machine.motors)
         asked_at_liftoff = both(order.at_liftoff)
@@ -735,6 +740,17 @@ fn check_challenges(limits: Limits, seed: Int, seconds: Int, cooldown: Cooldown 
     if was == :waiting { expect (state != :waiting) == counts.at(side) }
 
     usual = twin.motors.speeds
+    if was == :running
+        and lab.machine.gait.steps.kept.last() is some(landed)
+        and landed.side == side
+        and landed.time == lab.machine.time {
+      step = landed.number
+      delivered = after.at(side) - usual.at(side)
+    }
+
+    report = lab.status().challenge
+    expect report?.step == step and report?.delivered == delivered
+
     var wanted: Pair<Int> = Pair { left: usual.left, right: usual.right }
     if state == :running {
       if was == :waiting {
