@@ -41,7 +41,6 @@
 - A change at liftoff that's due as a challenge begins or ends is made in the same jump. If the opening jump would then break a limit, the challenge is dropped as `over_limits`, and the change goes ahead. A closing jump that's too large is finished gently. If the belt has to give way to the other, its closing jump goes to the speed that it would have had, even if that's away from the one asked for.
 - If such a change is too large for one jump by itself, a challenge that begins with it counts from as far as it would have jumped.
 - A tick's ramp never takes a challenge over the limit on jolts. A challenge of the largest size may fall 5 mm/s short during a ramp instead.
-- If a later request leaves a running challenge too little room, the limits win, and it still ends as `done`.
 - Asking for a speed of 0 on both belts cancels a challenge. Only that, a lowered limit on speed, split or jolts, or the session's end withdraws one that's waiting, however far off its `after_step` is.
 - If the two belts would be too far apart, as can happen partway through a change or during a challenge, the faster one gives way. That's judged by where the other belt is heading, even if the game has already replaced that speed with one that's waiting for a liftoff. It's done gently, even at a liftoff.
 - What a game has scheduled can still happen in the second before its silence is noticed. After that it's dropped.

@@ -51,13 +51,13 @@ Each of those requests is answered with the status. It has up to eight steps, st
     {"seq":11,"status":{"time":4090,"left":800,"right":1200,"slope":0,"position":-132,
      "feet_down":["right"],"last_step":5,
      "steps":[{"number":5,"side":"right","time":3510,"length":542,"symmetry":16}],
-     "challenge":{"seq":2,"state":"running","step":5},
+     "challenge":{"seq":2,"state":"running","step":5,"delivered":400},
      "limits":{"max_speed":1500,"max_split":700,"max_jolt":500,"max_uphill":600,"max_downhill":300},
      "settling":false}}
 
 - `position` is how far the walker is ahead of the deck's middle. It's estimated from the plates and the belts, in a way that's tuned to this walker.
 - A step's `length` is how far it landed ahead of the other foot. Its `symmetry` compares it with the step before, as 1000 × (left − right) / (left + right), so 0 is even.
-- `challenge` is the session's latest. Its `state` is `waiting`, `running`, `done`, `canceled` or `over_limits`, and `step` is the step that landed on the changed belt.
+- `challenge` is the session's latest. Its `state` is `waiting`, `running`, `done`, `canceled` or `over_limits`, and `step` is the step that landed on the changed belt. With `step` comes `delivered`: that belt's speed at the step's `time`, less the speed that it would have had without the challenge. The limits can squeeze that short of `change`, even to 0, and the challenge still ends as `done`.
 - `limits` are the present ones. `settling` is true while the belts' real speeds are over a `max_speed` or `max_split` that the therapist has lowered.
 
 A reply has its request's `seq`, unless it's to `limits` or `join`. A reply to `join` has its `nonce`. A `malformed` reply has any request's `seq` and a `join`'s `nonce`, where those are valid. A refused request has an `error` in its reply:
@@ -159,6 +159,7 @@ Challenges
 - A challenge's moment is the first liftoff of its foot that's after `after_step` and outside a cooldown. It begins then if the limits leave it room, as NOTES.md sets out, and is dropped if they don't. It ends at that foot's next liftoff, or after three seconds if none comes, unless it's canceled first.
 - Its opening jump adds all of its `change` to the speed that the belt would have had, or up to 5 mm/s less where a ramp would take it over the limit on jolts.
 - While the limits leave it room, it keeps that change, and the other belt's ramp carries on.
+- In the tick when its report gets a `step`, it gets `delivered`, which is the belt's real speed less the speed that it would have had. That this is the right step, at its own `time`, is only tested.
 - Its closing jump returns to the speed that the belt would have had, with the same 5 mm/s of slack, as far as the split allows. If a change at liftoff is due, it may go on from there toward that speed, and only the limits stop it short.
 
 Cooldowns

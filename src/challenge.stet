@@ -9,6 +9,9 @@ import ./ticks { longest_stride }
 
 pub type Change = Int where -top_jolt <= it <= top_jolt
 
+// The number of the step that landed on a challenge, and how much of the change it met.
+data Landing { step: Int, delivered: Int }
+
 pub type Challenge {
   seq: Size,
   pub readonly side: Side,
@@ -18,7 +21,7 @@ pub type Challenge {
   pub readonly unchallenged: Motors,  // while it runs, what the belts would be doing without it
   ticks_run: Size = 0,
   steps_before: Size = 0,  // the count when it began
-  step: Int? = none,       // the number of the step that landed on it
+  landing: Landing? = none,
 }
   claim if @state is :running { @ticks_run < longest_stride }
 
@@ -157,12 +160,6 @@ pub fn Challenge.advance(edit self, stride: Stride) -> Bool {
     :waiting if stride.is_cooling.at(@side) => false
     :waiting => has_lifted and stride.steps.count >= @after_step and @begin(stride)
     :running => {
-      if stride.steps.kept.last() is some(step)
-          and step.side == @side
-          and step.number > @steps_before {
-        @step = step.number
-      }
-
       @unchallenged = @unchallenged.after(stride.planned, stride.has_lifted)
       @ticks_run += 1
       if has_lifted or @ticks_run >= longest_stride { @state = :done }
@@ -204,6 +201,17 @@ fn Challenge.fits(self, stride: Stride) -> Bool {
     or (goals.at(@side) + @change - beside_goal).abs() <= limits.max_split
 }
 
+// Call this once the motors have run, so that it sees the speeds that a status shows at this time.
+pub fn Challenge.note_landing(edit self, steps: StepLog, motors: Motors) {
+  if @landing is none
+      and steps.kept.last() is some(step)
+      and step.side == @side
+      and step.number > @steps_before {
+    delivered = motors.speeds.at(@side) - @unchallenged.speeds.at(@side)
+    @landing = Landing { step: step.number, delivered }
+  }
+}
+
 pub fn Challenge.report(self) -> ChallengeReport {
-  ChallengeReport { seq: @seq, state: @state, step: @step, delivered: none }
+  ChallengeReport { seq: @seq, state: @state, step: @landing?.step, delivered: @landing?.delivered }
 }

@@ -303,7 +303,7 @@ test "a status has the speeds, the walker, the unseen steps and the challenge" {
       == `{"seq":11,"status":{"time":4090,"left":800,"right":1200,"slope":0,"position":-132,`
         + `"feet_down":["right"],"last_step":5,`
         + `"steps":[{"number":5,"side":"right","time":3510,"length":542,"symmetry":16}],`
-        + `"challenge":{"seq":2,"state":"running","step":5},`
+        + `"challenge":{"seq":2,"state":"running","step":5,"delivered":400},`
         + `"limits":{"max_speed":1500,"max_split":700,"max_jolt":500,"max_uphill":600,`
         + `"max_downhill":300},"settling":false}}`
   })

@@ -312,8 +312,10 @@ pub fn Plan.drive(
         and change <= (latest.unchallenged.speeds.at(side) - from).abs())
   }
 
+  was_running = @challenge?.state == :running
   demand = @advance(has_lifted, is_cooling, motors, steps)
   motors.run(demand, has_lifted)
+  if was_running and edit @challenge is some(latest) { latest.note_landing(steps, motors) }
 }
 
 // Moves on by one tick, and returns what to demand of the motors.

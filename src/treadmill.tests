@@ -1365,6 +1365,32 @@ test "a closing jump in a cooldown makes no change at liftoff, and starts the co
   expect lab.jolts_until_liftoff(:left) == [(:left, -200)] and lab.speeds() == (600, 800)
 }
 
+test "a challenge that's squeezed to nothing is done, and has delivered nothing" {
+  var lab = walking_at(1300, 1300)
+  _ = lab.jolts_until_liftoff(:right)
+  while lab.status().feet_down == [:left] { lab.play(1) }
+
+  _ = lab.send(challenge(:left, 100))
+  _ = lab.send(speed(1500, 1500))
+  while lab.report().step is none { lab.play(1) }
+
+  expect lab.speeds() == (1500, 1500)
+  _ = lab.jolts_until(:done)
+  expect lab.report().delivered == 0
+}
+
+test "the therapist also sees what was delivered, which stands if the challenge is then canceled" {
+  (command, state): (Command, ChallengeState) = each((:poll, :done), (speed(0, 0), :canceled))
+  var lab = walking_at(900, 900)
+  _ = lab.send(challenge(:right, -500))
+  while lab.report().step is none { lab.play(1) }
+
+  _ = lab.send(command)
+  lab.play(200)
+  report = lab.supervise(:watch(keyed())).status?.challenge
+  expect report == lab.report() and report?.state == state and report?.delivered == -500
+}
+
 test "a stop that a cooldown holds back ends the ramp that was speeding the belts up" {
   var lab = jolted_from(100, cooldown: 10_000)
   _ = lab.send(speed(1500, 1500))
