@@ -139,6 +139,32 @@ test "the next game may join once the belts are at rest" {
   expect lab.send(speed(500, 500)).error == :no_session
 }
 
+fn Lab.join_when_free(edit self) {
+  @session += 1
+  for _ in 0..1000 {
+    if @machine.handle("game", join(@session)).error != :busy { return }
+    @wait(1)
+  }
+
+  panic("the treadmill never became free")
+}
+
+test "a game that joins as soon as it can isn't told of the last game's final step" {
+  var lab = walking_at(500, 500)
+  lab.play(each(0..150))  // The game may leave anywhere in the stride.
+  _ = lab.send(:leave)
+  lab.check_ramp(from: 500, goal: 0)
+  at_rest = lab.machine.time
+  lab.join_when_free()
+  waited = lab.machine.time - at_rest
+  lab.play(200)
+  expect lab.status().steps.is_empty() and waited == 1500
+
+  // It hasn't moved the belts, so the next game needn't wait.
+  _ = lab.send(:leave)
+  expect lab.machine.handle("game", join(3)).session == 3
+}
+
 test "the joins of the latest 1,000 sessions are remembered, and an older one is taken as new" {
   var machine = Treadmill.new(Limits {}, cooldown: 0, setup: Setup {}, origin: 0, key: lab_key)
   for nonce in 1..=1001 {
