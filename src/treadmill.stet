@@ -44,6 +44,7 @@ pub type Treadmill {
   therapist: Therapist,
   pub readonly time: Size = 0,  // in ms since the start
   silence: Size = 0,            // the ticks since a game joined or sent a new request
+  moved_at: Size? = none,       // when a belt last moved, if one ever has
 
   driven_at: ProofOnly<Size> = proof_only(0),   // the time of the latest tick in a session
   lowered_at: ProofOnly<Size> = proof_only(0),  // when a limit on the belts last went down
@@ -96,6 +97,7 @@ pub type Treadmill {
   claim every method except [tick] {
     @time == old @time
       and @driven_at == old @driven_at
+      and @moved_at == old @moved_at
       and @cooldowns == old @cooldowns
       and @motors.speeds == old @motors.speeds
       and @motors.slope == old @motors.slope
@@ -245,6 +247,7 @@ pub fn Treadmill.tick(edit self) {
   }
 
   claim @driven_at == if @game is none { old @driven_at } else { @time }
+  claim @moved_at == if old @motors.is_at_rest() { old @moved_at } else { @time }
 
   // With no game, both belts slow down, and do it gently. The deck returns to level.
   claim if @game is none {
@@ -260,6 +263,7 @@ pub fn Treadmill.tick(edit self) {
   @time = Size.of(@time + ticks.tick_ms) else panic("the server runs for under two million years")
   @silence += 1
   if @silence >= patience { @game = none }
+  if not @motors.is_at_rest() { @moved_at = @time }
   readings = @deck.advance(@motors)
   has_lifted = @gait.observe(readings, @motors.speeds, @time)
   before = @motors.speeds
@@ -279,6 +283,11 @@ spec fn cooling(cooldowns: Cooldowns, time: Int) -> Pair<Bool> {
     left: cooldowns.jumped_at.left is some(jump) and time < jump + cooldowns.length,
     right: cooldowns.jumped_at.right is some(jump) and time < jump + cooldowns.length,
   }
+}
+
+// Whether both belts are at rest, and neither has moved in the last so many ms.
+spec fn Treadmill.has_rested_for(self, length: Int) -> Bool {
+  @motors.is_at_rest() and if @moved_at is some(moved) { moved + length <= @time }
 }
 
 // Whether a request is from the game in charge, and newer than all that it has sent.
@@ -384,10 +393,10 @@ pub fn Treadmill.handle(edit self, caller: Str, request: Request) -> Reply {
     }
   }
 
-  // No game inherits another's belts or plans, and a refused join changes nothing.
+  // No game inherits another's belts, plans or last stride, and a refused join changes nothing.
   claim if command is :join(order) and not was_begun_by(old @game, caller, order.nonce) {
     if result.error is none {
-      @motors.is_at_rest() and @game is some(game) and game.plan.asks_for_nothing()
+      @has_rested_for(1500) and @game is some(game) and game.plan.asks_for_nothing()
     } else {
       identical(self, old self)
     }

@@ -1498,3 +1498,37 @@ test "a belt that has given way during a stop doesn't speed up if the split's li
   lab.play(10)
   expect lab.speeds() == (500, 350)
 }
+
+type Ending = leave | silence | halt | sudden_stop
+
+test "however a walk ends, the next game is told of no step from it" (
+  limits: Limits,
+  setup: Setup,
+) {
+  var lab = new_lab(limits, setup), rng = random.new(setup.seed)
+  for ending in Ending.all {
+    for _ in 0..5 {
+      _ = lab.send(any_command(edit rng, limits))
+      lab.play(rng.below(200))
+    }
+
+    match ending {
+      :leave => _ = lab.send(:leave)
+      :silence => {}
+      :halt => {
+        _ = lab.supervise(:halt(keyed()))
+        _ = lab.supervise(:release(keyed()))
+      }
+      :sudden_stop => {
+        _ = lab.send(at_liftoff(0, 0))
+        while lab.speeds() != (0, 0) { lab.play(1) }
+
+        _ = lab.send(:leave)
+      }
+    }
+
+    lab.join_when_free()
+    lab.play(200)
+    expect lab.status().steps.is_empty()
+  }
+}
