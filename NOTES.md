@@ -21,6 +21,7 @@
 15. While a belt cools down it doesn't jump, except to end a running challenge, as rule 6 needs. My game can't shorten a cooldown, even by leaving and joining again.
 16. A cooldown never slows a ramp, so silence, a halt and a lowered limit act just as promptly during one.
 17. Once my stop is accepted, neither belt speeds up until a game asks for another speed.
+18. My game is never told of a step from another game's walk.
 
 ## Other rules
 - A therapist's request may have a `session`, which is ignored, as it is in `limits` and `join`.
@@ -30,7 +31,7 @@
 - A limit goes down if it's set below its present value, even if the same request raises another.
 - A challenge or a change at liftoff that carries on past a `set_limits` is held to the new limits. So if one was raised, it has that much more room.
 - `settling` is only about the belts. A `slope` request is judged as usual meanwhile, and while the deck is outside a lowered limit.
-- During a halt, a `join` gets `halted` and never `busy`. After `release` it gets `busy` until the belts are at rest.
+- During a halt, a `join` gets `halted` and never `busy`. After `release` it gets `busy` until the belts have been at rest for 1,500 ms, counting any rest during the halt.
 - A challenge's closing jump starts its belt's cooldown afresh. During a cooldown it takes off only what the challenge added, and a change at liftoff goes on waiting.
 - Only a real jump starts a cooldown. A change at liftoff or a challenge that moves its belt by 5 mm/s or less doesn't, and nor does a challenge that's dropped.
 - A stop with `at_liftoff` is held back by a cooldown like any other change at liftoff, for up to three seconds.

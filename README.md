@@ -38,7 +38,7 @@ A game begins by joining. Session numbers are below 2^53, and start from a rando
     {"nonce":5772156649015328,"session":2718281828459045,
      "limits":{"max_speed":1500,"max_split":700,"max_jolt":500,"max_uphill":600,"max_downhill":300}}
 
-If a `join`'s reply is lost, send the same `join` again. From the same socket it gets the same session while that runs, and `no_session` once it has ended. A `join` with a fresh `nonce` is told `busy` until the treadmill is free, even from the socket that's in charge, and may be sent again. So a new session always begins with the belts at rest and nothing scheduled.
+If a `join`'s reply is lost, send the same `join` again. From the same socket it gets the same session while that runs, and `no_session` once it has ended. A `join` with a fresh `nonce` is told `busy` until the treadmill is free, even from the socket that's in charge, and may be sent again. It's free when there's no session, and both belts have been at rest for 1,500 ms or have never moved. So a new session always begins with the walker standing and nothing scheduled. A step that finishes the last game's walk keeps its number, and the therapist still sees it.
 
 The server remembers the `join`s of its latest 1,000 sessions. **It can't recognize one from an older session, or from before its own restart,** and treats that as new.
 
@@ -65,7 +65,7 @@ A reply has its request's `seq`, unless it's to `limits` or `join`. A reply to `
 | `error` | Why |
 |-|-|
 | `malformed` | A field is missing, unknown or of the wrong type. `detail` says which. The request changes nothing, and its `seq` can be used again. |
-| `busy` | Another session is running, or the belts are still slowing after the last one. |
+| `busy` | Another session is running, or the belts haven't yet been at rest for 1,500 ms. |
 | `halted` | The therapist has halted the treadmill. The same `join` may be sent again. |
 | `no_session` | The session has ended, or isn't yours. |
 | `stale` | A higher `seq` has already arrived. |
@@ -140,7 +140,7 @@ Sessions
 - A second without a new request ends the session, and so do `leave` and `halt`. Nothing else does. Each new request in the session restarts that second, even if it's over a limit, but a `limits` or a repeated `join` doesn't.
 - With no session both belts slow gently, and they're at rest within five seconds of the last new request. The deck returns to level.
 - A repeated or late request in a session changes nothing, and nor does one from another sender or session.
-- A `join` begins a session just when the treadmill is free and not halted, and none of the latest 1,000 sessions had its sender and `nonce`. The belts are then at rest, and nothing is scheduled. Any other `join` changes nothing. It gets the running session if it began that, `no_session` if it began another of those 1,000, and otherwise `halted` during a halt, or else `busy`.
+- A `join` begins a session just when the treadmill is free and not halted, and none of the latest 1,000 sessions had its sender and `nonce`. The belts have then been at rest for 1,500 ms or have never moved, and nothing is scheduled. Any other `join` changes nothing. It gets the running session if it began that, `no_session` if it began another of those 1,000, and otherwise `halted` during a halt, or else `busy`.
 - Session numbers stay below 2^53, and none is used twice in a run. They count up from one of 2^52 numbers, which the system draws at random. That two runs share none is a matter of chance, and not proved.
 - The limits that a game is told are the real ones. A reply in a session has its request's `seq`, and a reply to `join` has its `nonce`.
 - A datagram that can't be decoded as a request changes nothing.
@@ -180,6 +180,7 @@ Apart from the line on datagrams that can't be decoded, the proofs begin once a 
 - The cases that are left out above, and how far the limits squeeze a challenge. These have examples, and random games are checked against a twin treadmill that gets no challenges. Two belts that jump in the same tick are tried only on the motors, since the walker never lifts both feet at once.
 - Which error a game's request gets when it's over a limit or the belts are settling.
 - The walker, and how close the step lengths, symmetry and position are to the truth. In random games the position is within 70 mm at every tick, but REVIEWS.md has a sudden stop that puts it further out. Step lengths are held to the bounds below.
+- That 1,500 ms is long enough for the walker's last step, so that no game is told of a step from another's walk.
 - That sessions stay apart across a restart of the server. Random runs with two sockets, restarts and repeated datagrams are checked against a model.
 - That the key that's printed is the one that works, and differs after a restart. That no reply has it is tested too, and only a small module can read the treadmill's copy.
 - Just which of the therapist's requests are repeats, and which are `stale`.

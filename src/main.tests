@@ -77,7 +77,7 @@ test "a game drives the belts, and its silence frees the treadmill" {
     status = order(session, 2, `"type":"poll"`).status else panic("no status")
     expect status.left == 400 and status.right == 200
 
-    wait(1500ms)
+    wait(3000ms)
     expect join("rival").error == :busy
     wait(400ms)
     expect join("rival").session == session + 1
@@ -112,13 +112,13 @@ test "a game that restarts on the same socket waits for its old session to end" 
     sent = Clock.monotonic()
     expect order(first, 1, `"type":"speed","left":400,"right":400`).error is none
 
-    // It takes a second of silence, and 0.8 s to slow down.
-    for elapsed in 500..1800 by 100 {
+    // It takes a second of silence, 0.8 s to slow down, and 1.5 s at rest.
+    for elapsed in 500..3300 by 100 {
       wait_until(sent + elapsed * 1ms)
       expect join("game", 8) == Reply { nonce: 8, error: :busy }
     }
 
-    wait_until(sent + 1800ms)
+    wait_until(sent + 3300ms)
     second = new_session(nonce: 8)
     expect second != first
     reply = order(second, 1, `"type":"speed","left":300,"right":300`)
@@ -331,11 +331,13 @@ type Model {
   silence: Duration = 0ms,
   speed: Int = 0,
   goal: Int = 0,
+  rest_owed: Int = 0,  // in ms, before a game may join
 }
 
 // Lets 100 ms pass.
 fn Model.advance(edit self) {
   goal = if @is_held { @goal } else { 0 }
+  if @speed > 0 or goal > 0 { @rest_owed = 1500 } else { @rest_owed -= 100 }
   @speed = goal.clamp(@speed - 50, @speed + 50)
   @silence += 100ms
   if @silence >= 1s { @is_held = false }
@@ -348,7 +350,7 @@ fn Model.check_join(edit self, sent: SentJoin, edit grants: List<Grant>) {
     expect reply == Reply { nonce, session: grants.last()?.session, limits: Limits {} }
   } else if @joins.has(sent) {
     expect reply == Reply { nonce, error: :no_session }
-  } else if @is_held or @speed > 0 {
+  } else if @is_held or @rest_owed > 0 {
     expect reply == Reply { nonce, error: :busy }
   } else {
     session = reply.session else panic("a free treadmill wasn't granted")
@@ -483,7 +485,7 @@ test "the therapist sees each game's steps, and keeps no session alive" {
       expect supervise(key, 1, `"type":"watch"`).in_session == (elapsed < 1000)
     }
 
-    wait(1600ms)
+    wait(1600ms + 1500ms)
     _ = new_session(nonce: 8)
     expect supervise(key, 1, `"type":"watch","seen_step":0`).status?.steps == copy steps[..8]
   })

@@ -18,6 +18,9 @@ import ./ticks
 // A game that sends nothing new for this long loses its session.
 const patience = ticks.per_second
 
+// Once the belts are at rest, the walker has this long to finish a stride before a game may join.
+const changeover_ms = 1500
+
 // The other claims are in terms of these constants, so this ties them to the numbers that a user is
 // promised.
 claim gentle == 5 and ticks.tick_ms == 10
@@ -319,7 +322,7 @@ pub fn Treadmill.handle(edit self, caller: Str, request: Request) -> Reply {
   spec is_joining = command is :join(order)
     and not (old @sessions).remembers(caller, order.nonce)
     and old @game is none
-    and old @motors.is_at_rest()
+    and (old self).has_rested_for(1500)
     and not old @therapist.has_halted
 
   // Nothing else has any effect. So a repeated or late request, or a stranger's, can't even keep
@@ -563,6 +566,11 @@ fn Treadmill.set_limits(edit self, seq: Size, order: LimitsOrder) {
   }
 }
 
+fn Treadmill.is_free(self) -> Bool {
+  if @moved_at is some(moved) and @time - moved < changeover_ms { return false }
+  @game is none and @motors.is_at_rest()
+}
+
 // A join that's repeated, as when its reply was lost, gets its session for as long as that runs.
 fn Treadmill.join(edit self, caller: Str, nonce: Nonce) -> Reply {
   if @game is some(game) and game.caller == caller and game.nonce == nonce {
@@ -571,7 +579,7 @@ fn Treadmill.join(edit self, caller: Str, nonce: Nonce) -> Reply {
 
   if @sessions.remembers(caller, nonce) { return Reply { nonce, error: :no_session } }
   if @therapist.has_halted { return Reply { nonce, error: :halted } }
-  if @game is not none or not @motors.is_at_rest() { return Reply { nonce, error: :busy } }
+  if not @is_free() { return Reply { nonce, error: :busy } }
 
   session = @sessions.begin(caller, nonce)
   @game = Game { caller, nonce, session, steps_before: @gait.steps.count }

@@ -127,12 +127,13 @@ test "any new request keeps the session for another second, even one that's refu
   expect lab.send(:poll).error == :no_session
 }
 
-test "the next game may join once the belts are at rest" {
+test "the next game may join once the belts have been at rest for 1,500 ms" {
   var lab = walking_at(500, 500)
   expect lab.machine.handle("game", join(1)).session == 1
   expect lab.machine.handle("rival", join(1)).error == :busy
   expect lab.send(:leave).error is none
-  lab.wait(99)
+  lab.wait(249)
+  expect lab.machine.handle("game", join(1)).error == :no_session
   expect lab.machine.handle("game", join(2)).error == :busy
   lab.wait(1)
   expect lab.machine.handle("game", join(2)).session == 2
@@ -850,7 +851,7 @@ test "a halt ends the session and stops the belts, and nobody joins until it's r
   expect reply.error is none and reply.halted == true and reply.in_session == false
   expect lab.send(:poll).error == :no_session
   expect lab.machine.handle("game", join(1)).error == :no_session
-  for tick in 0..300 {
+  for tick in 0..350 {
     slowed = max(1000 - 5 * tick, 0)
     expect lab.speeds() == (slowed, slowed)
     expect lab.machine.handle("game", join(8)) == Reply { nonce: 8, error: :halted }
@@ -945,7 +946,7 @@ test "what a game asked for is cut to fit new limits, which outlast its session 
   _ = lab.send(:leave)
   _ = lab.supervise(:halt(keyed()))
   _ = lab.supervise(:release(keyed()))
-  lab.wait(160)
+  lab.wait(160 + 150)
   expect lab.machine.handle("game", join(2)).limits == lowered
 }
 
@@ -1213,7 +1214,7 @@ test "whatever a game and its therapist send, the treadmill heads gently for the
 
 test "and it does so in long games, with the default limits and the widest" {
   widest = each(Limits {}, Limits { max_speed: 2000, max_split: 2000, max_jolt: 1000 })
-  expect check_supervised_game(widest, Setup { seed: each(1..5) }, seconds: 600) > 500
+  expect check_supervised_game(widest, Setup { seed: each(1..5) }, seconds: 900) > 500
 }
 
 test "and just as promptly with a cooldown, which no halt or new limit shortens" {
@@ -1322,7 +1323,7 @@ test "a cooldown carries on into the next session" {
   var lab = jolted_from(600, cooldown: 10_000)
   expect lab.send(:leave).error is none
   lab.check_ramp(from: 800, goal: 0)
-  lab.session = lab.machine.handle("game", join(2)).session else panic("not free")
+  lab.join_when_free()
   _ = lab.send(speed(400, 400))
   lab.check_ramp(from: 0, goal: 400)
   lab.check_late_ramp(from: 400, goal: 600)

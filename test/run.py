@@ -74,8 +74,8 @@ def check_walk():
     assert status["challenge"]["state"] == "done", status
     assert (status["left"], status["right"]) == (800, 800), status
 
-    # A second of silence, and 1.6 s to slow down.
-    time.sleep(2.8)
+    # A second of silence, 1.6 s to slow down, and 1.5 s at rest.
+    time.sleep(4.3)
     assert ask(game, type="poll", session=session, seq=seq + 1)["error"] == "no_session"
     return session
 
@@ -110,6 +110,7 @@ def check_therapist(key):
     assert (status["left"], status["right"], status["settling"]) == (0, 0, False), status
     assert [step["number"] for step in status["steps"]] == list(range(1, 9)), status
     assert ask(game, type="join", nonce=4)["error"] == "halted"
+    time.sleep(1.5)
     assert not ask(connect(), type="release", key=key, seq=seq)["halted"]
     assert ask(connect(), type="join", nonce=4)["limits"] == limits
 
