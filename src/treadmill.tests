@@ -212,6 +212,18 @@ test "the position keeps up with the walker as the belts start, stop and start a
   }
 }
 
+test "the position follows a walker who's still moving after a sudden stop" {
+  setup = Setup { body: Body { mass: 30 }, noise: 30, seed: 199 }
+  var lab = new_lab(Limits { max_jolt: 1000 }, setup)
+  for time in 0..=9000 by 10 {
+    if time == 1000 { _ = lab.send(speed(1000, 1000)) }
+    if time == 6000 { _ = lab.send(at_liftoff(0, 0)) }
+    if time == 7500 { expect (lab.status().position - 272).abs() < 70 }
+    expect lab.position_error() < 70.0
+    lab.play(1)
+  }
+}
+
 // How far the length of a step that has just been detected is from the real one, in mm.
 fn Lab.length_error(self, step: Step) -> F64 {
   (F64(step.length) - @machine.deck.walker.feet.at(step.side).step_length * 1000.0).abs()
