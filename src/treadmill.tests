@@ -611,12 +611,15 @@ fn any_command(edit rng: random.Rng, limits: Limits) -> Command {
   }
 }
 
+fn are_default_flags(limits: Limits, setup: Setup) -> Bool {
+  limits == Limits {} and setup == Setup { seed: setup.seed }
+}
+
 // README.md's bound on the error in a step's length, in mm. The time that a strike takes to detect
 // varies, and meanwhile split belts carry the feet apart.
 fn length_tolerance(limits: Limits, setup: Setup, speeds: Pair<Speed>) -> F64 {
   split = F64((speeds.left - speeds.right).abs())
-  has_default_flags = limits == Limits {} and setup == Setup { seed: setup.seed }
-  if has_default_flags { 10.0 + split / 20.0 } else { 20.0 + split / 10.0 }
+  if are_default_flags(limits, setup) { 10.0 + split / 20.0 } else { 20.0 + split / 10.0 }
 }
 
 // A plain model of the cooldowns, which counts down the ms that each belt has left.
@@ -1544,4 +1547,45 @@ test "however a walk ends, the next game is told of no step from it" (
     lab.play(200)
     expect lab.status().steps.is_empty()
   }
+}
+
+fn Lab.check_position(edit self, count: Int, bound: F64) {
+  for _ in 0..count {
+    @play(1)
+    expect @position_error() < bound
+  }
+}
+
+// Stops suddenly anywhere in the stride, and starts again before or after the walker stands.
+fn check_sudden_stops(limits: Limits, setup: Setup, stops: Int) {
+  bound = if are_default_flags(limits, setup) { 70.0 } else { 100.0 }  // These are README.md's.
+  var lab = new_lab(limits, setup), rng = random.new(setup.seed)
+  for _ in 0..stops {
+    goal = rng.between(0, limits.max_speed)
+    _ = lab.send(speed(goal, goal))
+    lab.check_position(rng.below(500), bound)
+    if rng.chance(0.5) { _ = lab.send(any_command(edit rng, limits)) }
+    lab.check_position(rng.below(200), bound)
+    _ = lab.send(at_liftoff(0, 0))
+    while lab.speeds() != (0, 0) { lab.check_position(1, bound) }
+
+    lab.check_position(rng.below(250), bound)
+  }
+
+  lab.check_position(1000, bound)
+}
+
+test "the position follows the walker through any sudden stops" (limits: Limits, setup: Setup) {
+  check_sudden_stops(limits, setup, stops: 4)
+}
+
+test "and more closely with the default flags" (seed: Int) {
+  check_sudden_stops(Limits {}, Setup { seed }, stops: 8)
+}
+
+test "and through the hardest stops, with the lightest walker on the noisiest plates" {
+  limits =
+    each(Limits { max_jolt: 1000 }, Limits { max_speed: 2000, max_split: 2000, max_jolt: 1000 })
+  body = Body { mass: 30, limp: each(-200, 0, 200) }
+  check_sudden_stops(limits, Setup { body, noise: 30, seed: body.limp }, stops: 300)
 }
