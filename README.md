@@ -179,13 +179,15 @@ Apart from the line on datagrams that can't be decoded, the proofs begin once a 
 - That cooldowns add up as intended. Random games, with and without a therapist, are checked against a model that counts them down.
 - The cases that are left out above, and how far the limits squeeze a challenge. These have examples, and random games are checked against a twin treadmill that gets no challenges. Two belts that jump in the same tick are tried only on the motors, since the walker never lifts both feet at once.
 - Which error a game's request gets when it's over a limit or the belts are settling.
-- The walker, and how close the step lengths, symmetry and position are to the truth. In random games the position is within 70 mm at every tick, but REVIEWS.md has a sudden stop that puts it further out. Step lengths are held to the bounds below.
+- The walker, and how close the step lengths, symmetry and position are to the truth. The position and the step lengths are held to the bounds below.
 - That 1,500 ms is long enough for the walker's last step, so that no game is told of a step from another's walk.
 - That sessions stay apart across a restart of the server. Random runs with two sockets, restarts and repeated datagrams are checked against a model.
 - That the key that's printed is the one that works, and differs after a restart. That no reply has it is tested too, and only a small module can read the treadmill's copy.
 - Just which of the therapist's requests are repeats, and which are `stale`.
 - Which requests are `malformed`, and what that reply says.
 - Parsing the flags, the JSON, telling senders apart, and sending each reply.
+
+The position is an estimate. Tests with sudden stops hold it, at every tick, to **70 mm with the default flags** and any `--seed`, and to **100 mm with any flags.** It's furthest out when the belts start again just as the walker is about to stand. The other random games seldom do that, and are held to 70 mm whatever the flags.
 
 A step's length is less exact the more the belts' speeds differ as it's detected. Random games, with ramps, slopes, changes at liftoff and challenges, hold every step to these bounds:
 

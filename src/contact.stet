@@ -21,6 +21,11 @@ pub type Contact {
 
 pub fn Contact.new() -> Contact { Contact {} }
 
+// The median of the latest three readings, which leaves out a glitch.
+pub fn Contact.steady_force(self) -> Newtons {
+  @recent[0].clamp(min(@recent[1], @recent[2]), max(@recent[1], @recent[2]))
+}
+
 pub fn Contact.feel(edit self, force: Newtons) -> Event? {
   claim @recent[0] == force
   claim every age in 1..liftoff_ticks { @recent[age] == (old @recent)[age - 1] }

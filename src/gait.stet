@@ -19,19 +19,28 @@ const centering = 0.008
 // Someone who's standing has about half of their weight on each foot, give or take this much.
 const standing_lean = 0.1
 
-pub type Gait {
-  pub readonly contacts: Pair<Contact> = both(Contact.new()),
-  pub readonly steps: StepLog = StepLog.new(),
-  feet: Pair<F64> = both(0.0),  // where each foot is or last stood, in mm
+// No noise makes them seem to lean this far, so someone who does is taking a step.
+const stepping_lean = 0.2
+
+// Where the walker seems to be, and how they're moving.
+data Estimate {
   center: F64 = 0.0,
   offset: F64 = 0.0,  // how far the pressure has lately been ahead of the center
   pace: F64 = 0.0,    // the walker's speed over the belts, in mm a tick
 }
 
+pub type Gait {
+  pub readonly contacts: Pair<Contact> = both(Contact.new()),
+  pub readonly steps: StepLog = StepLog.new(),
+  feet: Pair<F64> = both(0.0),  // where each foot is or last stood, in mm
+  estimate: Estimate = Estimate {},
+  if_walking: Estimate = Estimate {},  // supposing that they've not stood since the belts stopped
+}
+
 pub fn Gait.new() -> Gait { Gait {} }
 
 // The walker's distance forward of the deck's middle, in mm.
-pub fn Gait.position(self) -> Int { @center.round().to_int_clamped(-far_end, far_end) }
+pub fn Gait.position(self) -> Int { @estimate.center.round().to_int_clamped(-far_end, far_end) }
 
 fn mm_per_tick(speed: Speed) -> F64 { F64(speed * tick_ms) / 1000.0 }
 
@@ -107,9 +116,8 @@ fn Gait.step_length(self, side: Side, speeds: Pair<Speed>) -> i32 {
   i32(length.round().to_int_clamped(-2 * far_end, 2 * far_end))
 }
 
-// Someone who's standing is right above the center of pressure. In a walk it swings by a whole
-// step, so it only corrects the position slowly. Meanwhile, the walker is taken to match the belts
-// after a lag and to make for the middle, and a belt that's faster than that carries them back.
+// A walker's weight is even for a moment in each step, so on stopped belts they can seem to stand
+// before they do. If they go on to take a step, the estimate goes back to one that kept walking.
 fn Gait.follow_center(edit self, readings: Pair<Reading>, speeds: Pair<Speed>) {
   var force = 0.0, moment = 0.0, motion = 0.0
   for side in Side.all {
@@ -122,16 +130,39 @@ fn Gait.follow_center(edit self, readings: Pair<Reading>, speeds: Pair<Speed>) {
   }
 
   if force == 0.0 { return }
-  pressure_at = moment / force
-  lean = (F64(readings.left.force) / force - 0.5).abs()
-  if speeds.left == 0 and speeds.right == 0 and lean < standing_lean {
-    @pace = 0.0
-    @offset = 0.0
-    @center += (pressure_at - @center) * standing_smoothing
-  } else {
-    carried = motion / force
-    @pace += (carried - centering * @center - @pace) * pace_smoothing
-    @offset += (pressure_at - @center - @offset) * offset_smoothing
-    @center += @pace - carried + @offset * center_smoothing
+  (pressure_at, carried) = (moment / force, motion / force)
+  if speeds.left > 0 or speeds.right > 0 {
+    @estimate.walk(pressure_at, carried)
+    @if_walking = @estimate
+    return
   }
+
+  @if_walking.walk(pressure_at, carried)
+  if @leans_past(stepping_lean) {
+    @estimate = @if_walking
+  } else if @leans_past(standing_lean) {
+    @estimate.walk(pressure_at, carried)
+  } else {
+    @estimate.stand(pressure_at)
+  }
+}
+
+// Whether one foot bears more than half of the weight, by over this part of it.
+fn Gait.leans_past(self, lean: F64) -> Bool {
+  (left, right) = (@contacts.left.steady_force(), @contacts.right.steady_force())
+  F64(max(left, right)) > (0.5 + lean) * F64(left + right)
+}
+
+// Someone who's standing is right above the center of pressure.
+fn Estimate.stand(edit self, pressure_at: F64) {
+  self = Estimate { center: @center + (pressure_at - @center) * standing_smoothing }
+}
+
+// In a walk the pressure swings by a whole step, so it only corrects the position slowly.
+// Meanwhile, the walker is taken to match the belts after a lag and to make for the middle, and a
+// belt that's faster than that carries them back.
+fn Estimate.walk(edit self, pressure_at: F64, carried: F64) {
+  @pace += (carried - centering * @center - @pace) * pace_smoothing
+  @offset += (pressure_at - @center - @offset) * offset_smoothing
+  @center += @pace - carried + @offset * center_smoothing
 }
