@@ -41,6 +41,7 @@ pub type Plan {
   pub readonly slope: Slope = 0,
   pub readonly challenge: Challenge? = none,
 }
+  // No challenge outlasts a stop.
   claim if @is_stopping() and @challenge is some(latest) { latest.is_over() }
 
 pub fn Plan.new() -> Plan { Plan {} }
@@ -134,14 +135,13 @@ pub spec fn Plan.has_room_for(self, command: Command, motors: Motors) -> Bool {
 pub spec fn Plan.has_taken(self, earlier: Plan, command: Command, motors: Motors) -> Bool {
   waits = not motors.is_settling() and command is :speed(SpeedOrder { at_liftoff: true, .. })
   match command {
-    :speed(order) if order.left == 0 and order.right == 0 => @belts.left.has_taken(
-      earlier.held(:left, motors),
-      0,
-      waits,
-    )
-      and @belts.right.has_taken(earlier.held(:right, motors), 0, waits)
-      and @slope == earlier.slope
-      and not (@challenge is some(latest) and latest.state is :waiting | :running)
+    :speed(order) if order.left == 0 and order.right == 0 => {
+      (left, right) = (earlier.held(:left, motors), earlier.held(:right, motors))
+      @belts.left.has_taken(left, 0, waits)
+        and @belts.right.has_taken(right, 0, waits)
+        and @slope == earlier.slope
+        and not (@challenge is some(latest) and latest.state is :waiting | :running)
+    }
     :speed(order) => @belts.left.has_taken(earlier.belts.left, order.left, waits)
       and @belts.right.has_taken(earlier.belts.right, order.right, waits)
       and @slope == earlier.slope
@@ -301,7 +301,7 @@ pub fn Plan.drive(
     is_cooling,
   }.keeps_promises()
 
-  // A jump goes no further than the speed that was asked for, or that the belt would have had.
+  // This is Treadmill.tick's bound on a jump, which is much quicker to prove here.
   claim every side: Side {
     spec from = (old motors).speeds.at(side)
     spec change = (motors.speeds.at(side) - from).abs()
