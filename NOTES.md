@@ -1,7 +1,8 @@
 # Notes
 
 ## Open questions about the spec
-- **Should a cooldown hold back a challenge's closing jump?** The ticket for `--cooldown` says that whatever is due at a liftoff waits. But a challenge's opening jump starts a cooldown, so the patient would then land on the changed belt again and again, against rule 6. Ramping it off can take longer than the foot is in the air. So rule 6 is kept, and the closing jump is made on time. That means that a challenge's two jumps are one stride apart, whatever the cooldown. If that's too much for a frail patient, challenges would have to be refused, or allowed to last longer.
+- **Should a stop with `at_liftoff` hold a belt that a challenge has sped up?** The ticket says that a belt that wasn't slowing holds its speed, and also that a canceled challenge is ramped off. At 700/700 with a left challenge of +200, those clash. The left belt is ramped down from 900 to 700, since that's the slower choice.
+- **Should a game's first step ever have a `symmetry`?** If a game joins and starts the belts as soon as it can, its first step can come within two seconds of the last game's final one, and is then compared with it. That gave a meaningless figure, such as 895, in 18 of 1,000 simulated changeovers, all after slow walks. The step is the game's own, so the usual rule for `symmetry`, below, applies.
 
 ## Rules that must always hold
 1. A belt never lurches under my foot. It changes speed suddenly only while that foot is in the air.
@@ -9,7 +10,7 @@
 3. If my game goes quiet, both belts come gently to rest.
 4. Each step that's detected gets one number, and no number is skipped or used again.
 5. A request that the network repeats or delays is never carried out twice, or after a newer one, and nobody but my therapist can steer my game's treadmill. The one exception is a `halt`, so a late copy can halt again after a `release`. README.md gives the limit on recognizing an old `join`.
-6. A challenge is brief: it lasts for one footfall.
+6. A challenge is brief: it lasts for one footfall, and a cooldown never holds back its closing jump. But a canceled challenge is ramped off, even if its foot lands on it again, as far as rule 17 allows.
 7. Unless my game asked for a change at liftoff, no jump is larger than its challenge's `change`, plus one tick's ramp of 5 mm/s.
 8. A challenge never makes a belt jump under a foot, or break the therapist's limits.
 9. If I'm told that I've joined with a fresh `nonce`, the belts are at rest and nothing is scheduled.

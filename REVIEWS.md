@@ -1,5 +1,7 @@
 # Reviews
 
+Nothing below is still open. The bug in `position` and questions 1, 2, 3, 9, 11 and 12 have been mended, and the owner has settled the rest as built.
+
 ## 2027-01-07, at ead95be
 
 One small bug, in `position`. I found none in the limits, the timing of jumps, the sessions or the steps' numbers.
