@@ -62,7 +62,7 @@ test "no noise makes a planted foot seem lifted, or adds or hides a step" (
   check_worst_plates(mass, noise, speed, slope)
 }
 
-test "nor does the most noise, for the slowest and the quickest steps" {
+test "the most noise doesn't mislead the detector, for the slowest and the quickest steps" {
   (speed, slope): (Speed, Tilt) = each((1, 0), (top_speed, top_slope))
   check_worst_plates(mass: each(30, 200), noise: 30, speed, slope)
 
@@ -70,7 +70,10 @@ test "nor does the most noise, for the slowest and the quickest steps" {
   expect Kilograms.of(29) is none and Kilograms.of(201) is none and Noise.of(31) is none
 }
 
-test "a plate is never further off than that" (noise: Noise, seed: Int) {
+test "a plate is off by no more than its noise, apart from rare glitches of a limited size" (
+  noise: Noise,
+  seed: Int,
+) {
   var plate = Plate.new(noise, random.new(seed)), next_glitch = 0
   for tick in 0..2000 {
     error = (plate.read(Foot { force: 500.0 }).force - 500).abs()

@@ -500,7 +500,7 @@ test "a change at liftoff is made in a challenge's opening jump" {
   expect lab.speeds() == (800, 800) and lab.report().state == :done
 }
 
-test "if the two are too much for one jump, the challenge is dropped and the change is made" {
+test "if a challenge and a change at liftoff are too much for one jump, only the change is made" {
   var lab = walking_at(600, 600)
   lab.play(each(0, 70))
   _ = lab.send(at_liftoff(1000, 1000))
@@ -623,11 +623,11 @@ fn length_tolerance(limits: Limits, setup: Setup, speeds: Pair<Speed>) -> F64 {
 }
 
 // A plain model of the cooldowns, which counts down the ms that each belt has left.
-type Rests { cooldown: Int, remaining: Pair<Int> = both(0) }
+type CooldownModel { cooldown: Int, remaining: Pair<Int> = both(0) }
 
-// Plays a tick, in which a belt that's resting may jump only to end its challenge. Returns which
-// feet had a liftoff that wasn't passed over.
-fn Rests.check_tick(edit self, edit lab: Lab) -> Pair<Bool> {
+// Plays a tick, in which a belt that's cooling down may jump only to end its challenge. Returns
+// which feet had a liftoff that wasn't passed over.
+fn CooldownModel.check_tick(edit self, edit lab: Lab) -> Pair<Bool> {
   before = lab.machine.motors.speeds
   contacts = lab.machine.gait.contacts
   was = lab.machine.game?.plan.challenge
@@ -655,7 +655,7 @@ fn Rests.check_tick(edit self, edit lab: Lab) -> Pair<Bool> {
 // Judges by the walker's real feet, which the treadmill can't see. Returns the number of jolts.
 fn check_rough_game(limits: Limits, setup: Setup, seconds: Int, cooldown: Cooldown = 0) -> Int {
   var lab = new_lab(limits, setup, cooldown), rng = random.new(setup.seed)
-  var rests = Rests { cooldown }
+  var cooldowns = CooldownModel { cooldown }
   var landings = List<Side>(), jolts = 0, quiet_until = 0
   for tick in 0..(seconds + 10) * 100 {
     if rng.chance(0.0005) { quiet_until = tick + rng.below(600) }
@@ -670,7 +670,7 @@ fn check_rough_game(limits: Limits, setup: Setup, seconds: Int, cooldown: Cooldo
     before = lab.machine.motors
     feet_before = lab.machine.deck.walker.feet
     steps_before = lab.machine.gait.steps.count
-    _ = rests.check_tick(edit lab)
+    _ = cooldowns.check_tick(edit lab)
     after = lab.machine.motors
     for step in lab.machine.status(steps_before).steps {
       expect lab.length_error(step) < length_tolerance(limits, setup, after.speeds)
@@ -704,11 +704,13 @@ test "no game jolts a planted foot, breaks a limit, loses or mismeasures a step,
   _ = check_rough_game(limits, setup, seconds: 30)
 }
 
-test "nor does it with the default flags, where steps are measured more closely" (seed: Int) {
+test "rough games with the default flags are safe, and their steps are measured closely" (
+  seed: Int,
+) {
   _ = check_rough_game(Limits {}, Setup { seed }, seconds: 60)
 }
 
-test "nor does it with the widest limits and the noisiest plates" {
+test "rough games are safe with the widest limits and the noisiest plates" {
   limits = Limits {
     max_speed: 2000,
     max_split: 2000,
@@ -721,7 +723,7 @@ test "nor does it with the widest limits and the noisiest plates" {
   expect check_rough_game(limits, Setup { body, noise: 30, seed: each(1..4) }, seconds: 400) > 100
 }
 
-test "nor does it with a cooldown, which it can't shorten" (cooldown: Cooldown, seed: Int) {
+test "rough games are safe with a cooldown, and can't shorten it" (cooldown: Cooldown, seed: Int) {
   _ = check_rough_game(Limits {}, Setup { seed }, seconds: 60, cooldown: cooldown)
 }
 
@@ -731,9 +733,9 @@ type Twin { plan: Plan = Plan.new(), motors: Motors }
 
 // Plays one tick on both, and returns the liftoffs that count. The twin starts from the real speeds
 // unless a challenge is running.
-fn Lab.play_with(edit self, edit twin: Twin, edit rests: Rests) -> Pair<Bool> {
+fn Lab.play_with(edit self, edit twin: Twin, edit cooldowns: CooldownModel) -> Pair<Bool> {
   if @status().challenge?.state != :running { twin.motors = @machine.motors }
-  counts = rests.check_tick(edit self)
+  counts = cooldowns.check_tick(edit self)
   expect @send(:poll).error is none
   twin.plan.drive(edit twin.motors, counts, is_cooling: both(false), steps: @machine.gait.steps)
   counts
@@ -747,7 +749,7 @@ fn is_near(one: Pair<Int>, other: Pair<Speed>) -> Bool {
 // Returns how many of them ran.
 fn check_challenges(limits: Limits, seed: Int, seconds: Int, cooldown: Cooldown = 0) -> Int {
   var lab = new_lab(limits, Setup { seed }, cooldown), rng = random.new(seed), count = 0
-  var twin = Twin { motors: Motors.new(limits) }, rests = Rests { cooldown }
+  var twin = Twin { motors: Motors.new(limits) }, cooldowns = CooldownModel { cooldown }
   var latest = ChallengeOrder { side: :left, change: 0 }, has_had_room = true
   var asked_at_liftoff = both(false), step: Int? = none, delivered: Int? = none
   for _ in 0..seconds * 100 {
@@ -774,7 +776,7 @@ fn check_challenges(limits: Limits, seed: Int, seconds: Int, cooldown: Cooldown 
     was = lab.status().challenge?.state
     before = lab.machine.motors.speeds
     was_down = lab.machine.gait.contacts.at(latest.side).is_down
-    counts = lab.play_with(edit twin, edit rests)
+    counts = lab.play_with(edit twin, edit cooldowns)
     state = lab.status().challenge?.state
     after = lab.machine.motors.speeds
     side = latest.side
@@ -836,11 +838,11 @@ test "a challenge adds its change to the speed that its belt would have had" (
   _ = check_challenges(limits, seed, seconds: 30)
 }
 
-test "and it does so in long games with the default limits" {
+test "each challenge adds its change in long games with the default limits" {
   expect check_challenges(Limits {}, seed: each(1..5), seconds: 400) > 30
 }
 
-test "and with a cooldown, where all else waits for a liftoff that isn't passed over" (
+test "with any cooldown, a challenge waits for a liftoff outside it, and then adds its change" (
   limits: Limits,
   seed: Int,
   cooldown: Cooldown,
@@ -848,7 +850,7 @@ test "and with a cooldown, where all else waits for a liftoff that isn't passed 
   _ = check_challenges(limits, seed, seconds: 30, cooldown: cooldown)
 }
 
-test "and in long games with a cooldown" {
+test "each challenge adds its change in long games with a cooldown" {
   cooldown = each(1205, 3000, 10_000)
   expect check_challenges(Limits {}, seed: each(1..4), seconds: 400, cooldown: cooldown) > 10
 }
@@ -1172,9 +1174,9 @@ fn Wishes.check_command(edit self, edit lab: Lab, command: Command) {
   }
 }
 
-fn Wishes.check_tick(self, edit lab: Lab, edit rests: Rests) {
+fn Wishes.check_tick(self, edit lab: Lab, edit cooldowns: CooldownModel) {
   before = lab.machine.motors
-  _ = rests.check_tick(edit lab)
+  _ = cooldowns.check_tick(edit lab)
   after = lab.machine.motors
   for side in Side.all {
     (from, to) = (before.speeds.at(side), after.speeds.at(side))
@@ -1203,7 +1205,7 @@ fn check_supervised_game(
   cooldown: Cooldown = 0,
 ) -> Int {
   var lab = new_lab(widest, setup, cooldown), rng = random.new(setup.seed)
-  var wishes = Wishes { limits: widest }, rests = Rests { cooldown }, settling = 0
+  var wishes = Wishes { limits: widest }, cooldowns = CooldownModel { cooldown }, settling = 0
   for _ in 0..seconds * 100 {
     if rng.chance(0.005) { wishes.check_any_limits(edit lab, edit rng, widest) }
     if rng.chance(0.003) {
@@ -1213,7 +1215,7 @@ fn check_supervised_game(
 
     command = if rng.chance(0.025) { any_command(edit rng, wishes.limits) } else { :poll }
     wishes.check_command(edit lab, command)
-    wishes.check_tick(edit lab, edit rests)
+    wishes.check_tick(edit lab, edit cooldowns)
     if lab.machine.motors.is_settling() { settling += 1 }
   }
 
@@ -1227,12 +1229,12 @@ test "whatever a game and its therapist send, the treadmill heads gently for the
   _ = check_supervised_game(widest, setup, seconds: 30)
 }
 
-test "and it does so in long games, with the default limits and the widest" {
+test "in long games with a therapist, the treadmill heads gently for the limits" {
   widest = each(Limits {}, Limits { max_speed: 2000, max_split: 2000, max_jolt: 1000 })
   expect check_supervised_game(widest, Setup { seed: each(1..5) }, seconds: 900) > 500
 }
 
-test "and just as promptly with a cooldown, which no halt or new limit shortens" {
+test "in long games with a therapist, no cooldown is shortened or slows the way to a limit" {
   (setup, cooldown) = (Setup { seed: each(1..4) }, each(2000, 10_000))
   expect check_supervised_game(Limits {}, setup, seconds: 600, cooldown: cooldown) > 500
 }
@@ -1440,7 +1442,7 @@ test "a stop that a cooldown holds back ends the ramp that was speeding the belt
   lab.check_late_ramp(from: 350, goal: 0)
 }
 
-test "a later request doesn't bring that ramp back" {
+test "a later request doesn't bring back a ramp that a stop has ended" {
   var lab = jolted_from(100, cooldown: 10_000)
   _ = lab.send(speed(1500, 1500))
   lab.check_ramp(from: 300, goal: 350)
@@ -1579,11 +1581,11 @@ test "the position follows the walker through any sudden stops" (limits: Limits,
   check_sudden_stops(limits, setup, stops: 4)
 }
 
-test "and more closely with the default flags" (seed: Int) {
+test "with the default flags, the position stays within 70 mm through sudden stops" (seed: Int) {
   check_sudden_stops(Limits {}, Setup { seed }, stops: 8)
 }
 
-test "and through the hardest stops, with the lightest walker on the noisiest plates" {
+test "the position follows the lightest walker on the noisiest plates through the hardest stops" {
   limits =
     each(Limits { max_jolt: 1000 }, Limits { max_speed: 2000, max_split: 2000, max_jolt: 1000 })
   body = Body { mass: 30, limp: each(-200, 0, 200) }
