@@ -1,60 +1,21 @@
-import format
-import json
+// The treadmill's tests are in lab/, by subject. These let them read its private state.
 import random
+import ./lab/lab { Lab, are_default_flags, jolted_from, new_lab, walking_at }
+import ./lab/requests { at_liftoff, challenge, join, keyed, lab_key, request, set_limits, speed }
 import ./limits { Speed }
-import ./protocol {
-  ChallengeOrder, ChallengeReport, ChallengeState, JoinOrder, KeyOrder, SlopeOrder, SpeedOrder,
-}
-import ./sides { Pair, both }
-import ./steps { Step }
-import ./walker { Body }
+import ./protocol { ChallengeOrder, ChallengeState, SlopeOrder }
+import ./walker { Body, Walker }
 
-const lab_key = 4242
+pub fn motors_of(machine: Treadmill) -> read Motors { machine.motors }
 
-// A treadmill with a game that has joined it.
-type Lab { machine: Treadmill, session: Size = 1, seq: Size = 0, therapist_seq: Size = 0 }
+pub fn gait_of(machine: Treadmill) -> read Gait { machine.gait }
 
-fn request(command: Command, session: Size = 0, seq: Size = 0) -> Request {
-  Request { command: format.Flat(command), session, seq }
-}
+pub fn walker_of(machine: Treadmill) -> read Walker { machine.deck.walker }
 
-fn join(nonce: Nonce) -> Request { request(:join(JoinOrder { nonce })) }
+// This is none if there's no session.
+pub fn plan_of(machine: Treadmill) -> Plan? { machine.game?.plan }
 
-fn speed(left: Int, right: Int) -> Command { :speed(SpeedOrder { left, right }) }
-
-fn new_lab(limits: Limits = Limits {}, setup: Setup = Setup {}, cooldown: Cooldown = 0) -> Lab {
-  var machine = Treadmill.new(limits, cooldown, setup, origin: 0, key: lab_key)
-  expect machine.handle("game", join(1)).session == 1
-  Lab { machine }
-}
-
-fn Lab.send(edit self, command: Command) -> Reply {
-  @seq += 1
-  @machine.handle("game", request(command, @session, @seq))
-}
-
-fn Lab.wait(edit self, count: Int) {
-  for _ in 0..count { @machine.tick() }
-}
-
-// Lets time pass while the game keeps in touch.
-fn Lab.play(edit self, count: Int) {
-  for _ in 0..count {
-    @machine.tick()
-    expect @send(:poll).error is none
-  }
-}
-
-fn Lab.speeds(self) -> (Speed, Speed) {
-  (@machine.motors.speeds.left, @machine.motors.speeds.right)
-}
-
-fn walking_at(left: Int, right: Int, cooldown: Cooldown = 0) -> Lab {
-  var lab = new_lab(cooldown: cooldown)
-  expect lab.send(speed(left, right)).error is none
-  lab.play(600)
-  lab
-}
+pub fn status_of(machine: Treadmill, seen_step: Size) -> Status { machine.status(seen_step) }
 
 test "a request that's over a limit is refused, and the earlier one stands" {
   var lab = walking_at(1500, 800)
@@ -66,7 +27,7 @@ test "a request that's over a limit is refused, and the earlier one stands" {
   expect lab.send(:slope(SlopeOrder { slope: 601 })).error == :over_slope_limit
   expect lab.send(:slope(SlopeOrder { slope: -301 })).error == :over_slope_limit
   lab.play(400)
-  expect lab.speeds() == (1500, 800) and lab.machine.motors.slope == -300
+  expect lab.speeds() == (1500, 800) and lab.motors().slope == -300
 }
 
 test "after a second of silence the belts slow to rest, and the deck levels" {
@@ -78,7 +39,7 @@ test "after a second of silence the belts slow to rest, and the deck levels" {
   expect lab.speeds() == (1000, 500)
   expect lab.send(speed(1500, 1500)).error == :no_session
   lab.wait(200)
-  expect lab.speeds() == (0, 0) and lab.machine.motors.slope == 0
+  expect lab.speeds() == (0, 0) and lab.motors().slope == 0
 }
 
 test "a repeated request gets the same verdict, and a late one isn't carried out" {
@@ -140,16 +101,6 @@ test "the next game may join once the belts have been at rest for 1,500 ms" {
   expect lab.send(speed(500, 500)).error == :no_session
 }
 
-fn Lab.join_when_free(edit self) {
-  @session += 1
-  for _ in 0..1000 {
-    if @machine.handle("game", join(@session)).error != :busy { return }
-    @wait(1)
-  }
-
-  panic("the treadmill never became free")
-}
-
 test "a game that joins as soon as it can isn't told of the last game's final step" {
   var lab = walking_at(500, 500)
   lab.play(each(0..150))  // The game may leave anywhere in the stride.
@@ -182,23 +133,12 @@ test "the joins of the latest 1,000 sessions are remembered, and an older one is
   expect machine.handle("game", request(speed(500, 500), 1, 2)).error == :no_session
 }
 
-fn Lab.status(edit self, seen_step: Size = 0) -> Status {
-  @seq += 1
-  reply = @machine.handle("game", Request { ..request(:poll, @session, @seq), seen_step })
-  reply.status else panic("no status")
-}
-
 test "a walker who stands still takes no steps, however noisy the plates" {
   var lab = new_lab(setup: Setup { noise: 30 })
   lab.play(30_000)
   status = lab.status()
   expect status.last_step == 0 and status.feet_down == [:left, :right]
   expect status.position.abs() <= 2
-}
-
-// How far the position that a game is told is from the walker's real one, in mm.
-fn Lab.position_error(self) -> F64 {
-  (F64(@machine.status(0).position) - @machine.deck.walker.position * 1000.0).abs()
 }
 
 test "the position keeps up with the walker as the belts start, stop and start again" {
@@ -224,11 +164,6 @@ test "the position follows a walker who's still moving after a sudden stop" {
   }
 }
 
-// How far the length of a step that has just been detected is from the real one, in mm.
-fn Lab.length_error(self, step: Step) -> F64 {
-  (F64(step.length) - @machine.deck.walker.feet.at(step.side).step_length * 1000.0).abs()
-}
-
 test "the longest steps are measured in full, so a limp shows at top speed" {
   var lab = new_lab(Limits { max_speed: 2000 }, Setup { body: Body { limp: 100 } })
   expect lab.send(speed(2000, 2000)).error is none
@@ -240,7 +175,7 @@ test "the longest steps are measured in full, so a limp shows at top speed" {
     for step in lab.status(seen_step).steps {
       expect lab.length_error(step) < 20.0
       expect step.side is :right or step.length > 900
-      feet = lab.machine.deck.walker.feet
+      feet = lab.walker().feet
       (left, right) = (feet.left.step_length, feet.right.step_length)
       symmetry = step.symmetry else panic("no symmetry")
       expect (F64(symmetry) - 1000.0 * (left - right) / (left + right)).abs() < 5.0
@@ -265,7 +200,7 @@ test "a game that loses most of its replies still gets each step once" {
 test "step numbers carry on in the next game, which isn't shown the earlier steps" {
   var lab = walking_at(800, 800)
   lab.wait(600)
-  earlier = lab.machine.gait.steps.count
+  earlier = lab.gait().steps.count
   lab.session = lab.machine.handle("game", join(2)).session else panic("not free")
   expect earlier > 0 and lab.status().steps.is_empty()
   _ = lab.send(speed(800, 800))
@@ -282,28 +217,6 @@ test "a repeated request gets the steps since its first reply, and none that it 
   status = lab.machine.handle("game", poll).status else panic("no status")
   expect status.steps.first()?.number == seen_step + 1
   expect status.steps.last()?.number == status.last_step
-}
-
-fn at_liftoff(left: Int, right: Int) -> Command {
-  :speed(SpeedOrder { left, right, at_liftoff: true })
-}
-
-// Plays on, and returns each change of speed that wasn't gentle, as its belt and its size.
-fn Lab.jolts(edit self, count: Int) -> List<(Side, Int)> {
-  var jolts = List<(Side, Int)>()
-  for _ in 0..count {
-    before = @machine.motors.speeds
-    @play(1)
-    for side in Side.all {
-      change = @machine.motors.speeds.at(side) - before.at(side)
-      if change.abs() > 5 {
-        expect not @machine.deck.walker.feet.at(side).is_planted
-        jolts.push((side, change))
-      }
-    }
-  }
-
-  jolts
 }
 
 test "each belt takes its new speed when its own foot lifts" {
@@ -338,12 +251,6 @@ test "if no foot lifts for three seconds, the change is made gently" {
   expect lab.jolts(200).is_empty() and lab.speeds() == (400, 400)
 }
 
-fn challenge(side: Side, change: Int, after_step: Size = 0) -> Command {
-  :challenge(ChallengeOrder { side, change, after_step })
-}
-
-fn Lab.report(edit self) -> ChallengeReport { @status().challenge else panic("no challenge") }
-
 test "a challenge changes one belt for one footfall, and moves the walker" {
   side = each(Side.all)
   change = each(-500, 500)
@@ -351,11 +258,11 @@ test "a challenge changes one belt for one footfall, and moves the walker" {
   seq = lab.send(challenge(side, change)).seq
   expect lab.report().state == :waiting
   for _ in 0..300 {
-    was_planted = lab.machine.deck.walker.feet.at(side).is_planted
+    was_planted = lab.walker().feet.at(side).is_planted
     lab.play(1)
-    speeds = lab.machine.motors.speeds
+    speeds = lab.motors().speeds
     expect speeds.at(side.other()) == 900 and [900, 900 + change].has(speeds.at(side))
-    has_landed = lab.machine.deck.walker.feet.at(side).is_planted and not was_planted
+    has_landed = lab.walker().feet.at(side).is_planted and not was_planted
     if has_landed and speeds.at(side) != 900 { footfalls += 1 }
     shift = max(shift, -change.sign() * lab.status().position)
   }
@@ -416,30 +323,6 @@ test "a challenge that brings the walker to a stand still ends" {
   expect lab.speeds() == (300, 0) and lab.report().state == :done
 }
 
-// Plays until the challenge is in this state, and returns the jolts on the way.
-fn Lab.jolts_until(edit self, state: ChallengeState) -> List<(Side, Int)> {
-  var jolts = List<(Side, Int)>()
-  for _ in 0..300 {
-    jolts += @jolts(1)
-    if @report().state == state { return jolts }
-  }
-
-  panic("the challenge never became {state}")
-}
-
-// Plays out a running challenge, all through which the left belt is this much the faster, and
-// returns the jolts.
-fn Lab.jolts_at_split(edit self, split: Int) -> List<(Side, Int)> {
-  var jolts = List<(Side, Int)>()
-  while @report().state == :running {
-    (left, right) = @speeds()
-    expect left - right == split
-    jolts += @jolts(1)
-  }
-
-  jolts
-}
-
 test "a challenge rides on a ramp, and its end takes off only what it added" {
   var lab = walking_at(500, 500)
   _ = lab.send(speed(1500, 1500))
@@ -480,7 +363,7 @@ test "a change at liftoff that interrupts a stop doesn't jump past the speed tha
   _ = lab.send(speed(0, 0))
   _ = lab.send(at_liftoff(goal, goal))
   for _ in 0..400 {
-    before = lab.machine.motors.speeds
+    before = lab.motors().speeds
     for (side, change) in lab.jolts(1) {
       from = before.at(side)
       expect min(from, goal) <= from + change <= max(from, goal)
@@ -611,10 +494,6 @@ fn any_command(edit rng: random.Rng, limits: Limits) -> Command {
   }
 }
 
-fn are_default_flags(limits: Limits, setup: Setup) -> Bool {
-  limits == Limits {} and setup == Setup { seed: setup.seed }
-}
-
 // README.md's bound on the error in a step's length, in mm. The time that a strike takes to detect
 // varies, and meanwhile split belts carry the feet apart.
 fn length_tolerance(limits: Limits, setup: Setup, speeds: Pair<Speed>) -> F64 {
@@ -628,20 +507,20 @@ type CooldownModel { cooldown: Int, remaining: Pair<Int> = both(0) }
 // Plays a tick, in which a belt that's cooling down may jump only to end its challenge. Returns
 // which feet had a liftoff that wasn't passed over.
 fn CooldownModel.check_tick(edit self, edit lab: Lab) -> Pair<Bool> {
-  before = lab.machine.motors.speeds
-  contacts = lab.machine.gait.contacts
-  was = lab.machine.game?.plan.challenge
+  before = lab.motors().speeds
+  contacts = lab.gait().contacts
+  was = lab.plan()?.challenge
   lab.wait(1)
   var counts = both(false)
   for side in Side.all {
-    has_lifted = contacts.at(side).is_down and not lab.machine.gait.contacts.at(side).is_down
+    has_lifted = contacts.at(side).is_down and not lab.gait().contacts.at(side).is_down
     edit remaining = @remaining.at(side)
     remaining -= 10
     counts.at(side) = has_lifted and remaining <= 0
-    change = (lab.machine.motors.speeds.at(side) - before.at(side)).abs()
+    change = (lab.motors().speeds.at(side) - before.at(side)).abs()
     var allowed = 5
     if has_lifted and was is some(latest) and latest.side == side and latest.state is :running {
-      expect lab.machine.game is none or lab.machine.status(0).challenge?.state == :done
+      expect lab.plan() is none or lab.peek_status().challenge?.state == :done
       allowed += latest.change.abs()
     }
 
@@ -667,17 +546,17 @@ fn check_rough_game(limits: Limits, setup: Setup, seconds: Int, cooldown: Cooldo
       }
     }
 
-    before = lab.machine.motors
-    feet_before = lab.machine.deck.walker.feet
-    steps_before = lab.machine.gait.steps.count
+    before = lab.motors()
+    feet_before = lab.walker().feet
+    steps_before = lab.gait().steps.count
     _ = cooldowns.check_tick(edit lab)
-    after = lab.machine.motors
-    for step in lab.machine.status(steps_before).steps {
+    after = lab.motors()
+    for step in lab.peek_status(steps_before).steps {
       expect lab.length_error(step) < length_tolerance(limits, setup, after.speeds)
     }
 
     for side in Side.all {
-      is_planted = lab.machine.deck.walker.feet.at(side).is_planted
+      is_planted = lab.walker().feet.at(side).is_planted
       if is_planted and not feet_before.at(side).is_planted { landings.push(side) }
       change = (after.speeds.at(side) - before.speeds.at(side)).abs()
       if change > 5 {
@@ -689,11 +568,11 @@ fn check_rough_game(limits: Limits, setup: Setup, seconds: Int, cooldown: Cooldo
     expect max(after.speeds.left, after.speeds.right) <= limits.max_speed
     expect (after.speeds.left - after.speeds.right).abs() <= limits.max_split
     expect -limits.max_downhill <= after.slope <= limits.max_uphill
-    expect lab.machine.deck.walker.position.abs() < 1.0 and lab.position_error() < 70.0
+    expect lab.walker().position.abs() < 1.0 and lab.position_error() < 70.0
   }
 
   expect lab.speeds() == (0, 0)
-  expect lab.machine.gait.steps.after(0, 1000).map(step => step.side) == landings
+  expect lab.gait().steps.after(0, 1000).map(step => step.side) == landings
   jolts
 }
 
@@ -734,10 +613,10 @@ type Twin { plan: Plan = Plan.new(), motors: Motors }
 // Plays one tick on both, and returns the liftoffs that count. The twin starts from the real speeds
 // unless a challenge is running.
 fn Lab.play_with(edit self, edit twin: Twin, edit cooldowns: CooldownModel) -> Pair<Bool> {
-  if @status().challenge?.state != :running { twin.motors = @machine.motors }
+  if @status().challenge?.state != :running { twin.motors = @motors() }
   counts = cooldowns.check_tick(edit self)
   expect @send(:poll).error is none
-  twin.plan.drive(edit twin.motors, counts, is_cooling: both(false), steps: @machine.gait.steps)
+  twin.plan.drive(edit twin.motors, counts, is_cooling: both(false), steps: @gait().steps)
   counts
 }
 
@@ -763,29 +642,29 @@ fn check_challenges(limits: Limits, seed: Int, seconds: Int, cooldown: Cooldown 
       }
 
       if command is :speed(order) {
-        twin.plan.set_speeds(order, lab.machine.motors)
+        twin.plan.set_speeds(order, lab.motors())
         asked_at_liftoff = both(order.at_liftoff)
 
         // A stop leaves a belt as slow as its challenge was making it, so the twin starts afresh.
         if was_slowed and lab.report().state == :canceled {
-          twin.plan = lab.machine.game?.plan else panic("no game")
+          twin.plan = lab.plan() else panic("no game")
         }
       }
     }
 
     was = lab.status().challenge?.state
-    before = lab.machine.motors.speeds
-    was_down = lab.machine.gait.contacts.at(latest.side).is_down
+    before = lab.motors().speeds
+    was_down = lab.gait().contacts.at(latest.side).is_down
     counts = lab.play_with(edit twin, edit cooldowns)
     state = lab.status().challenge?.state
-    after = lab.machine.motors.speeds
+    after = lab.motors().speeds
     side = latest.side
-    has_lifted = was_down and not lab.machine.gait.contacts.at(side).is_down
+    has_lifted = was_down and not lab.gait().contacts.at(side).is_down
     if was == :waiting { expect (state != :waiting) == counts.at(side) }
 
     usual = twin.motors.speeds
     if was == :running
-        and lab.machine.gait.steps.kept.last() is some(landed)
+        and lab.gait().steps.kept.last() is some(landed)
         and landed.side == side
         and landed.time == lab.machine.time {
       step = landed.number
@@ -855,13 +734,6 @@ test "each challenge adds its change in long games with a cooldown" {
   expect check_challenges(Limits {}, seed: each(1..4), seconds: 400, cooldown: cooldown) > 10
 }
 
-fn keyed(key: Int = lab_key) -> KeyOrder { KeyOrder { key: json.Number.from_int(key) } }
-
-fn Lab.supervise(edit self, command: Command) -> Reply {
-  @therapist_seq += 1
-  @machine.handle("therapist", request(command, seq: @therapist_seq))
-}
-
 test "a halt ends the session and stops the belts, and nobody joins until it's released" {
   var lab = walking_at(1000, 1000)
   reply = lab.supervise(:halt(keyed()))
@@ -895,7 +767,7 @@ test "a halt drops all that's scheduled, and a release at once brings none of it
     expect lab.speeds() == (max(900 - 5 * tick, 0), 1300 - 5 * tick)
   }
 
-  expect lab.machine.motors.slope == 0
+  expect lab.motors().slope == 0
 }
 
 test "it's no error to release when not halted, or to halt twice" {
@@ -908,25 +780,6 @@ test "it's no error to release when not halted, or to halt twice" {
   expect lab.supervise(:watch(keyed())).halted == true
   expect lab.supervise(:release(keyed())).halted == false
 }
-
-fn set_limits(
-  max_speed: Int? = none,
-  max_split: Int? = none,
-  max_jolt: Int? = none,
-  max_uphill: Int? = none,
-  max_downhill: Int? = none,
-) -> Command {
-  :set_limits(LimitsOrder {
-    key: keyed().key,
-    max_speed: whole(max_speed),
-    max_split: whole(max_split),
-    max_jolt: whole(max_jolt),
-    max_uphill: whole(max_uphill),
-    max_downhill: whole(max_downhill),
-  })
-}
-
-fn whole(number: Int?) -> Whole? { json.Number.from_int(try number) }
 
 test "a halt halts whatever its seq, and last_seq never goes down" {
   (last_seq, seq) = each((3, 3), (3, 2), (1 << 56, 1 << 56))
@@ -1151,7 +1004,7 @@ fn Wishes.are_settling(self, speeds: Pair<Speed>) -> Bool {
 
 // Has the game send this, or try to join if its session has ended.
 fn Wishes.check_command(edit self, edit lab: Lab, command: Command) {
-  is_settling = @are_settling(lab.machine.motors.speeds)
+  is_settling = @are_settling(lab.motors().speeds)
   error = lab.send(command).error
   if error == :no_session {
     self = Wishes { limits: @limits, is_halted: @is_halted, lowered_at: @lowered_at }
@@ -1175,9 +1028,9 @@ fn Wishes.check_command(edit self, edit lab: Lab, command: Command) {
 }
 
 fn Wishes.check_tick(self, edit lab: Lab, edit cooldowns: CooldownModel) {
-  before = lab.machine.motors
+  before = lab.motors()
   _ = cooldowns.check_tick(edit lab)
-  after = lab.machine.motors
+  after = lab.motors()
   for side in Side.all {
     (from, to) = (before.speeds.at(side), after.speeds.at(side))
     expect to <= max(from, @limits.max_speed)
@@ -1187,7 +1040,7 @@ fn Wishes.check_tick(self, edit lab: Lab, edit cooldowns: CooldownModel) {
     if not @may_jump { expect to == @speeds.at(side).clamp(from - 5, from + 5) }
     if (to - from).abs() > 5 {
       expect (to - from).abs() <= @limits.max_jolt
-      expect not lab.machine.deck.walker.feet.at(side).is_planted
+      expect not lab.walker().feet.at(side).is_planted
     }
   }
 
@@ -1216,7 +1069,7 @@ fn check_supervised_game(
     command = if rng.chance(0.025) { any_command(edit rng, wishes.limits) } else { :poll }
     wishes.check_command(edit lab, command)
     wishes.check_tick(edit lab, edit cooldowns)
-    if lab.machine.motors.is_settling() { settling += 1 }
+    if lab.motors().is_settling() { settling += 1 }
   }
 
   settling
@@ -1237,49 +1090,6 @@ test "in long games with a therapist, the treadmill heads gently for the limits"
 test "in long games with a therapist, no cooldown is shortened or slows the way to a limit" {
   (setup, cooldown) = (Setup { seed: each(1..4) }, each(2000, 10_000))
   expect check_supervised_game(Limits {}, setup, seconds: 600, cooldown: cooldown) > 500
-}
-
-// Plays until this foot's next liftoff is detected, and returns the jolts on the way.
-fn Lab.jolts_until_liftoff(edit self, side: Side) -> List<(Side, Int)> {
-  var jolts = List<(Side, Int)>()
-  for _ in 0..300 {
-    was_down = @machine.gait.contacts.at(side).is_down
-    jolts += @jolts(1)
-    if was_down and not @machine.gait.contacts.at(side).is_down { return jolts }
-  }
-
-  panic("the {side} foot never lifted")
-}
-
-// Returns as soon as both belts have jumped from a steady speed to 200 more, the right one last.
-fn jolted_from(start: Int, cooldown: Cooldown) -> Lab {
-  var lab = walking_at(start, start, cooldown)
-  _ = lab.jolts_until_liftoff(:right)
-  expect lab.send(at_liftoff(start + 200, start + 200)).error is none
-  expect lab.jolts_until_liftoff(:left) == [(:left, 200)]
-  expect lab.jolts_until_liftoff(:right) == [(:right, 200)]
-  lab
-}
-
-// Expects both belts to ramp at full pace, from the next tick until they reach the goal.
-fn Lab.check_ramp(edit self, from: Int, goal: Int) {
-  for tick in 1..=(goal - from).abs() / 5 {
-    @wait(1)
-    _ = @send(:poll)
-    ramped = from + (goal - from).sign() * 5 * tick
-    expect @speeds() == (ramped, ramped)
-  }
-}
-
-// Expects a change at liftoff that's asked for now to be ramped, from 3,000 ms later.
-fn Lab.check_late_ramp(edit self, from: Int, goal: Int) {
-  expect @send(at_liftoff(goal, goal)).error is none
-  for _ in 0..299 {
-    @play(1)
-    expect @speeds() == (from, from)
-  }
-
-  @check_ramp(from, goal)
 }
 
 test "a change at liftoff waits for the first liftoff after its belt's cooldown" {
