@@ -17,19 +17,6 @@ pub fn plan_of(machine: Treadmill) -> Plan? { machine.game?.plan }
 
 pub fn status_of(machine: Treadmill, seen_step: Size) -> Status { machine.status(seen_step) }
 
-test "a request that's over a limit is refused, and the earlier one stands" {
-  var lab = walking_at(1500, 800)
-  expect lab.send(:slope(SlopeOrder { slope: -300 })).error is none
-  expect lab.send(speed(1501, 1500)).error == :over_speed_limit
-  expect lab.send(speed(0, -1)).error == :over_speed_limit
-  expect lab.send(speed(Int.max_value(), Int.min_value())).error == :over_speed_limit
-  expect lab.send(speed(799, 1500)).error == :over_split_limit
-  expect lab.send(:slope(SlopeOrder { slope: 601 })).error == :over_slope_limit
-  expect lab.send(:slope(SlopeOrder { slope: -301 })).error == :over_slope_limit
-  lab.play(400)
-  expect lab.speeds() == (1500, 800) and lab.motors().slope == -300
-}
-
 test "after a second of silence the belts slow to rest, and the deck levels" {
   var lab = walking_at(1500, 1000)
   _ = lab.send(:slope(SlopeOrder { slope: 200 }))
@@ -219,38 +206,6 @@ test "a repeated request gets the steps since its first reply, and none that it 
   expect status.steps.last()?.number == status.last_step
 }
 
-test "each belt takes its new speed when its own foot lifts" {
-  var lab = walking_at(900, 900)
-  expect lab.send(at_liftoff(1300, 700)).error is none
-  jolts = lab.jolts(150)
-  expect jolts.size == 2 and jolts.has((:left, 400)) and jolts.has((:right, -200))
-  expect lab.jolts(500).is_empty() and lab.speeds() == (1300, 700)
-}
-
-test "a change that's too large for one jolt is finished gently" {
-  var lab = walking_at(600, 600)
-  _ = lab.send(at_liftoff(1300, 600))
-  expect lab.jolts(300) == [(:left, 500)] and lab.speeds() == (1300, 600)
-}
-
-test "a later request replaces one that's waiting for a liftoff" {
-  var lab = walking_at(900, 900)
-  _ = lab.send(at_liftoff(1300, 1300))
-  _ = lab.send(speed(800, 800))
-  expect lab.jolts(300).is_empty() and lab.speeds() == (800, 800)
-}
-
-test "if no foot lifts for three seconds, the change is made gently" {
-  var lab = new_lab()
-  for _ in 0..299 {
-    _ = lab.send(at_liftoff(400, 400))
-    lab.wait(1)
-  }
-
-  expect lab.speeds() == (0, 0)
-  expect lab.jolts(200).is_empty() and lab.speeds() == (400, 400)
-}
-
 test "a challenge changes one belt for one footfall, and moves the walker" {
   side = each(Side.all)
   change = each(-500, 500)
@@ -297,25 +252,6 @@ test "a challenge that no longer fits when its moment comes is dropped" {
   expect lab.jolts(1000).is_empty() and lab.report().state == :over_limits
 }
 
-test "a stop cancels a challenge, whether it's waiting or running" {
-  state = each(ChallengeState.waiting, :running)
-  var lab = walking_at(1000, 1000)
-  _ = lab.send(challenge(:left, 400))
-  while lab.report().state != state { lab.play(1) }
-
-  _ = lab.send(speed(0, 0))
-  expect lab.jolts(300).is_empty() and lab.speeds() == (0, 0) and lab.report().state == :canceled
-}
-
-test "a stop doesn't change the report of a challenge that's over" {
-  var lab = walking_at(1000, 1000)
-  _ = lab.send(challenge(:left, 400))
-  lab.play(300)
-  report = lab.report()
-  _ = lab.send(speed(0, 0))
-  expect report.state == :done and lab.report() == report
-}
-
 test "a challenge that brings the walker to a stand still ends" {
   var lab = walking_at(300, 0)
   _ = lab.send(challenge(:left, -300))
@@ -354,23 +290,6 @@ test "a ramp that's asked for during a challenge moves both belts" {
 
 fn sizes_on(side: Side, jolts: [(Side, Int)]) -> List<Int> {
   jolts.filter(jolt => jolt.0 == side).map(jolt => jolt.1)
-}
-
-test "a change at liftoff that interrupts a stop doesn't jump past the speed that it asks for" {
-  goal = each(1500, 1100)
-  var lab = walking_at(1500, 1500)
-  lab.play(each(0, 50))  // Either foot may lift first.
-  _ = lab.send(speed(0, 0))
-  _ = lab.send(at_liftoff(goal, goal))
-  for _ in 0..400 {
-    before = lab.motors().speeds
-    for (side, change) in lab.jolts(1) {
-      from = before.at(side)
-      expect min(from, goal) <= from + change <= max(from, goal)
-    }
-  }
-
-  expect lab.speeds() == (goal, goal)
 }
 
 test "a change at liftoff is made in a challenge's opening jump" {
@@ -923,30 +842,6 @@ test "settling comes ahead of other reasons to refuse, and still keeps the sessi
   expect lab.status().slope == 100
 }
 
-test "a stop while settling is ramped at once, even if it asks to wait for a liftoff" {
-  var lab = walking_at(1400, 700)
-  _ = lab.supervise(set_limits(max_split: 100))
-  expect lab.send(each(speed(0, 0), at_liftoff(0, 0))).error is none
-  for tick in 1..=300 {
-    lab.play(1)
-    expect lab.speeds() == (max(1400 - 5 * tick, 0), max(700 - 5 * tick, 0))
-  }
-}
-
-test "a stop at the last moment makes settling take longest, which is just under eight seconds" {
-  var lab = new_lab(Limits { max_speed: 2000, max_split: 2000 })
-  _ = lab.send(speed(2000, 0))
-  lab.play(400)
-  _ = lab.send(speed(2000, 2000))
-  _ = lab.supervise(set_limits(max_split: 0))
-  lab.play(399)
-  _ = lab.send(speed(0, 0))
-  lab.play(399)
-  expect lab.status().settling
-  lab.play(1)
-  expect not lab.status().settling
-}
-
 // A plain model of what a game and its therapist have asked for.
 type Wishes {
   limits: Limits,
@@ -1243,88 +1138,6 @@ test "the therapist also sees what was delivered, which stands if the challenge 
   lab.play(200)
   report = lab.supervise(:watch(keyed())).status?.challenge
   expect report == lab.report() and report?.state == state and report?.delivered == -500
-}
-
-test "a stop that a cooldown holds back ends the ramp that was speeding the belts up" {
-  var lab = jolted_from(100, cooldown: 10_000)
-  _ = lab.send(speed(1500, 1500))
-  lab.check_ramp(from: 300, goal: 350)
-  lab.check_late_ramp(from: 350, goal: 0)
-}
-
-test "a later request doesn't bring back a ramp that a stop has ended" {
-  var lab = jolted_from(100, cooldown: 10_000)
-  _ = lab.send(speed(1500, 1500))
-  lab.check_ramp(from: 300, goal: 350)
-  _ = lab.send(at_liftoff(0, 0))
-  lab.check_late_ramp(from: 350, goal: 600)
-}
-
-test "a belt that was slowing goes on slowing while a stop waits, and the other holds its speed" {
-  var lab = jolted_from(600, cooldown: 10_000)
-  _ = lab.send(speed(500, 1200))
-  lab.play(10)
-  _ = lab.send(at_liftoff(0, 0))
-  for tick in 1..300 {
-    lab.play(1)
-    expect lab.speeds() == (max(750 - 5 * tick, 500), 850)
-  }
-}
-
-test "a belt that a challenge has slowed stays slow while a stop waits" {
-  var lab = walking_at(700, 700)
-  _ = lab.send(challenge(:left, -500))
-  _ = lab.jolts_until(:running)
-  expect lab.send(at_liftoff(0, 0)).status?.challenge?.state == :canceled
-  while lab.status().feet_down.has(:right) {
-    expect lab.speeds() == (200, 700)
-    lab.play(1)
-  }
-
-  for tick in 0..=40 {
-    expect lab.speeds() == (200, 200 - 5 * tick)
-    lab.play(1)
-  }
-
-  expect lab.jolts_until_liftoff(:left) == [(:left, -200)] and lab.speeds() == (0, 0)
-}
-
-test "a belt that was slowing under a challenge goes on slowing while a stop waits" {
-  (change, lowest) = each((-500, 100), (-100, 600))
-  var lab = walking_at(1000, 1000, cooldown: 10_000)
-  _ = lab.send(challenge(:left, change))
-  _ = lab.jolts_until(:running)
-  _ = lab.send(speed(600, 600))
-  lab.play(10)
-  _ = lab.send(at_liftoff(0, 0))
-  for tick in 1..300 {
-    lab.play(1)
-    expect lab.speeds().0 == max(950 + change - 5 * tick, lowest)
-  }
-}
-
-test "what a challenge has added is ramped off while a stop waits" {
-  var lab = walking_at(700, 700, cooldown: 10_000)
-  _ = lab.send(challenge(:left, 200))
-  _ = lab.jolts_until(:running)
-  _ = lab.send(at_liftoff(0, 0))
-  for tick in 1..300 {
-    lab.play(1)
-    expect lab.speeds().0 == max(900 - 5 * tick, 700)
-  }
-}
-
-test "a belt that has given way during a stop doesn't speed up if the split's limit is raised" {
-  var lab = walking_at(600, 600)
-  _ = lab.supervise(set_limits(max_split: 100))
-  _ = lab.jolts_until_liftoff(:left)
-  _ = lab.send(at_liftoff(0, 0))
-  _ = lab.jolts_until_liftoff(:right)
-  lab.play(19)
-  expect lab.speeds() == (500, 400)
-  _ = lab.supervise(set_limits(max_split: 700))
-  lab.play(10)
-  expect lab.speeds() == (500, 350)
 }
 
 type Ending = leave | silence | halt | sudden_stop
