@@ -1,9 +1,9 @@
 // The treadmill's tests are in lab/, by subject. These let them read its private state.
 import random
-import ./lab/lab { Lab, are_default_flags, new_lab, walking_at }
-import ./lab/requests { at_liftoff, challenge, join, keyed, lab_key, request, set_limits, speed }
+import ./lab/lab { Lab, are_default_flags, new_lab }
+import ./lab/requests { any_command, at_liftoff, join, keyed, set_limits, speed }
 import ./limits { Speed }
-import ./protocol { ChallengeOrder, SlopeOrder }
+import ./protocol { ChallengeOrder }
 import ./walker { Body, Walker }
 
 pub fn motors_of(machine: Treadmill) -> read Motors { machine.motors }
@@ -16,214 +16,6 @@ pub fn walker_of(machine: Treadmill) -> read Walker { machine.deck.walker }
 pub fn plan_of(machine: Treadmill) -> Plan? { machine.game?.plan }
 
 pub fn status_of(machine: Treadmill, seen_step: Size) -> Status { machine.status(seen_step) }
-
-test "after a second of silence the belts slow to rest, and the deck levels" {
-  var lab = walking_at(1500, 1000)
-  _ = lab.send(:slope(SlopeOrder { slope: 200 }))
-  lab.wait(99)
-  expect lab.speeds() == (1500, 1000)
-  lab.wait(100)
-  expect lab.speeds() == (1000, 500)
-  expect lab.send(speed(1500, 1500)).error == :no_session
-  lab.wait(200)
-  expect lab.speeds() == (0, 0) and lab.motors().slope == 0
-}
-
-test "a repeated request gets the same verdict, and a late one isn't carried out" {
-  var lab = new_lab()
-  expect lab.machine.handle("game", request(speed(300, 300), 1, 5)).error is none
-  expect lab.machine.handle("game", request(speed(900, 900), 1, 5)).error is none
-  expect lab.machine.handle("game", request(speed(900, 900), 1, 4)).error == :stale
-  for _ in 0..2 {
-    expect lab.machine.handle("game", request(speed(9000, 0), 1, 6)).error == :over_speed_limit
-  }
-
-  lab.wait(90)
-  expect lab.speeds() == (300, 300)
-}
-
-test "repeats and strangers don't keep the belts running" {
-  var lab = walking_at(1000, 1000)
-  for _ in 0..300 {
-    _ = lab.machine.handle("game", request(:poll, 1, lab.seq))
-    expect lab.machine.handle("rival", request(:poll, 1, lab.seq + 1)).error == :no_session
-    _ = lab.machine.handle("game", join(1))
-    if lab.speeds() != (0, 0) { expect lab.machine.handle("game", join(2)).error == :busy }
-    lab.wait(1)
-  }
-
-  expect lab.speeds() == (0, 0)
-}
-
-test "any new request keeps the session for another second, even one that's refused" {
-  command: Command = each(
-    :poll,
-    speed(500, 500),
-    speed(9000, 0),
-    :slope(SlopeOrder { slope: 100 }),
-    :slope(SlopeOrder { slope: 9000 }),
-    challenge(:left, 100),
-    challenge(:left, 9000),
-  )
-
-  var lab = walking_at(900, 900)
-  lab.wait(99)
-  expect lab.send(command).status is not none
-  lab.wait(99)
-  expect lab.send(:poll).error is none
-  lab.wait(100)
-  expect lab.send(:poll).error == :no_session
-}
-
-test "the next game may join once the belts have been at rest for 1,500 ms" {
-  var lab = walking_at(500, 500)
-  expect lab.machine.handle("game", join(1)).session == 1
-  expect lab.machine.handle("rival", join(1)).error == :busy
-  expect lab.send(:leave).error is none
-  lab.wait(249)
-  expect lab.machine.handle("game", join(1)).error == :no_session
-  expect lab.machine.handle("game", join(2)).error == :busy
-  lab.wait(1)
-  expect lab.machine.handle("game", join(2)).session == 2
-  expect lab.send(speed(500, 500)).error == :no_session
-}
-
-test "a game that joins as soon as it can isn't told of the last game's final step" {
-  var lab = walking_at(500, 500)
-  lab.play(each(0..150))  // The game may leave anywhere in the stride.
-  _ = lab.send(:leave)
-  lab.check_ramp(from: 500, goal: 0)
-  at_rest = lab.machine.time
-  lab.join_when_free()
-  waited = lab.machine.time - at_rest
-  lab.play(200)
-  expect lab.status().steps.is_empty() and waited == 1500
-
-  // It hasn't moved the belts, so the next game needn't wait.
-  _ = lab.send(:leave)
-  expect lab.machine.handle("game", join(3)).session == 3
-}
-
-test "the joins of the latest 1,000 sessions are remembered, and an older one is taken as new" {
-  var machine = Treadmill.new(Limits {}, cooldown: 0, setup: Setup {}, origin: 0, key: lab_key)
-  for nonce in 1..=1001 {
-    session = machine.handle("game", join(nonce)).session else panic("not free")
-    expect machine.handle("rival", join(nonce)).error == :busy  // This takes up no room.
-    expect machine.handle("game", request(:leave, session, 1)).error is none
-  }
-
-  for nonce in 2..=1001 {
-    expect machine.handle("game", join(nonce)).error == :no_session
-  }
-
-  expect machine.handle("game", join(1)).session == 1002
-  expect machine.handle("game", request(speed(500, 500), 1, 2)).error == :no_session
-}
-
-test "a walker who stands still takes no steps, however noisy the plates" {
-  var lab = new_lab(setup: Setup { noise: 30 })
-  lab.play(30_000)
-  status = lab.status()
-  expect status.last_step == 0 and status.feet_down == [:left, :right]
-  expect status.position.abs() <= 2
-}
-
-test "the position keeps up with the walker as the belts start, stop and start again" {
-  var lab = new_lab()
-  for goal in [1200, 0, 1200] {
-    _ = lab.send(speed(goal, goal))
-    for _ in 0..800 {
-      lab.play(1)
-      expect lab.position_error() < 70.0
-    }
-  }
-}
-
-test "the position follows a walker who's still moving after a sudden stop" {
-  setup = Setup { body: Body { mass: 30 }, noise: 30, seed: 199 }
-  var lab = new_lab(Limits { max_jolt: 1000 }, setup)
-  for time in 0..=9000 by 10 {
-    if time == 1000 { _ = lab.send(speed(1000, 1000)) }
-    if time == 6000 { _ = lab.send(at_liftoff(0, 0)) }
-    if time == 7500 { expect (lab.status().position - 272).abs() < 70 }
-    expect lab.position_error() < 70.0
-    lab.play(1)
-  }
-}
-
-test "the longest steps are measured in full, so a limp shows at top speed" {
-  var lab = new_lab(Limits { max_speed: 2000 }, Setup { body: Body { limp: 100 } })
-  expect lab.send(speed(2000, 2000)).error is none
-  lab.play(1000)
-  first = lab.status().last_step
-  for _ in 0..6000 {
-    seen_step = lab.status().last_step
-    lab.wait(1)
-    for step in lab.status(seen_step).steps {
-      expect lab.length_error(step) < 20.0
-      expect step.side is :right or step.length > 900
-      feet = lab.walker().feet
-      (left, right) = (feet.left.step_length, feet.right.step_length)
-      symmetry = step.symmetry else panic("no symmetry")
-      expect (F64(symmetry) - 1000.0 * (left - right) / (left + right)).abs() < 5.0
-    }
-  }
-
-  expect lab.status().last_step - first > 120
-}
-
-test "a game that loses most of its replies still gets each step once" {
-  var lab = walking_at(1200, 1200), numbers = List<Int>()
-  for round in 0..300 {
-    lab.wait(20)
-    status = lab.status(seen_step: numbers.size)
-    if round % 10 == 9 { numbers += status.steps.map(step => step.number) }
-  }
-
-  expect numbers.size > 100
-  expect numbers == List.filled_by(lab.status().last_step, at => at + 1)
-}
-
-test "step numbers carry on in the next game, which isn't shown the earlier steps" {
-  var lab = walking_at(800, 800)
-  lab.wait(600)
-  earlier = lab.gait().steps.count
-  lab.session = lab.machine.handle("game", join(2)).session else panic("not free")
-  expect earlier > 0 and lab.status().steps.is_empty()
-  _ = lab.send(speed(800, 800))
-  lab.play(300)
-  expect lab.status().steps.first()?.number == earlier + 1
-}
-
-test "a repeated request gets the steps since its first reply, and none that it has seen" {
-  var lab = walking_at(1000, 1000)
-  seen_step = lab.status().last_step
-  poll = Request { ..request(:poll, 1, lab.seq + 1), seen_step }
-  expect lab.machine.handle("game", poll).status?.steps == []
-  lab.wait(90)
-  status = lab.machine.handle("game", poll).status else panic("no status")
-  expect status.steps.first()?.number == seen_step + 1
-  expect status.steps.last()?.number == status.last_step
-}
-
-// What a careless or hostile game might do. Its numbers run a little past every limit.
-fn any_command(edit rng: random.Rng, limits: Limits) -> Command {
-  one = rng.between(0, limits.max_speed + 50)
-  other = if rng.chance(0.2) {
-    one
-  } else {
-    one + rng.between(-limits.max_split - 50, limits.max_split + 50)
-  }
-
-  match rng.below(12) {
-    0 => if rng.chance(0.5) { speed(0, 0) } else { at_liftoff(0, 0) }
-    1 => :slope(SlopeOrder { slope: rng.between(-1600, 1600) })
-    2..=3 => speed(one, other)
-    4..=7 => at_liftoff(one, other)
-    else =>
-      challenge(Side.all[rng.below(2)], rng.between(-limits.max_jolt - 50, limits.max_jolt + 50))
-  }
-}
 
 // README.md's bound on the error in a step's length, in mm. The time that a strike takes to detect
 // varies, and meanwhile split belts carry the feet apart.
@@ -608,79 +400,4 @@ test "in long games with a therapist, the treadmill heads gently for the limits"
 test "in long games with a therapist, no cooldown is shortened or slows the way to a limit" {
   (setup, cooldown) = (Setup { seed: each(1..4) }, each(2000, 10_000))
   expect check_supervised_game(Limits {}, setup, seconds: 600, cooldown: cooldown) > 500
-}
-
-type Ending = leave | silence | halt | sudden_stop
-
-test "however a walk ends, the next game is told of no step from it" (
-  limits: Limits,
-  setup: Setup,
-) {
-  var lab = new_lab(limits, setup), rng = random.new(setup.seed)
-  for ending in Ending.all {
-    for _ in 0..5 {
-      _ = lab.send(any_command(edit rng, limits))
-      lab.play(rng.below(200))
-    }
-
-    match ending {
-      :leave => _ = lab.send(:leave)
-      :silence => {}
-      :halt => {
-        _ = lab.supervise(:halt(keyed()))
-        _ = lab.supervise(:release(keyed()))
-      }
-      :sudden_stop => {
-        _ = lab.send(at_liftoff(0, 0))
-        while lab.speeds() != (0, 0) { lab.play(1) }
-
-        _ = lab.send(:leave)
-      }
-    }
-
-    lab.join_when_free()
-    lab.play(200)
-    expect lab.status().steps.is_empty()
-  }
-}
-
-fn Lab.check_position(edit self, count: Int, bound: F64) {
-  for _ in 0..count {
-    @play(1)
-    expect @position_error() < bound
-  }
-}
-
-// Stops suddenly anywhere in the stride, and starts again before or after the walker stands.
-fn check_sudden_stops(limits: Limits, setup: Setup, stops: Int) {
-  bound = if are_default_flags(limits, setup) { 70.0 } else { 100.0 }  // These are README.md's.
-  var lab = new_lab(limits, setup), rng = random.new(setup.seed)
-  for _ in 0..stops {
-    goal = rng.between(0, limits.max_speed)
-    _ = lab.send(speed(goal, goal))
-    lab.check_position(rng.below(500), bound)
-    if rng.chance(0.5) { _ = lab.send(any_command(edit rng, limits)) }
-    lab.check_position(rng.below(200), bound)
-    _ = lab.send(at_liftoff(0, 0))
-    while lab.speeds() != (0, 0) { lab.check_position(1, bound) }
-
-    lab.check_position(rng.below(250), bound)
-  }
-
-  lab.check_position(1000, bound)
-}
-
-test "the position follows the walker through any sudden stops" (limits: Limits, setup: Setup) {
-  check_sudden_stops(limits, setup, stops: 4)
-}
-
-test "with the default flags, the position stays within 70 mm through sudden stops" (seed: Int) {
-  check_sudden_stops(Limits {}, Setup { seed }, stops: 8)
-}
-
-test "the position follows the lightest walker on the noisiest plates through the hardest stops" {
-  limits =
-    each(Limits { max_jolt: 1000 }, Limits { max_speed: 2000, max_split: 2000, max_jolt: 1000 })
-  body = Body { mass: 30, limp: each(-200, 0, 200) }
-  check_sudden_stops(limits, Setup { body, noise: 30, seed: body.limp }, stops: 300)
 }

@@ -1,8 +1,11 @@
 // Short ways for a test to write the requests of a game and of its therapist.
 import format
 import json
+import random
+import ../limits { Limits }
 import ../protocol {
-  ChallengeOrder, Command, JoinOrder, KeyOrder, LimitsOrder, Nonce, Request, SpeedOrder, Whole,
+  ChallengeOrder, Command, JoinOrder, KeyOrder, LimitsOrder, Nonce, Request, SlopeOrder, SpeedOrder,
+  Whole,
 }
 import ../sides { Side }
 
@@ -44,3 +47,22 @@ pub fn set_limits(
 }
 
 fn whole(number: Int?) -> Whole? { json.Number.from_int(try number) }
+
+// What a careless or hostile game might do. Its numbers run a little past every limit.
+pub fn any_command(edit rng: random.Rng, limits: Limits) -> Command {
+  one = rng.between(0, limits.max_speed + 50)
+  other = if rng.chance(0.2) {
+    one
+  } else {
+    one + rng.between(-limits.max_split - 50, limits.max_split + 50)
+  }
+
+  match rng.below(12) {
+    0 => if rng.chance(0.5) { speed(0, 0) } else { at_liftoff(0, 0) }
+    1 => :slope(SlopeOrder { slope: rng.between(-1600, 1600) })
+    2..=3 => speed(one, other)
+    4..=7 => at_liftoff(one, other)
+    else =>
+      challenge(Side.all[rng.below(2)], rng.between(-limits.max_jolt - 50, limits.max_jolt + 50))
+  }
+}
