@@ -1,7 +1,7 @@
 // Examples of challenges: alone, on a ramp, with a change at liftoff, and squeezed by the limits.
 import ../protocol { ChallengeState, Command }
 import ../sides { Side }
-import ./lab { new_lab, walking_at }
+import ./lab { Lab, new_lab, walking_at }
 import ./requests { at_liftoff, challenge, keyed, speed }
 
 fn sizes_on(side: Side, jolts: [(Side, Int)]) -> List<Int> {
@@ -180,11 +180,7 @@ test "the limit on speed wins over a running challenge" {
   _ = lab.send(challenge(:left, 300))
   _ = lab.jolts_until(:running)
   _ = lab.send(speed(1400, 1400))
-  for tick in 1..=40 {
-    lab.play(1)
-    expect lab.speeds() == (1500, 1200 + 5 * tick)
-  }
-
+  lab.check_ramp(from: (1500, 1200), goal: (1500, 1400), ticks: 40)
   expect lab.jolts_until(:done) == [(:left, -100)] and lab.speeds() == (1400, 1400)
 }
 

@@ -1,7 +1,7 @@
 // What a belt's cooldown holds back, and what it doesn't.
 import ../protocol { ChallengeState, Command, SlopeOrder }
 import ../sides { Side }
-import ./lab { jolted_from, walking_at }
+import ./lab { jolted_from, ramped, walking_at }
 import ./requests { at_liftoff, challenge, keyed, set_limits, speed }
 
 test "a change at liftoff waits for the first liftoff after its belt's cooldown" {
@@ -50,10 +50,10 @@ test "a change that a cooldown has held back for three seconds is ramped" {
 test "a cooldown carries on into the next session" {
   var lab = jolted_from(600, cooldown: 10_000)
   expect lab.send(:leave).error is none
-  lab.check_ramp(from: 800, goal: 0)
+  lab.check_ramp(from: (800, 800), goal: (0, 0), ticks: 160)
   lab.join_when_free()
   _ = lab.send(speed(400, 400))
-  lab.check_ramp(from: 0, goal: 400)
+  lab.check_ramp(from: (0, 0), goal: (400, 400), ticks: 80)
   lab.check_late_ramp(from: 400, goal: 600)
 }
 
@@ -62,7 +62,7 @@ test "a cooldown doesn't slow a ramp, a slope or the counting of steps" {
   last_step = lab.status().last_step
   _ = lab.send(speed(800, 800))
   _ = lab.send(:slope(SlopeOrder { slope: 200 }))
-  lab.check_ramp(from: 1000, goal: 800)
+  lab.check_ramp(from: (1000, 1000), goal: (800, 800), ticks: 40)
   expect lab.status().slope == 40
   lab.play(220)
   expect lab.status().last_step == last_step + 4
@@ -74,7 +74,7 @@ test "a halt, a lowered limit and silence act as promptly during a cooldown" {
   if order is some(command) { expect lab.supervise(command).error is none } else { lab.wait(99) }
   for tick in 1..=200 {
     lab.wait(1)
-    expect lab.speeds() == (1000 - 5 * tick, 1000 - 5 * tick)
+    expect lab.speeds() == ramped(from: (1000, 1000), goal: (0, 0), tick)
   }
 }
 
@@ -88,10 +88,7 @@ test "a challenge stays waiting through a cooldown, and a stop still cancels it"
   expect lab.report().state == :waiting and lab.speeds() == (1000, 800)
   expect lab.send(challenge(:left, 200)).error == :challenge_in_progress
   expect lab.send(speed(0, 0)).status?.challenge?.state == :canceled
-  for tick in 1..=200 {
-    lab.play(1)
-    expect lab.speeds() == (1000 - 5 * tick, max(800 - 5 * tick, 0))
-  }
+  lab.check_ramp(from: (1000, 800), goal: (0, 0), ticks: 200)
 }
 
 test "a challenge that's held back is checked against the speeds when its moment does come" {

@@ -1,6 +1,6 @@
 // The therapist's `halt` and `release`.
 import ../protocol { Reply, SlopeOrder }
-import ./lab { walking_at }
+import ./lab { ramped, walking_at }
 import ./requests { at_liftoff, challenge, join, keyed, lab_key, request, set_limits, speed }
 
 test "a halt ends the session and stops the belts, and nobody joins until it's released" {
@@ -10,8 +10,7 @@ test "a halt ends the session and stops the belts, and nobody joins until it's r
   expect lab.send(:poll).error == :no_session
   expect lab.machine.handle("game", join(1)).error == :no_session
   for tick in 0..350 {
-    slowed = max(1000 - 5 * tick, 0)
-    expect lab.speeds() == (slowed, slowed)
+    expect lab.speeds() == ramped(from: (1000, 1000), goal: (0, 0), tick)
     expect lab.machine.handle("game", join(8)) == Reply { nonce: 8, error: :halted }
     lab.wait(1)
   }
@@ -33,7 +32,7 @@ test "a halt drops all that's scheduled, and a release at once brings none of it
     expect lab.machine.handle("game", join(8)).error == :busy
     expect lab.send(speed(900, 900)).error == :no_session
     lab.wait(1)
-    expect lab.speeds() == (max(900 - 5 * tick, 0), 1300 - 5 * tick)
+    expect lab.speeds() == ramped(from: (900, 1300), goal: (0, 0), tick)
   }
 
   expect lab.motors().slope == 0
@@ -46,7 +45,7 @@ test "a halt halts whatever its seq, and last_seq never goes down" {
   reply = lab.machine.handle("therapist", request(:halt(keyed()), seq: seq))
   expect reply.error is none and reply.halted == true and reply.in_session == false
   expect reply.last_seq == last_seq
-  lab.check_ramp(from: 800, goal: 0)
+  lab.check_ramp(from: (800, 800), goal: (0, 0), ticks: 160)
 }
 
 test "it's no error to release when not halted, or to halt twice" {

@@ -12,6 +12,9 @@ import ../treadmill { Treadmill }
 import ../walker { Walker }
 import ./requests { at_liftoff, join, lab_key, request, speed }
 
+// The left belt's speed, and the right's.
+pub type Speeds = (Speed, Speed)
+
 // A treadmill with a game that has joined it.
 pub data Lab { machine: Treadmill, session: Size = 1, seq: Size = 0, therapist_seq: Size = 0 }
 
@@ -79,7 +82,7 @@ pub fn Lab.walker(self) -> read Walker { treadmill.walker_of(@machine) }
 
 pub fn Lab.plan(self) -> Plan? { treadmill.plan_of(@machine) }
 
-pub fn Lab.speeds(self) -> (Speed, Speed) { (@motors().speeds.left, @motors().speeds.right) }
+pub fn Lab.speeds(self) -> Speeds { (@motors().speeds.left, @motors().speeds.right) }
 
 // How far the position that a game is told is from the walker's real one, in mm.
 pub fn Lab.position_error(self) -> F64 {
@@ -161,23 +164,34 @@ pub fn Lab.jolts_at_split(edit self, split: Int) -> List<(Side, Int)> {
   jolts
 }
 
-// Expects both belts to ramp at full pace, from the next tick until they reach the goal.
-pub fn Lab.check_ramp(edit self, from: Int, goal: Int) {
-  for tick in 1..=(goal - from).abs() / 5 {
+// Where a ramp at full pace has taken one belt, after this many ticks.
+pub fn ramped_belt(from: Speed, goal: Speed, ticks: Int) -> Speed {
+  goal.clamp(from - 5 * ticks, from + 5 * ticks)
+}
+
+pub fn ramped(from: Speeds, goal: Speeds, ticks: Int) -> Speeds {
+  (ramped_belt(from.0, goal.0, ticks), ramped_belt(from.1, goal.1, ticks))
+}
+
+// Expects each belt to ramp toward its goal for this many ticks, and to stay there if it arrives.
+// The game keeps polling, and mustn't lose any session that it has.
+pub fn Lab.check_ramp(edit self, from: Speeds, goal: Speeds, ticks: Int) {
+  has_session = @plan() is not none
+  expect @speeds() == from
+  for tick in 1..=ticks {
     @wait(1)
-    _ = @send(:poll)
-    ramped = from + (goal - from).sign() * 5 * tick
-    expect @speeds() == (ramped, ramped)
+    expect (@send(:poll).error is none) == has_session
+    expect @speeds() == ramped(from, goal, tick)
   }
 }
 
-// Expects a change at liftoff that's asked for now to be ramped, from 3,000 ms later.
-pub fn Lab.check_late_ramp(edit self, from: Int, goal: Int) {
-  expect @send(at_liftoff(goal, goal)).error is none
-  for _ in 0..299 {
-    @play(1)
-    expect @speeds() == (from, from)
-  }
+pub fn Lab.check_steady(edit self, speeds: Speeds, ticks: Int) {
+  @check_ramp(from: speeds, goal: speeds, ticks)
+}
 
-  @check_ramp(from, goal)
+// Asks for a change at liftoff on even belts, and expects it to be ramped, from 3,000 ms later.
+pub fn Lab.check_late_ramp(edit self, from: Speed, goal: Speed) {
+  expect @send(at_liftoff(goal, goal)).error is none
+  @check_steady((from, from), ticks: 299)
+  @check_ramp((from, from), (goal, goal), ticks: (goal - from).abs() / 5)
 }

@@ -2,7 +2,7 @@
 // limit.
 import ../limits { Limits }
 import ../protocol { SlopeOrder }
-import ./lab { walking_at }
+import ./lab { ramped, walking_at }
 import ./requests { at_liftoff, challenge, join, keyed, request, set_limits, speed }
 
 test "what a game asked for is cut to fit new limits, which outlast its session and a halt" {
@@ -21,7 +21,7 @@ test "what a game asked for is cut to fit new limits, which outlast its session 
   expect reply.error is none and reply.status?.limits == lowered
   for tick in 0..400 {
     status = lab.status()
-    expect status.left == max(1400 - 5 * tick, 800) and status.right == 700
+    expect (status.left, status.right) == ramped(from: (1400, 700), goal: (800, 700), tick)
     expect status.slope == max(500 - tick, 200) and status.limits == lowered
     expect status.settling == (tick < 120)
     lab.wait(1)
@@ -56,7 +56,8 @@ test "lowering a limit on the belts at all cancels a challenge, and ramps off wh
   )
   expect lab.supervise(command).status?.challenge?.state == :canceled
   for tick in 0..300 {
-    expect lab.speeds() == (900, max(1300 - 5 * tick, 900)) and not lab.status().settling
+    expect lab.speeds() == ramped(from: (900, 1300), goal: (900, 900), tick)
+    expect not lab.status().settling
     lab.play(1)
   }
 }
@@ -86,11 +87,7 @@ test "a lowered limit turns a change that's waiting for a liftoff into a ramp" {
   var lab = walking_at(600, 600)
   _ = lab.send(at_liftoff(1100, 1100))
   _ = lab.supervise(set_limits(max_speed: 900))
-  for tick in 0..300 {
-    ramped = min(600 + 5 * tick, 900)
-    expect lab.speeds() == (ramped, ramped)
-    lab.play(1)
-  }
+  lab.check_ramp(from: (600, 600), goal: (900, 900), ticks: 300)
 }
 
 test "if only one belt has made its change, it's the speeds that were asked for that are cut" {
@@ -107,7 +104,8 @@ test "a game can't change speed until the belts have settled inside a lowered li
   var lab = walking_at(1200, 1200)
   expect lab.supervise(set_limits(max_speed: 800)).status?.settling == true
   for tick in 0..80 {
-    expect lab.speeds() == (1200 - 5 * tick, 1200 - 5 * tick) and lab.status().settling
+    expect lab.speeds() == ramped(from: (1200, 1200), goal: (800, 800), tick)
+    expect lab.status().settling
     expect lab.send(speed(600, 600)).error == :settling
     expect lab.send(speed(900, 900)).error == :settling
     lab.wait(1)

@@ -100,7 +100,7 @@ test "a game that joins as soon as it can isn't told of the last game's final st
   var lab = walking_at(500, 500)
   lab.play(each(0..150))  // The game may leave anywhere in the stride.
   _ = lab.send(:leave)
-  lab.check_ramp(from: 500, goal: 0)
+  lab.check_ramp(from: (500, 500), goal: (0, 0), ticks: 100)
   at_rest = lab.machine.time
   lab.join_when_free()
   waited = lab.machine.time - at_rest

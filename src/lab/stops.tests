@@ -1,7 +1,7 @@
 // What a game's stop, 0/0, does to the belts' ramps and to a challenge.
 import ../limits { Limits }
 import ../protocol { ChallengeState }
-import ./lab { jolted_from, new_lab, walking_at }
+import ./lab { jolted_from, new_lab, ramped_belt, walking_at }
 import ./requests { at_liftoff, challenge, set_limits, speed }
 
 test "a belt that was slowing goes on slowing while a stop waits, and the other holds its speed" {
@@ -9,23 +9,20 @@ test "a belt that was slowing goes on slowing while a stop waits, and the other 
   _ = lab.send(speed(500, 1200))
   lab.play(10)
   _ = lab.send(at_liftoff(0, 0))
-  for tick in 1..300 {
-    lab.play(1)
-    expect lab.speeds() == (max(750 - 5 * tick, 500), 850)
-  }
+  lab.check_ramp(from: (750, 850), goal: (500, 850), ticks: 299)
 }
 
 test "a stop that a cooldown holds back ends the ramp that was speeding the belts up" {
   var lab = jolted_from(100, cooldown: 10_000)
   _ = lab.send(speed(1500, 1500))
-  lab.check_ramp(from: 300, goal: 350)
+  lab.check_ramp(from: (300, 300), goal: (350, 350), ticks: 10)
   lab.check_late_ramp(from: 350, goal: 0)
 }
 
 test "a later request doesn't bring back a ramp that a stop has ended" {
   var lab = jolted_from(100, cooldown: 10_000)
   _ = lab.send(speed(1500, 1500))
-  lab.check_ramp(from: 300, goal: 350)
+  lab.check_ramp(from: (300, 300), goal: (350, 350), ticks: 10)
   _ = lab.send(at_liftoff(0, 0))
   lab.check_late_ramp(from: 350, goal: 600)
 }
@@ -73,7 +70,7 @@ test "what a challenge has added is ramped off while a stop waits" {
   _ = lab.send(at_liftoff(0, 0))
   for tick in 1..300 {
     lab.play(1)
-    expect lab.speeds().0 == max(900 - 5 * tick, 700)
+    expect lab.speeds().0 == ramped_belt(from: 900, goal: 700, tick)
   }
 }
 
@@ -87,11 +84,7 @@ test "a belt that a challenge has slowed stays slow while a stop waits" {
     lab.play(1)
   }
 
-  for tick in 0..=40 {
-    expect lab.speeds() == (200, 200 - 5 * tick)
-    lab.play(1)
-  }
-
+  lab.check_ramp(from: (200, 200), goal: (200, 0), ticks: 40)
   expect lab.jolts_until_liftoff(:left) == [(:left, -200)] and lab.speeds() == (0, 0)
 }
 
@@ -105,7 +98,7 @@ test "a belt that was slowing under a challenge goes on slowing while a stop wai
   _ = lab.send(at_liftoff(0, 0))
   for tick in 1..300 {
     lab.play(1)
-    expect lab.speeds().0 == max(950 + change - 5 * tick, lowest)
+    expect lab.speeds().0 == ramped_belt(from: 950 + change, goal: lowest, tick)
   }
 }
 
@@ -126,10 +119,7 @@ test "a stop while settling is ramped at once, even if it asks to wait for a lif
   var lab = walking_at(1400, 700)
   _ = lab.supervise(set_limits(max_split: 100))
   expect lab.send(each(speed(0, 0), at_liftoff(0, 0))).error is none
-  for tick in 1..=300 {
-    lab.play(1)
-    expect lab.speeds() == (max(1400 - 5 * tick, 0), max(700 - 5 * tick, 0))
-  }
+  lab.check_ramp(from: (1400, 700), goal: (0, 0), ticks: 300)
 }
 
 test "a stop at the last moment makes settling take longest, which is just under eight seconds" {
