@@ -5,7 +5,7 @@ import ../deck { Setup }
 import ../limits { Limits, Speed }
 import ../motors { Motors }
 import ../plan { Plan }
-import ../protocol { ChallengeOrder }
+import ../protocol { ChallengeState, Command }
 import ../sides { Pair, Side, both }
 import ./cooldown_model { CooldownModel }
 import ./lab { Lab, new_lab }
@@ -15,101 +15,152 @@ import ./requests { any_command }
 // and just isn't told of the liftoffs that should be passed over.
 type Twin { plan: Plan = Plan.new(), motors: Motors }
 
-// Plays one tick on both, and returns the liftoffs that count. The twin starts from the real speeds
-// unless a challenge is running.
-fn Lab.play_with(edit self, edit twin: Twin, edit cooldowns: CooldownModel) -> Pair<Bool> {
-  if @status().challenge?.state != :running { twin.motors = @motors() }
-  counts = cooldowns.check_tick(edit self)
-  expect @send(:poll).error is none
-  twin.plan.drive(edit twin.motors, counts, is_cooling: both(false), steps: @gait().steps)
-  counts
+// The latest challenge that was accepted, and what its report should say.
+type Trial {
+  side: Side = :left,
+  change: Int = 0,
+  has_had_room: Bool = true,  // the limits haven't squeezed it
+  step: Int? = none,
+  delivered: Int? = none,
 }
 
-fn is_near(one: Pair<Int>, other: Pair<Speed>) -> Bool {
-  Side.all.all(side => (one.at(side) - other.at(side)).abs() <= 5)
+type Judge {
+  limits: Limits,
+  twin: Twin,
+  cooldowns: CooldownModel,
+  trial: Trial = Trial {},
+  asked_at_liftoff: Pair<Bool> = both(false),
 }
 
-// Plays a game that mixes challenges with changes of speed, and judges each challenge by the twin.
-// Returns how many of them ran.
+// What happened in one tick.
+type Played {
+  was: ChallengeState?,
+  state: ChallengeState?,
+  before: Pair<Speed>,
+  after: Pair<Speed>,
+  usual: Pair<Speed>,  // the twin's speeds
+  has_lifted: Bool,    // the challenged foot
+  counts: Pair<Bool>,  // the liftoffs that no cooldown passed over
+}
+
+// Has the game send this, and takes note of it if it's accepted.
+fn Judge.send(edit self, edit lab: Lab, command: Command) {
+  was_slowed = lab.status().challenge?.state == :running and @trial.change < 0
+  if lab.send(command).error is not none { return }
+  if command is :challenge(order) { @trial = Trial { side: order.side, change: order.change } }
+  if command is :speed(order) {
+    @twin.plan.set_speeds(order, lab.motors())
+    @asked_at_liftoff = both(order.at_liftoff)
+
+    // A stop leaves a belt as slow as its challenge was making it, so the twin starts afresh.
+    if was_slowed and lab.report().state == :canceled {
+      @twin.plan = lab.plan() else panic("no game")
+    }
+  }
+}
+
+// Plays one tick on both treadmills. The twin starts from the real speeds unless a challenge is
+// running.
+fn Judge.play(edit self, edit lab: Lab) -> Played {
+  was = lab.status().challenge?.state
+  before = lab.motors().speeds
+  was_down = lab.gait().contacts.at(@trial.side).is_down
+  if was != :running { @twin.motors = lab.motors() }
+  counts = @cooldowns.check_tick(edit lab)
+  expect lab.send(:poll).error is none
+  @twin.plan.drive(edit @twin.motors, counts, is_cooling: both(false), steps: lab.gait().steps)
+  Played {
+    was,
+    state: lab.status().challenge?.state,
+    before,
+    after: lab.motors().speeds,
+    usual: @twin.motors.speeds,
+    has_lifted: was_down and not lab.gait().contacts.at(@trial.side).is_down,
+    counts,
+  }
+}
+
+// A challenge waits for the first liftoff that counts, and one that runs can only end as done.
+fn Judge.check_timing(self, tick: Played) {
+  if tick.was == :waiting {
+    expect (tick.state != :waiting) == tick.counts.at(@trial.side)
+  }
+
+  if tick.was == :running { expect tick.state == :running or tick.state == :done }
+}
+
+fn Judge.check_report(edit self, edit lab: Lab, tick: Played) {
+  side = @trial.side
+  if tick.was == :running
+      and lab.gait().steps.kept.last() is some(landed)
+      and landed.side == side
+      and landed.time == lab.machine.time {
+    @trial.step = landed.number
+    @trial.delivered = tick.after.at(side) - tick.usual.at(side)
+  }
+
+  report = lab.status().challenge
+  expect report?.step == @trial.step and report?.delivered == @trial.delivered
+}
+
+fn is_near(speeds: Pair<Speed>, left: Int, right: Int) -> Bool {
+  (speeds.left - left).abs() <= 5 and (speeds.right - right).abs() <= 5
+}
+
+// The belts differ from the twin's only from a challenge's opening jump to its closing one.
+fn Judge.check_speeds(edit self, tick: Played) {
+  is_change_due = tick.counts.at(@trial.side) and @asked_at_liftoff.at(@trial.side)
+  if tick.state == :running {
+    @check_added_speed(tick)
+  } else if tick.was != :running {
+    expect tick.after == tick.usual
+  } else if tick.has_lifted and @trial.has_had_room and not is_change_due {
+    expect is_near(tick.after, tick.usual.left, tick.usual.right)
+  }
+}
+
+fn Judge.check_added_speed(edit self, tick: Played) {
+  (side, change) = (@trial.side, @trial.change)
+  var wanted: Pair<Int> = Pair { left: tick.usual.left, right: tick.usual.right }
+  wanted.at(side) += change
+  if protocol.speed_refusal(@limits, wanted.left, wanted.right) is not none {
+    expect tick.was == :running  // It mustn't begin without room.
+    @trial.has_had_room = false
+  }
+
+  // Even when the limits win, the belt is never changed the wrong way, or by too much.
+  added = tick.after.at(side) - tick.usual.at(side)
+  expect min(change, 0) <= added <= max(change, 0)
+  if @trial.has_had_room { expect is_near(tick.after, wanted.left, wanted.right) }
+}
+
+// Unless a change at liftoff is waiting, no jump is larger than its challenge and one tick's ramp.
+fn Judge.check_jumps(edit self, tick: Played) {
+  for belt in Side.all {
+    size = if belt == @trial.side { @trial.change.abs() } else { 0 }
+    jump = (tick.after.at(belt) - tick.before.at(belt)).abs()
+    expect @asked_at_liftoff.at(belt) or jump <= size + 5
+    if tick.counts.at(belt) { @asked_at_liftoff.at(belt) = false }
+  }
+}
+
+// Plays a game that mixes challenges with changes of speed. Returns how many challenges ran.
 fn check_challenges(limits: Limits, seed: Int, seconds: Int, cooldown: Cooldown = 0) -> Int {
   var lab = new_lab(limits, Setup { seed }, cooldown), rng = random.new(seed), count = 0
-  var twin = Twin { motors: Motors.new(limits) }, cooldowns = CooldownModel { cooldown }
-  var latest = ChallengeOrder { side: :left, change: 0 }, has_had_room = true
-  var asked_at_liftoff = both(false), step: Int? = none, delivered: Int? = none
+  var judge = Judge {
+    limits,
+    twin: Twin { motors: Motors.new(limits) },
+    cooldowns: CooldownModel { cooldown },
+  }
+
   for _ in 0..seconds * 100 {
-    command = if rng.chance(0.025) { any_command(edit rng, limits) } else { :poll }
-    was_slowed = lab.status().challenge?.state == :running and latest.change < 0
-    if lab.send(command).error is none {
-      if command is :challenge(order) {
-        latest = order
-        step = none
-        delivered = none
-      }
-
-      if command is :speed(order) {
-        twin.plan.set_speeds(order, lab.motors())
-        asked_at_liftoff = both(order.at_liftoff)
-
-        // A stop leaves a belt as slow as its challenge was making it, so the twin starts afresh.
-        if was_slowed and lab.report().state == :canceled {
-          twin.plan = lab.plan() else panic("no game")
-        }
-      }
-    }
-
-    was = lab.status().challenge?.state
-    before = lab.motors().speeds
-    was_down = lab.gait().contacts.at(latest.side).is_down
-    counts = lab.play_with(edit twin, edit cooldowns)
-    state = lab.status().challenge?.state
-    after = lab.motors().speeds
-    side = latest.side
-    has_lifted = was_down and not lab.gait().contacts.at(side).is_down
-    if was == :waiting { expect (state != :waiting) == counts.at(side) }
-
-    usual = twin.motors.speeds
-    if was == :running
-        and lab.gait().steps.kept.last() is some(landed)
-        and landed.side == side
-        and landed.time == lab.machine.time {
-      step = landed.number
-      delivered = after.at(side) - usual.at(side)
-    }
-
-    report = lab.status().challenge
-    expect report?.step == step and report?.delivered == delivered
-
-    var wanted: Pair<Int> = Pair { left: usual.left, right: usual.right }
-    if state == :running {
-      if was == :waiting {
-        count += 1
-        has_had_room = true
-      }
-
-      wanted.at(side) += latest.change
-      if protocol.speed_refusal(limits, wanted.left, wanted.right) is not none {
-        expect was == :running
-        has_had_room = false
-      }
-
-      // Even when the limits win, the belt is never changed the wrong way, or by too much.
-      added = after.at(side) - usual.at(side)
-      expect min(latest.change, 0) <= added <= max(latest.change, 0)
-      if has_had_room { expect is_near(wanted, after) }
-    } else if was != :running {
-      expect after == usual
-    } else {
-      expect state == :done
-      if has_lifted and has_had_room and not (counts.at(side) and asked_at_liftoff.at(side)) {
-        expect is_near(wanted, after)
-      }
-    }
-
-    for belt in Side.all {
-      size = if belt == side { latest.change.abs() } else { 0 }
-      expect asked_at_liftoff.at(belt) or (after.at(belt) - before.at(belt)).abs() <= size + 5
-      if counts.at(belt) { asked_at_liftoff.at(belt) = false }
-    }
+    judge.send(edit lab, if rng.chance(0.025) { any_command(edit rng, limits) } else { :poll })
+    tick = judge.play(edit lab)
+    judge.check_timing(tick)
+    judge.check_report(edit lab, tick)
+    judge.check_speeds(tick)
+    judge.check_jumps(tick)
+    if tick.was == :waiting and tick.state == :running { count += 1 }
   }
 
   count

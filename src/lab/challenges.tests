@@ -1,7 +1,7 @@
 // Examples of challenges: alone, on a ramp, with a change at liftoff, and squeezed by the limits.
 import ../protocol { ChallengeState, Command }
 import ../sides { Side }
-import ./lab { Lab, new_lab, walking_at }
+import ./lab { new_lab, walking_at }
 import ./requests { at_liftoff, challenge, keyed, speed }
 
 fn sizes_on(side: Side, jolts: [(Side, Int)]) -> List<Int> {
