@@ -20,11 +20,19 @@ fn send(client: Str, datagram: Str) -> Text {
   write_bytes(client, datagram, 100ms).bytes().utf8_lossy()
 }
 
+fn ask(client: Str, datagram: Str) -> Reply { json.decode<Reply>(send(client, datagram)) }
+
 test "anyone can read the therapist's limits" {
   with_server(["--max-speed", "900", "--max-downhill", "0"], () => {
     expect send("game", `{"type":"limits"}`)
       == `{"limits":{"max_speed":900,"max_split":700,"max_jolt":500,"max_uphill":600,`
         + `"max_downhill":0}}`
+  })
+}
+
+test "if a flag is given twice, the last one counts, even if it's the wider limit" {
+  with_server(["--max-speed", "900", "--max-speed", "1200"], () => {
+    expect ask("game", `{"type":"limits"}`).limits?.max_speed == 1200
   })
 }
 
@@ -53,8 +61,6 @@ test "a shutdown is prompt" {
     expect since.exit_codes() == [0] and checkpoint().at - since.at < 1000
   })
 }
-
-fn ask(client: Str, datagram: Str) -> Reply { json.decode<Reply>(send(client, datagram)) }
 
 fn join(client: Str, nonce: Int = 7) -> Reply {
   ask(client, "\{\"type\":\"join\",\"nonce\":{nonce}}")
@@ -137,6 +143,17 @@ test "a repeated join gets its session while that runs, and never another" {
     expect join("game", 7) == Reply { nonce: 7, error: :no_session }
     expect join("rival", 7).session is not none
     expect join("game", 7) == Reply { nonce: 7, error: :no_session }
+  })
+}
+
+test "a join that repeats a field is ignored, and a repeated leave is told only no_session" {
+  with_server([], () => {
+    expect send("game", `{"type":"join","nonce":7,"nonce":7}`) == ""
+    session = new_session(nonce: 7)
+    leave = "\{\"type\":\"leave\",\"session\":{session},\"seq\":1}"
+    reply = ask("game", leave)
+    expect reply.error is none and reply.status is not none
+    expect send("game", leave) == `{"seq":1,"error":"no_session"}`
   })
 }
 
@@ -567,6 +584,22 @@ test "a repeat names the same limits with the same values, however they're writt
   })
 }
 
+test "a set_limits that names no limit uses up its seq, and a malformed halt does nothing" {
+  with_server([], () => {
+    key = printed_key()
+    empty = supervise(key, 4, `"type":"set_limits","session":99`)
+    expect empty.error is none and empty.last_seq == 4
+    expect supervise(key, 4, `"type":"set_limits","max_speed":1500`).error == :stale
+    for offered in [0, key] {
+      reply = ask("therapist", "\{\"type\":\"halt\",\"key\":{offered},\"seq\":5,\"speeed\":1}")
+      expect reply.error == :malformed and reply.seq == 5
+    }
+
+    watched = supervise(key, 1, `"type":"watch"`)
+    expect watched.halted == false and watched.last_seq == 4
+  })
+}
+
 test "a restart draws another key, whatever the seed" {
   with_server(["--seed", "5"], () => {
     old_key = printed_key()
@@ -578,6 +611,18 @@ test "a restart draws another key, whatever the seed" {
     expect ask("therapist", `{"type":"halt","seq":50}`).error == :malformed
     reply = supervise(key, 1, `"type":"halt"`)
     expect reply.error is none and reply.halted == true
+  })
+}
+
+test "a restart lifts a halt, and forgets the therapist's limits and seq" {
+  with_server([], () => {
+    expect supervise(printed_key(), 1, `"type":"set_limits","max_speed":300`).error is none
+    expect supervise(printed_key(), 2, `"type":"halt"`).halted == true
+    restart_server()
+    watched = supervise(printed_key(), 1, `"type":"watch"`)
+    expect watched.halted == false and watched.last_seq == 0
+    welcome = join("game")
+    expect welcome.session is not none and welcome.limits?.max_speed == 1500
   })
 }
 

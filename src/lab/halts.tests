@@ -38,6 +38,19 @@ test "a halt drops all that's scheduled, and a release at once brings none of it
   expect lab.motors().slope == 0
 }
 
+test "after a halt, the deck goes on levelling once the belts have stopped" {
+  var lab = walking_at(400, 400)
+  _ = lab.send(:slope(SlopeOrder { slope: 600 }))
+  lab.play(600)
+  expect lab.supervise(:halt(keyed())).status?.slope == 600
+  lab.check_ramp(from: (400, 400), goal: (0, 0), ticks: 80)
+  expect lab.peek_status().slope == 520
+  lab.check_steady((0, 0), ticks: 220)
+  expect lab.peek_status().slope == 300
+  lab.check_steady((0, 0), ticks: 300)
+  expect lab.peek_status().slope == 0
+}
+
 test "a halt halts whatever its seq, and last_seq never goes down" {
   (last_seq, seq) = each((3, 3), (3, 2), (1 << 56, 1 << 56))
   var lab = walking_at(800, 800)

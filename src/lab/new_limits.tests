@@ -62,6 +62,21 @@ test "lowering a limit on the belts at all cancels a challenge, and ramps off wh
   }
 }
 
+test "a lowered limit cancels a challenge even if the same request raises another" {
+  var lab = walking_at(900, 900)
+  expect lab.supervise(set_limits(max_speed: 1400)).error is none
+  _ = lab.send(challenge(:right, 400))
+  _ = lab.jolts_until(:running)
+  expect lab.supervise(set_limits(max_speed: 1500, max_jolt: 499)).error is none
+  for tick in 0..300 {
+    report = lab.report()
+    expect report.state == :canceled and report.step is none and report.delivered is none
+    expect lab.speeds() == ramped(from: (900, 1300), goal: (900, 900), tick)
+    expect not lab.status().settling
+    lab.play(1)
+  }
+}
+
 test "if no limit on the belts goes down, a challenge and a change at liftoff carry on" {
   var lab = walking_at(900, 900)
   _ = lab.send(challenge(:right, 400))

@@ -47,3 +47,11 @@ test "if no foot lifts for three seconds, the change is made gently" {
   expect lab.speeds() == (0, 0)
   expect lab.jolts(200).is_empty() and lab.speeds() == (400, 400)
 }
+
+test "after a request that doesn't wait for a liftoff, the three seconds start afresh" {
+  var lab = new_lab()
+  _ = lab.send(at_liftoff(400, 400))
+  lab.check_steady((0, 0), ticks: 200)
+  expect lab.send(speed(0, 0)).error is none
+  lab.check_late_ramp(from: 0, goal: 400)
+}

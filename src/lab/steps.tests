@@ -3,8 +3,17 @@ import ../deck { Setup }
 import ../limits { Limits }
 import ../protocol { Request }
 import ../walker { Body }
-import ./lab { new_lab, walking_at }
+import ./lab { Lab, new_lab, walking_at }
 import ./requests { join, request, speed }
+
+// Starts a new game's walk at 800/800, and returns the mean symmetry of its fifth to tenth steps.
+fn Lab.early_symmetry(edit self) -> F64 {
+  steps_before = @status().last_step
+  expect @send(speed(800, 800)).error is none
+  @play(1000)
+  measured = @status(seen_step: steps_before + 4).steps
+  F64(measured[..6].sum(step => step.symmetry else panic("no symmetry"))) / 6.0
+}
 
 test "a walker who stands still takes no steps, however noisy the plates" {
   var lab = new_lab(setup: Setup { noise: 30 })
@@ -67,4 +76,15 @@ test "step numbers carry on in the next game, which isn't shown the earlier step
   _ = lab.send(speed(800, 800))
   lab.play(300)
   expect lab.status().steps.first()?.number == earlier + 1
+}
+
+test "the aftereffect of a split outlasts its session and a minute at rest" {
+  var lab = new_lab(), fresh = new_lab()
+  expect lab.send(speed(1200, 500)).error is none
+  lab.play(9000)
+  _ = lab.send(:leave)
+  lab.wait(6000)
+  lab.join_when_free()
+  expect lab.early_symmetry() > 200.0
+  expect fresh.early_symmetry().abs() <= 30.0
 }
