@@ -3,13 +3,11 @@ import ./contact
 import ./cooldown { Cooldown, Cooldowns }
 import ./deck { Deck, Setup }
 import ./gait { Gait, landings, liftoffs }
+import ./game { Game }
 import ./limits { Limits, top_speed }
 import ./motors { Demand, Motors, gentle }
-import ./plan { Plan }
 import ./promises { Tick }
-import ./protocol {
-  Command, LimitsOrder, Nonce, Refusal, Reply, Request, SpeedOrder, Status, Whole,
-}
+import ./protocol { LimitsOrder, Nonce, Refusal, Reply, Request, Status, Whole }
 import ./sessions { Origin, SessionLog }
 import ./sides { Pair, Side, both }
 import ./therapist { Key, Therapist }
@@ -26,16 +24,6 @@ const changeover_ms = 1500
 claim gentle == 5 and ticks.tick_ms == 10
 claim patience * ticks.tick_ms == 1000 and ticks.longest_stride * ticks.tick_ms == 3000
 claim contact.liftoff_ticks == 8 and contact.empty == 30
-
-type Game {
-  caller: Text,
-  nonce: Nonce,
-  session: Size,
-  steps_before: Size,  // these were taken in other games
-  last_seq: Size = 0,
-  last_refusal: Refusal? = none,  // of that request, in case it's repeated
-  plan: Plan = Plan.new(),
-}
 
 pub type Treadmill {
   motors: Motors,
@@ -237,7 +225,7 @@ pub fn Treadmill.tick(edit self) {
   claim (@game is none) == (old @game is none or @silence >= patience)
   claim @sessions == old @sessions and @therapist == old @therapist
   claim if @game is some(game) {
-    old @game is some(earlier) and game == Game { ..earlier, plan: game.plan }
+    old @game is some(earlier) and game.differs_only_in_plan(earlier)
   }
 
   // Nothing moves further outside a limit, or leaves it once inside. Settling belts never jump.
@@ -470,7 +458,7 @@ pub fn Treadmill.handle(edit self, caller: Str, request: Request) -> Reply {
 
   claim @lowered_at == if @motors.limits.tighten_belts(were) { @time } else { old @lowered_at }
   claim if has_key and old @game is some(earlier) and @game is some(game) {
-    game == Game { ..earlier, plan: game.plan }
+    game.differs_only_in_plan(earlier)
       and if is_setting {
         game.plan.is_cut_from(earlier.plan, were, @motors.limits)
       } else {
@@ -582,7 +570,7 @@ fn Treadmill.join(edit self, caller: Str, nonce: Nonce) -> Reply {
   if not @is_free() { return Reply { nonce, error: :busy } }
 
   session = @sessions.begin(caller, nonce)
-  @game = Game { caller, nonce, session, steps_before: @gait.steps.count }
+  @game = Game.new(caller, nonce, session, steps_before: @gait.steps.count)
   @silence = 0
   Reply { nonce, session, limits: @motors.limits }
 }
@@ -600,32 +588,11 @@ fn Treadmill.obey(edit self, caller: Str, request: Request) -> Reply {
     return Reply { seq, error: game.last_refusal, status: @status(seen_step) }
   }
 
-  game.last_seq = seq
-  game.last_refusal = game.carry_out(request.command.value, @motors)
-  reply = Reply { seq, error: game.last_refusal, status: @status(seen_step) }
+  error = game.obey(request, @motors)
+  reply = Reply { seq, error, status: @status(seen_step) }
   @silence = 0
   if request.command.value is :leave { @game = none }
   reply
-}
-
-fn Game.carry_out(edit self, command: Command, motors: Motors) -> Refusal? {
-  limits = motors.limits
-  {
-    match command {
-      :speed(order) if motors.is_settling() and order.left == 0 and order.right == 0 =>
-        @plan.set_speeds(SpeedOrder { ..order, at_liftoff: false }, motors)
-      :speed(_) | :challenge(_) if motors.is_settling() => return :settling
-      :speed(order) => @plan.set_speeds(order, motors)
-      :slope(order) => @plan.set_slope(order, limits)
-      :challenge(order) => @plan.add_challenge(@last_seq, order, limits)
-      :limits | :join(_) | :poll | :leave => {}
-      :watch(_) | :halt(_) | :release(_) | :set_limits(_) => {}
-    }
-  } catch refusal {
-    return refusal
-  }
-
-  none
 }
 
 // Whether a status is true. Its steps are the first eight after `seen`, of the latest thousand.

@@ -1,4 +1,5 @@
 // The treadmill's tests are in lab/, by subject. These let them read its private state.
+import ./plan { Plan }
 import ./walker { Walker }
 
 pub fn motors_of(machine: Treadmill) -> read Motors { machine.motors }
