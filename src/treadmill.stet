@@ -1,5 +1,6 @@
 // The whole machine, its therapist, and the one game that may drive it. Time passes only in `tick`.
-part treadmill/status, treadmill/tick
+part treadmill/tick, treadmill/status
+part treadmill/joins, treadmill/game_requests, treadmill/therapist_requests
 
 import ./contact
 import ./cooldown { Cooldown, Cooldowns }
@@ -117,11 +118,6 @@ pub fn Treadmill.new(
     sessions: SessionLog.new(origin),
     therapist: Therapist.new(key),
   }
-}
-
-// Whether both belts are at rest, and neither has moved in the last so many ms.
-spec fn Treadmill.has_rested_for(self, length: Int) -> Bool {
-  @motors.is_at_rest() and if @moved_at is some(moved) { moved + length <= @time }
 }
 
 // Whether a request is from the game in charge, and newer than all that it has sent.
@@ -337,103 +333,9 @@ pub fn Treadmill.handle(edit self, caller: Str, request: Request) -> Reply {
 
   match request.command.value {
     :limits => Reply { limits: @motors.limits }
-    :join(order) => @join(caller, order.nonce)
-    :poll | :speed(_) | :slope(_) | :challenge(_) | :leave => @obey(caller, request)
+    :join(order) => @answer_join(caller, order.nonce)
+    :poll | :speed(_) | :slope(_) | :challenge(_) | :leave => @answer_game(caller, request)
     :watch(order) | :halt(order) | :release(order) => @answer_therapist(order.key, request)
     :set_limits(order) => @answer_therapist(order.key, request)
   }
-}
-
-fn Treadmill.answer_therapist(edit self, key: Whole, request: Request) -> Reply {
-  seq = request.seq
-  if not @therapist.has_key(key) { return Reply { seq, error: :wrong_key } }
-  error = if request.command.value is :watch(_) { none } else { @obey_therapist(request) }
-  Reply {
-    seq,
-    error,
-    last_seq: @therapist.last_seq,
-    halted: @therapist.has_halted,
-    in_session: @game is not none,
-    status: @status(request.seen_step),
-  }
-}
-
-fn Treadmill.obey_therapist(edit self, request: Request) -> Refusal? {
-  command = request.command.value
-  is_new = request.seq > @therapist.last_seq
-
-  // Its seq never holds a halt back. A needless one does less harm than one that's ignored.
-  if command is :halt(_) {
-    @game = none
-    @therapist.has_halted = true
-    if is_new { @therapist.record(request.seq, command) }
-    return none
-  }
-
-  if @therapist.is_repeating(request) { return @therapist.last_refusal }
-  if not is_new { return :stale }
-
-  if command is :release(_) {
-    @therapist.has_halted = false
-    @therapist.record(request.seq, command)
-  }
-
-  if command is :set_limits(order) { @set_limits(request.seq, order) }
-  @therapist.last_refusal
-}
-
-fn Treadmill.set_limits(edit self, seq: Size, order: LimitsOrder) {
-  limits = order.applied_to(@motors.limits, @motors.widest) else {
-    @therapist.record(seq, :set_limits(order), refusal: :out_of_range)
-    return
-  }
-
-  @therapist.record(seq, :set_limits(order))
-  @lowered_at = proof_only(if limits.tighten_belts(@motors.limits) { @time } else { @lowered_at })
-  if edit @game is some(game) {
-    game.plan.set_limits(edit @motors, limits)
-  } else {
-    @motors.set_limits(limits)
-  }
-}
-
-fn Treadmill.is_free(self) -> Bool {
-  if @moved_at is some(moved) and @time - moved < changeover_ms { return false }
-  @game is none and @motors.is_at_rest()
-}
-
-// A join that's repeated, as when its reply was lost, gets its session for as long as that runs.
-fn Treadmill.join(edit self, caller: Str, nonce: Nonce) -> Reply {
-  if @game is some(game) and game.caller == caller and game.nonce == nonce {
-    return Reply { nonce, session: game.session, limits: @motors.limits }
-  }
-
-  if @sessions.remembers(caller, nonce) { return Reply { nonce, error: :no_session } }
-  if @therapist.has_halted { return Reply { nonce, error: :halted } }
-  if not @is_free() { return Reply { nonce, error: :busy } }
-
-  session = @sessions.begin(caller, nonce)
-  @game = Game.new(caller, nonce, session, steps_before: @gait.steps.count)
-  @silence = 0
-  Reply { nonce, session, limits: @motors.limits }
-}
-
-fn Treadmill.obey(edit self, caller: Str, request: Request) -> Reply {
-  seq = request.seq
-  edit game = @game else return Reply { seq, error: :no_session }
-  if game.caller != caller or game.session != request.session {
-    return Reply { seq, error: :no_session }
-  }
-
-  if seq < game.last_seq { return Reply { seq, error: :stale } }
-  seen_step = max(request.seen_step, game.steps_before)
-  if seq == game.last_seq {
-    return Reply { seq, error: game.last_refusal, status: @status(seen_step) }
-  }
-
-  error = game.obey(request, @motors)
-  reply = Reply { seq, error, status: @status(seen_step) }
-  @silence = 0
-  if request.command.value is :leave { @game = none }
-  reply
 }
