@@ -120,215 +120,43 @@ pub fn Treadmill.new(
   }
 }
 
-// Whether a request is from the game in charge, and newer than all that it has sent.
-spec fn is_news(game: Game?, caller: Str, request: Request) -> Bool {
-  game is some(holder)
-    and holder.caller == caller
-    and holder.session == request.session
-    and holder.last_seq < request.seq
-    and request.command.value.needs_session()
-}
-
-spec fn is_held_by(game: Game?, caller: Str, session: Int, last_seq: Int) -> Bool {
-  game is some(holder)
-    and holder.caller == caller
-    and holder.session == session
-    and holder.last_seq == last_seq
-}
-
-spec fn was_begun_by(game: Game?, caller: Str, nonce: Int) -> Bool {
-  game is some(holder) and holder.caller == caller and holder.nonce == nonce
-}
-
 pub fn Treadmill.handle(edit self, caller: Str, request: Request) -> Reply {
   spec command = request.command.value
-  spec is_new = is_news(old @game, caller, request)
+
+  // Each kind of request has one rule for what it changes and replies, which is beside its code.
+  claim match command {
+    :limits => identical(self, old self) and result == Reply { limits: @motors.limits }
+    :join(order) => @has_answered_join(old self, caller, order.nonce, result)
+    _ if command.needs_session() => @has_answered_game(old self, caller, request, result)
+    else => @has_answered_therapist(old self, request, result)
+  }
+
+  // Only a join uses up a session's number, and only the key changes what the therapist has set.
+  claim if command is not :join(_) { @sessions == old @sessions }
   spec has_key = (old @therapist).has_sent(command)
-  spec is_order = has_key and command is not :watch(_) and request.seq > old @therapist.last_seq
-  spec is_halting = has_key and command is :halt(_)
-  spec is_joining = command is :join(order)
-    and not (old @sessions).remembers(caller, order.nonce)
-    and old @game is none
-    and (old self).has_rested_for(1500)
-    and not old @therapist.has_halted
-
-  // Nothing else has any effect. So a repeated or late request, or a stranger's, can't even keep
-  // the belts running.
-  claim is_joining or is_new or is_order or is_halting or identical(self, old self)
-  claim if is_joining or is_new { @silence == 0 }
-
-  // A game ends its session by `leave`. After any other request, neither it nor an earlier one is
-  // news.
-  claim if is_new {
-    if command is :leave {
-      @game is none
-    } else {
-      is_held_by(@game, caller, request.session, request.seq)
-    }
+  claim if not has_key {
+    @therapist == old @therapist
+      and @motors.limits == old @motors.limits
+      and @lowered_at == old @lowered_at
   }
 
-  // A session's number is never used again, and its join is remembered, so an earlier game's
-  // requests stay dead.
-  claim if is_joining and command is :join(order) {
-    @sessions.has_added(old @sessions, caller, order.nonce)
-      and was_begun_by(@game, caller, order.nonce)
-      and is_held_by(@game, caller, @sessions.last_number, 0)
-      and result.session == @sessions.last_number
-  } else {
-    @sessions == old @sessions and (@game is none or @game?.nonce == old @game?.nonce)
-  }
-
-  // A game starts with nothing scheduled. Its request is carried out if it fits, and otherwise it's
-  // refused and changes no plan.
-  claim if is_joining { @game is some(game) and game.plan.asks_for_nothing() }
-  claim if is_new and old @game is some(earlier) {
-    (result.error is none) == earlier.plan.has_room_for(command, @motors)
-  }
-
-  claim if is_new and old @game is some(earlier) and @game is some(game) {
-    if result.error is none {
-      game.plan.has_taken(earlier.plan, command, @motors)
-    } else {
-      game.plan == earlier.plan
-    }
-  }
-
-  // A stranger and a late request are told so, and a repeat gets the verdict that it got before.
-  claim if is_new and @game is some(game) { game.last_refusal == result.error }
-  claim if not is_new and command.needs_session() {
-    result.error
-      == if @game is some(game) and game.caller == caller and game.session == request.session {
-        if request.seq == game.last_seq { game.last_refusal } else { :stale }
-      } else {
-        :no_session
-      }
-  }
-
-  // A game is told that it has joined just when that join began the running session, and is told
-  // the real limits.
-  claim if command is :limits { result.limits == @motors.limits }
-  claim if command is :join(order) {
-    if was_begun_by(@game, caller, order.nonce) {
-      result.error is none and result.session == @game?.session and result.limits == @motors.limits
-    } else {
-      result.session is none
-        and result.error
-          == if @sessions.remembers(caller, order.nonce) {
-            :no_session
-          } else if @therapist.has_halted {
-            :halted
-          } else {
-            :busy
-          }
-    }
-  }
-
-  // No game inherits another's belts, plans or last stride, and a refused join changes nothing.
-  claim if command is :join(order) and not was_begun_by(old @game, caller, order.nonce) {
-    if result.error is none {
-      @has_rested_for(1500) and @game is some(game) and game.plan.asks_for_nothing()
-    } else {
-      identical(self, old self)
-    }
-  }
-
-  // A game can tell which request a reply is for.
-  claim if command is not :limits | :join(_) { result.seq == request.seq }
-  claim if command is :join(order) { result.nonce == order.nonce }
-
-  // Only the therapist and the game in charge get a status. A game's has no steps from before it.
-  claim (result.status is not none)
-    == (has_key
-      or (command.needs_session()
-        and old @game is some(game)
-        and game.caller == caller
-        and game.session == request.session
-        and game.last_seq <= request.seq))
-  claim if not has_key and result.status is some(status) and old @game is some(game) {
-    @is_shown_by(status, max(request.seen_step, game.steps_before))
-  }
-
-  claim if @game is some(game) {
-    game.steps_before == (old @game?.steps_before else @gait.steps.count)
+  // No game inherits another's belts, plans or last stride.
+  claim if @game is some(game) and game.session != old @game?.session {
+    @has_rested_for(1500) and game.plan.asks_for_nothing()
   }
 
   // A halt with the right key always halts, and only a release with a new seq lifts it.
-  claim if is_halting {
+  claim if has_key and command is :halt(_) {
     result.error is none and @therapist.has_halted and @game is none
   }
 
   claim if old @therapist.has_halted and not @therapist.has_halted {
-    is_order and command is :release(_)
+    has_key and command is :release(_) and request.seq > old @therapist.last_seq
   }
 
   // If a `set_limits` gets no error, the limits that it names are in force, whatever its seq.
   claim if command is :set_limits(order) and result.error is none {
     order.has_set(@motors.limits, old @motors.limits)
-  }
-
-  // Only a new order with the right key uses up a seq, and only it can then be repeated. A halt
-  // that isn't new does nothing but halt.
-  claim if is_order {
-    @therapist.last_seq == request.seq
-      and (is_halting or @therapist.is_repeating(request))
-      and @therapist.last_refusal == result.error
-      and @therapist.has_halted
-        == (command is :halt(_) or (old @therapist.has_halted and command is not :release(_)))
-      and (@game is none) == (old @game is none or command is :halt(_))
-  } else if is_halting {
-    @therapist == (old @therapist).halted()
-  } else {
-    @therapist == old @therapist
-  }
-
-  // Only an accepted `set_limits` changes a limit, and it cuts the game's plan to fit.
-  spec were = old @motors.limits
-  spec is_setting =
-    is_order and command is :set_limits(order) and order.is_in_range(old @motors.widest)
-  claim if is_order {
-    result.error == if command is :set_limits(_) and not is_setting { :out_of_range } else { none }
-  }
-
-  claim if is_setting and command is :set_limits(order) {
-    order.has_set(@motors.limits, were)
-  } else {
-    @motors.limits == were
-  }
-
-  claim @lowered_at == if @motors.limits.tighten_belts(were) { @time } else { old @lowered_at }
-  claim if has_key and old @game is some(earlier) and @game is some(game) {
-    game.differs_only_in_plan(earlier)
-      and if is_setting {
-        game.plan.is_cut_from(earlier.plan, were, @motors.limits)
-      } else {
-        game.plan == earlier.plan
-      }
-  }
-
-  // The therapist keeps no session alive.
-  claim if has_key { @silence == old @silence }
-
-  // A repeat gets the verdict that it got before. Any other old `release` or `set_limits` is stale.
-  claim if has_key and not is_order {
-    result.error
-      == if command is :watch(_) | :halt(_) {
-        none
-      } else if request.seq == @therapist.last_seq and @therapist.is_repeating(request) {
-        @therapist.last_refusal
-      } else {
-        :stale
-      }
-  }
-
-  // The right key is told how things stand, and a wrong one is told nothing.
-  claim if has_key {
-    result.last_seq == @therapist.last_seq
-      and result.halted == @therapist.has_halted
-      and result.in_session == (@game is not none)
-      and result.status is some(status)
-      and @is_shown_by(status, request.seen_step)
-  } else if command.key() is not none {
-    result == Reply { seq: request.seq, error: :wrong_key }
   }
 
   match request.command.value {
