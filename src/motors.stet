@@ -39,6 +39,11 @@ pub fn Motors.is_settling(self) -> Bool {
     or (@speeds.left - @speeds.right).abs() > @limits.max_split
 }
 
+// How much a belt's speed differs from that of the earlier motors, either way.
+pub spec fn Motors.change_from(self, earlier: Motors, side: Side) -> Int {
+  (@speeds.at(side) - earlier.speeds.at(side)).abs()
+}
+
 // Whether a ramp would get both belts to these speeds in this many ms. It takes 2 for each mm/s.
 pub spec fn Motors.can_ramp_to(self, goals: Pair<Int>, time: Int) -> Bool {
   2 * max((@speeds.left - goals.left).abs(), (@speeds.right - goals.right).abs()) <= time
@@ -92,7 +97,7 @@ pub fn Motors.gives_way(self, speeds: Pair<Speed>, side: Side) -> Bool {
 pub fn Motors.run(edit self, demand: Demand, has_lifted: Pair<Bool>) {
   claim @is_no_further_out(old self)
   claim every side: Side {
-    spec change = (@speeds.at(side) - (old @speeds).at(side)).abs()
+    spec change = @change_from(old self, side)
     change <= gentle
       or (change <= @limits.max_jolt and has_lifted.at(side) and demand.is_sudden.at(side))
   }
@@ -101,7 +106,7 @@ pub fn Motors.run(edit self, demand: Demand, has_lifted: Pair<Bool>) {
   claim every side: Side {
     spec from = (old @speeds).at(side)
     spec wanted = demand.speeds.at(side)
-    (@speeds.at(side) - from).abs() <= gentle
+    @change_from(old self, side) <= gentle
       or min(from, wanted) <= @speeds.at(side) <= max(from, wanted)
   }
 

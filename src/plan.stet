@@ -304,7 +304,7 @@ pub fn Plan.drive(
   // This is Treadmill.tick's bound on a jump, which is much quicker to prove here.
   claim every side: Side {
     spec from = (old motors).speeds.at(side)
-    spec change = (motors.speeds.at(side) - from).abs()
+    spec change = motors.change_from(old motors, side)
     spec asked = ((old self).asked_speed(side) - from).abs()
     change <= asked + (old self).challenge_size(side) + gentle
       or ((old self).is_challenging(side.other())

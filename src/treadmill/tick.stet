@@ -23,7 +23,7 @@ pub fn Treadmill.tick(edit self) {
 
   // A belt changes suddenly only as its foot's liftoff is detected, on a plate that reads as empty.
   claim every side: Side {
-    spec change = (@motors.speeds.at(side) - (old @motors).speeds.at(side)).abs()
+    spec change = @motors.change_from(old @motors, side)
     spec plate = @gait.contacts.at(side)
     if change > gentle {
       change <= @motors.limits.max_jolt
@@ -36,9 +36,8 @@ pub fn Treadmill.tick(edit self) {
   // Unless the game asked for a change at liftoff, a jump is no larger than its challenge, plus one
   // tick's ramp.
   claim every side: Side {
-    spec change = (@motors.speeds.at(side) - (old @motors).speeds.at(side)).abs()
     if old @game is some(game) and not game.plan.awaits_liftoff(side) {
-      change <= game.plan.challenge_size(side) + gentle
+      @motors.change_from(old @motors, side) <= game.plan.challenge_size(side) + gentle
     }
   }
 
@@ -46,7 +45,7 @@ pub fn Treadmill.tick(edit self) {
   // running challenge, the belt may instead head for the speed that it would have had.
   claim every side: Side {
     spec from = (old @motors).speeds.at(side)
-    spec change = (@motors.speeds.at(side) - from).abs()
+    spec change = @motors.change_from(old @motors, side)
     if old @game is some(earlier) and @game is some(game) {
       spec asked = (earlier.plan.asked_speed(side) - from).abs()
       change <= asked + earlier.plan.challenge_size(side) + gentle
@@ -66,7 +65,7 @@ pub fn Treadmill.tick(edit self) {
 
   // Each jump starts its own belt's cooldown, and nothing else does.
   claim every side: Side {
-    spec change = (@motors.speeds.at(side) - (old @motors).speeds.at(side)).abs()
+    spec change = @motors.change_from(old @motors, side)
     @cooldowns.jumped_at.at(side)
       == if change > gentle { @time } else { (old @cooldowns).jumped_at.at(side) }
   }
@@ -75,7 +74,7 @@ pub fn Treadmill.tick(edit self) {
   // challenge, by a jump that's no larger than that, whatever else the game has asked for.
   spec is_cooling = cooling(old @cooldowns, old @time + ticks.tick_ms)
   claim every side: Side {
-    spec change = (@motors.speeds.at(side) - (old @motors).speeds.at(side)).abs()
+    spec change = @motors.change_from(old @motors, side)
     if is_cooling.at(side) and change > gentle {
       old @game is some(earlier)
         and earlier.plan.is_challenging(side)
@@ -105,7 +104,7 @@ pub fn Treadmill.tick(edit self) {
     tick.keeps_promises()
   }
 
-  // Time can end a session, but only by silence, and it never makes an old request news again.
+  // Time can end a session, but only by silence, and it never makes an old request new again.
   claim (@game is none) == (old @game is none or @silence >= patience)
   claim @sessions == old @sessions and @therapist == old @therapist
   claim if @game is some(game) {
@@ -116,9 +115,7 @@ pub fn Treadmill.tick(edit self) {
   claim @motors.limits == old @motors.limits and @lowered_at == old @lowered_at
   claim @motors.is_no_further_out(old @motors)
   claim if old @motors.is_settling() {
-    every side: Side {
-      (@motors.speeds.at(side) - (old @motors).speeds.at(side)).abs() <= gentle
-    }
+    every side: Side { @motors.change_from(old @motors, side) <= gentle }
   }
 
   claim @driven_at == if @game is none { old @driven_at } else { @time }
