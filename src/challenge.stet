@@ -46,7 +46,6 @@ pub fn Challenge.new(
     result.state is :waiting and result.side == order.side and result.change == order.change
   }
 
-  if requested.left == 0 and requested.right == 0 { fail Refusal.not_walking }
   if not (-limits.max_jolt <= order.change <= limits.max_jolt) { fail Refusal.over_jolt_limit }
   speed = requested.at(order.side) + order.change
   if protocol.speed_refusal(limits, speed, requested.at(order.side.other())) is some(refusal) {

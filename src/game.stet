@@ -1,7 +1,7 @@
 // The game that's in charge of the treadmill, for the length of one session.
 import ./motors { Motors }
 import ./plan { Plan }
-import ./protocol { Command, Nonce, Refusal, Request, SpeedOrder }
+import ./protocol { Command, Nonce, Refusal, Request }
 
 pub type Game {
   pub readonly caller: Text,
@@ -31,26 +31,17 @@ pub spec fn Game.differs_only_in_plan(self, earlier: Game) -> Bool {
 // Carries out a new request, or returns why it's refused. Either way, its seq is used up.
 pub fn Game.obey(edit self, request: Request, motors: Motors) -> Refusal? {
   @last_seq = request.seq
-  @last_refusal = @carry_out(request.command.value, motors)
+  @last_refusal = none
+  @carry_out(request.command.value, motors) catch refusal { @last_refusal = refusal }
   @last_refusal
 }
 
-fn Game.carry_out(edit self, command: Command, motors: Motors) -> Refusal? {
-  limits = motors.limits
-  {
-    match command {
-      :speed(order) if motors.is_settling() and order.left == 0 and order.right == 0 =>
-        @plan.set_speeds(SpeedOrder { ..order, at_liftoff: false }, motors)
-      :speed(_) | :challenge(_) if motors.is_settling() => return :settling
-      :speed(order) => @plan.set_speeds(order, motors)
-      :slope(order) => @plan.set_slope(order, limits)
-      :challenge(order) => @plan.add_challenge(@last_seq, order, limits)
-      :limits | :join(_) | :poll | :leave => {}
-      :watch(_) | :halt(_) | :release(_) | :set_limits(_) => {}
-    }
-  } catch refusal {
-    return refusal
+fn Game.carry_out(edit self, command: Command, motors: Motors) {
+  match command {
+    :speed(order) => @plan.set_speeds(order, motors)
+    :slope(order) => @plan.set_slope(order, motors.limits)
+    :challenge(order) => @plan.add_challenge(@last_seq, order, motors)
+    :limits | :join(_) | :poll | :leave => {}
+    :watch(_) | :halt(_) | :release(_) | :set_limits(_) => {}
   }
-
-  none
 }

@@ -22,10 +22,17 @@ fn BeltPlan.request(edit self, speed: Speed, at_liftoff: Bool) {
   if at_liftoff { @next_speed = speed } else { self = BeltPlan { speed } }
 }
 
-// While a stop waits for a liftoff, a belt that was slowing goes on, and any other holds its speed.
-// `added` is the change of the challenge that it was running.
-fn BeltPlan.hold(edit self, present: Speed, added: Change = 0) {
-  if @speed >= present { @speed = (@speed + added).clamp(0, present) }
+// Keeps the belt from speeding up. If it's slowing, it goes on.
+fn BeltPlan.hold(edit self, present: Speed) { @speed = min(@speed, present) }
+
+// `added` is the change of the challenge that it was running, which the stop cancels.
+fn BeltPlan.stop(edit self, at_liftoff: Bool, present: Speed, added: Change) {
+  @request(0, at_liftoff)
+
+  // While the stop waits, the belt heads for @speed, which ramps off a positive challenge. To ramp
+  // off a negative one would speed the belt up, so it goes on to where that was taking it.
+  if added < 0 and present <= @speed { @speed = max(@speed + added, 0) }
+  @hold(present)
 }
 
 // Returns true if the belt should jump now.
@@ -50,25 +57,46 @@ fn Plan.requested(self) -> Pair<Speed> {
   Pair { left: @belts.left.requested(), right: @belts.right.requested() }
 }
 
-fn Plan.is_stopping(self) -> Bool {
-  @belts.left.requested() == 0 and @belts.right.requested() == 0
-}
+fn is_stop(left: Int, right: Int) -> Bool { left == 0 and right == 0 }
+
+// Whether the game's latest `speed` was a stop, or it hasn't sent one yet.
+fn Plan.is_stopping(self) -> Bool { is_stop(@belts.left.requested(), @belts.right.requested()) }
 
 pub fn Plan.set_speeds(edit self, order: SpeedOrder, motors: Motors) {
-  claim succeeds == motors.limits.allow_speeds(order.left, order.right)
+  claim succeeds == (old self).has_room_for(:speed(order), motors)
   claim if fails { self == old self }
   claim if succeeds {
-    every side: Side { @awaits_liftoff(side) == order.at_liftoff }
+    every side: Side {
+      @awaits_liftoff(side) == (order.at_liftoff and not motors.is_settling())
+    }
   }
 
+  if is_stop(order.left, order.right) {
+    @stop(order.at_liftoff, motors)
+    return
+  }
+
+  if motors.is_settling() { fail Refusal.settling }
   limits = motors.limits
   if protocol.speed_refusal(limits, order.left, order.right) is some(refusal) { fail refusal }
   @belts.left.request(order.left, order.at_liftoff)
   @belts.right.request(order.right, order.at_liftoff)
-  if order.left == 0 and order.right == 0 {
-    @belts.left.hold(motors.speeds.left, @challenge?.added_to(:left) else 0)
-    @belts.right.hold(motors.speeds.right, @challenge?.added_to(:right) else 0)
-    if edit @challenge is some(latest) { latest.cancel() }
+}
+
+// A stop is never refused. It cancels any challenge, and neither belt speeds up after it.
+fn Plan.stop(edit self, at_liftoff: Bool, motors: Motors) {
+  waits = at_liftoff and not motors.is_settling()  // Settling belts never jump.
+  @belts.left.stop(waits, motors.speeds.left, added: @challenge?.added_to(:left) else 0)
+  @belts.right.stop(waits, motors.speeds.right, added: @challenge?.added_to(:right) else 0)
+  if edit @challenge is some(latest) { latest.cancel() }
+}
+
+// A stop holds the belts afresh at each tick, so that one that has since given way doesn't go back
+// up, even if `max_split` is raised.
+fn Plan.hold_if_stopping(edit self, motors: Motors) {
+  if @is_stopping() {
+    @belts.left.hold(motors.speeds.left)
+    @belts.right.hold(motors.speeds.right)
   }
 }
 
@@ -83,11 +111,13 @@ pub fn Plan.set_slope(edit self, order: SlopeOrder, limits: Limits) {
   @slope = order.slope
 }
 
-pub fn Plan.add_challenge(edit self, seq: Size, order: ChallengeOrder, limits: Limits) {
+pub fn Plan.add_challenge(edit self, seq: Size, order: ChallengeOrder, motors: Motors) {
   claim if fails { self == old self }
 
+  if motors.is_settling() { fail Refusal.settling }
   if @challenge is some(latest) and not latest.is_over() { fail Refusal.challenge_in_progress }
-  @challenge = Challenge.new(seq, order, @requested(), limits)
+  if @is_stopping() { fail Refusal.not_walking }
+  @challenge = Challenge.new(seq, order, @requested(), motors.limits)
 }
 
 // Gives the motors new limits, and cuts what the game has asked for to fit them.
