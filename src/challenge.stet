@@ -79,7 +79,7 @@ pub fn Challenge.carry_on_under(edit self, limits: Limits) {
 
 // What to demand at this tick, from the opening jump to the closing one. These are one tick's
 // speeds and not a ramp's goals, so that a jump can't skip the rest of the ramp.
-pub fn Challenge.speeds(self) -> Pair<Speed> {
+fn Challenge.speeds(self) -> Pair<Speed> {
   var speeds = @unchallenged.speeds
   if @state is :running {
     speeds.at(@side) = (speeds.at(@side) + @change).clamp(0, top_speed)
@@ -129,8 +129,26 @@ pub spec fn Challenge.carries_on(self, earlier: Challenge) -> Bool {
     and @unchallenged.speeds == earlier.unchallenged.speeds
 }
 
+// Moves on by one tick, and returns what to demand in place of `stride.planned`.
+pub fn Challenge.steer(edit self, stride: Stride) -> Demand {
+  var demand = stride.planned
+  jumps = @advance(stride)
+  if jumps { demand.is_sudden.at(@side) = true }
+  if @state is :running or (jumps and not @closes_at_new_speed(stride)) {
+    demand.speeds = @speeds()
+  }
+
+  demand
+}
+
+// If a change at liftoff is due as it ends, the closing jump heads straight for that speed. But a
+// belt that has to give way can't jump there, and would keep what the challenge added.
+fn Challenge.closes_at_new_speed(self, stride: Stride) -> Bool {
+  stride.planned.is_sudden.at(@side) and not stride.motors.gives_way(stride.planned.speeds, @side)
+}
+
 // Moves on by one tick, and returns true if the belt should jump now.
-pub fn Challenge.advance(edit self, stride: Stride) -> Bool {
+fn Challenge.advance(edit self, stride: Stride) -> Bool {
   // It runs once, from a liftoff of its foot until the next, or until that's overdue.
   spec lifted = stride.has_lifted.at(old @side)
   claim if @state is :running {

@@ -342,6 +342,8 @@ pub fn Plan.drive(
         and change <= (latest.unchallenged.speeds.at(side) - from).abs())
   }
 
+  // A step lands on a challenge only if that was running as the tick began, even if it now ends. At
+  // other times, a step by its foot has nothing to do with it.
   was_running = @challenge?.state == :running
   demand = @advance(has_lifted, is_cooling, motors, steps)
   motors.run(demand, has_lifted)
@@ -349,7 +351,7 @@ pub fn Plan.drive(
 }
 
 // Moves on by one tick, and returns what to demand of the motors.
-pub fn Plan.advance(
+fn Plan.advance(
   edit self,
   has_lifted: Pair<Bool>,
   is_cooling: Pair<Bool>,
@@ -373,33 +375,22 @@ pub fn Plan.advance(
     }
   }
 
-  // A belt that has given way since a stop mustn't go back up, even if `max_split` is raised.
-  if @is_stopping() {
-    @belts.left.hold(motors.speeds.left)
-    @belts.right.hold(motors.speeds.right)
-  }
+  @hold_if_stopping(motors)
+  planned = @advance_belts(has_lifted, is_cooling)
+  edit latest = @challenge else return planned
+  latest.steer(Stride { has_lifted, is_cooling, planned, motors, steps })
+}
 
+// Moves the belts' plans on by one tick, and returns what they'd demand with no challenge.
+fn Plan.advance_belts(edit self, has_lifted: Pair<Bool>, is_cooling: Pair<Bool>) -> Demand {
   // While a belt cools down, its foot's liftoffs are passed over.
   is_sudden = Pair {
     left: @belts.left.advance(has_lifted.left and not is_cooling.left),
     right: @belts.right.advance(has_lifted.right and not is_cooling.right),
   }
 
-  planned = Pair { left: @belts.left.speed, right: @belts.right.speed }
-  var demand = Demand { speeds: planned, is_sudden, slope: @slope }
-  if edit @challenge is some(latest) {
-    jumps = latest.advance(Stride { has_lifted, is_cooling, planned: demand, motors, steps })
-    if jumps { demand.is_sudden.at(latest.side) = true }
-
-    // If a change at liftoff is due as it ends, the closing jump heads straight for that speed. But
-    // a belt that has to give way can't jump there, and would keep what the challenge added.
-    heads_straight = is_sudden.at(latest.side) and not motors.gives_way(planned, latest.side)
-    if latest.state is :running or (jumps and not heads_straight) {
-      demand.speeds = latest.speeds()
-    }
-  }
-
-  demand
+  speeds = Pair { left: @belts.left.speed, right: @belts.right.speed }
+  Demand { speeds, is_sudden, slope: @slope }
 }
 
 spec fn is_challenged(latest: Challenge?, side: Side) -> Bool {
