@@ -525,7 +525,7 @@ test "any other whole number is a wrong key, and is told only that" {
   })
 }
 
-test "the therapist's orders share one seq, from any socket, and only a halt is carried out late" {
+test "the therapist's requests share one seq, from any socket, and only a halt is obeyed late" {
   with_server([], () => {
     key = printed_key()
     expect supervise(key, 5, `"type":"halt"`).error is none
@@ -547,7 +547,7 @@ test "the therapist's orders share one seq, from any socket, and only a halt is 
   })
 }
 
-test "only the same order is a repeat, and only a new release lifts a halt" {
+test "only the same request is a repeat, and only a new release lifts a halt" {
   with_server([], () => {
     key = printed_key()
     expect supervise(key, 1, `"type":"set_limits","max_speed":1000`).error is none

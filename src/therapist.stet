@@ -9,17 +9,40 @@ pub type Therapist {
   pub readonly last_seq: Size = 0,
   last_command: Command? = none,               // the first to use that seq, which has the key in it
   pub readonly last_refusal: Refusal? = none,  // of that request, in case it's repeated
-  pub has_halted: Bool = false,
+  pub readonly has_halted: Bool = false,
 }
 
 pub fn Therapist.new(key: Key) -> Therapist { Therapist { key } }
 
-pub fn Therapist.has_key(self, offered: Whole) -> Bool { offered.int() == @key }
+pub fn Therapist.has_key(self, offered: Whole?) -> Bool { offered?.int() == @key }
 
-// Uses up a new request's seq.
-pub fn Therapist.record(edit self, seq: Size, take command: Command, refusal: Refusal? = none) {
-  @last_seq = seq
-  @last_command = command
+pub fn Therapist.halt(edit self) { @has_halted = true }
+
+pub fn Therapist.release(edit self) { @has_halted = false }
+
+// How to treat a request that has the right key. A repeat comes with the verdict that it got
+// before.
+pub type Standing = watching | to_obey | repeat(Refusal?) | stale
+
+pub fn Therapist.classify(self, request: Request) -> Standing {
+  match request.command.value {
+    :watch(_) => :watching
+
+    // Its seq never holds a halt back. A needless one does less harm than one that's ignored.
+    :halt(_) => :to_obey
+    _ if @is_new_seq(request.seq) => :to_obey
+    _ if @is_repeating(request) => :repeat(@last_refusal)
+    else => :stale
+  }
+}
+
+fn Therapist.is_new_seq(self, seq: Size) -> Bool { seq > @last_seq }
+
+// Uses up a request's seq, and keeps its verdict. A late halt leaves the earlier record as it is.
+pub fn Therapist.record(edit self, request: Request, refusal: Refusal?) {
+  if not @is_new_seq(request.seq) { return }
+  @last_seq = request.seq
+  @last_command = request.command.value
   @last_refusal = refusal
 }
 

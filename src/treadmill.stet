@@ -10,7 +10,7 @@ import ./game { Game }
 import ./limits { Limits, top_speed }
 import ./motors { Demand, Motors, gentle }
 import ./promises { Tick }
-import ./protocol { LimitsOrder, Nonce, Refusal, Reply, Request, Status, Whole }
+import ./protocol { LimitsOrder, Nonce, Refusal, Reply, Request, Status }
 import ./sessions { Origin, SessionLog }
 import ./sides { Pair, Side, both }
 import ./therapist { Key, Therapist }
@@ -163,7 +163,6 @@ pub fn Treadmill.handle(edit self, caller: Str, request: Request) -> Reply {
     :limits => Reply { limits: @motors.limits }
     :join(order) => @answer_join(caller, order.nonce)
     :poll | :speed(_) | :slope(_) | :challenge(_) | :leave => @answer_game(caller, request)
-    :watch(order) | :halt(order) | :release(order) => @answer_therapist(order.key, request)
-    :set_limits(order) => @answer_therapist(order.key, request)
+    :watch(_) | :halt(_) | :release(_) | :set_limits(_) => @answer_therapist(request)
   }
 }

@@ -1,10 +1,16 @@
 // The therapist's requests: `watch`, `halt`, `release` and `set_limits`.
 part of treadmill
 
-fn Treadmill.answer_therapist(edit self, key: Whole, request: Request) -> Reply {
+fn Treadmill.answer_therapist(edit self, request: Request) -> Reply {
   seq = request.seq
-  if not @therapist.has_key(key) { return Reply { seq, error: :wrong_key } }
-  error = if request.command.value is :watch(_) { none } else { @obey_therapist(request) }
+  if not @therapist.has_key(request.command.value.key()) { return Reply { seq, error: :wrong_key } }
+  error: Refusal? = match @therapist.classify(request) {
+    :watching => none
+    :to_obey => @obey_therapist(request)
+    :repeat(verdict) => verdict
+    :stale => :stale
+  }
+
   Reply {
     seq,
     error,
@@ -15,43 +21,35 @@ fn Treadmill.answer_therapist(edit self, key: Whole, request: Request) -> Reply 
   }
 }
 
+// Carries out a request, or returns why it's refused.
 fn Treadmill.obey_therapist(edit self, request: Request) -> Refusal? {
-  command = request.command.value
-  is_new = request.seq > @therapist.last_seq
-
-  // Its seq never holds a halt back. A needless one does less harm than one that's ignored.
-  if command is :halt(_) {
-    @game = none
-    @therapist.has_halted = true
-    if is_new { @therapist.record(request.seq, command) }
-    return none
+  spec were = @motors.limits
+  var refusal: Refusal? = none
+  match request.command.value {
+    :halt(_) => {
+      @game = none
+      @therapist.halt()
+    }
+    :release(_) => @therapist.release()
+    :set_limits(order) => refusal = set_limits(order, edit @motors, edit @game)
+    else => {}
   }
 
-  if @therapist.is_repeating(request) { return @therapist.last_refusal }
-  if not is_new { return :stale }
-
-  if command is :release(_) {
-    @therapist.has_halted = false
-    @therapist.record(request.seq, command)
-  }
-
-  if command is :set_limits(order) { @set_limits(request.seq, order) }
-  @therapist.last_refusal
+  @therapist.record(request, refusal)
+  @lowered_at = proof_only(if @motors.limits.tighten_belts(were) { @time } else { @lowered_at })
+  refusal
 }
 
-fn Treadmill.set_limits(edit self, seq: Size, order: LimitsOrder) {
-  limits = order.applied_to(@motors.limits, @motors.widest) else {
-    @therapist.record(seq, :set_limits(order), refusal: :out_of_range)
-    return
+// This isn't a method, since the treadmill's claims hold again only once the request is recorded.
+fn set_limits(order: LimitsOrder, edit motors: Motors, edit in_charge: Game?) -> Refusal? {
+  limits = order.applied_to(motors.limits, motors.widest) else return :out_of_range
+  if edit in_charge is some(game) {
+    game.plan.set_limits(edit motors, limits)
+  } else {
+    motors.set_limits(limits)
   }
 
-  @therapist.record(seq, :set_limits(order))
-  @lowered_at = proof_only(if limits.tighten_belts(@motors.limits) { @time } else { @lowered_at })
-  if edit @game is some(game) {
-    game.plan.set_limits(edit @motors, limits)
-  } else {
-    @motors.set_limits(limits)
-  }
+  none
 }
 
 // The rule for a therapist's request. A wrong key changes nothing and is told nothing. The right
