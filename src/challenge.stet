@@ -1,5 +1,6 @@
 // A balance challenge is one footfall on a belt that's faster or slower than the walker expects.
 // The belt jumps as that foot lifts, and jumps back when it lifts again.
+import ./limit_rules
 import ./limits { Limits, Speed, top_jolt, top_speed }
 import ./motors { Demand, Motors }
 import ./protocol { ChallengeOrder, ChallengeReport, ChallengeState, Refusal }
@@ -48,7 +49,7 @@ pub fn Challenge.new(
 
   if not (-limits.max_jolt <= order.change <= limits.max_jolt) { fail Refusal.over_jolt_limit }
   speed = requested.at(order.side) + order.change
-  if protocol.speed_refusal(limits, speed, requested.at(order.side.other())) is some(refusal) {
+  if limit_rules.speed_refusal(limits, speed, requested.at(order.side.other())) is some(refusal) {
     fail refusal
   }
 
@@ -205,7 +206,7 @@ fn Challenge.fits(self, stride: Stride) -> Bool {
   limits = stride.motors.limits
   speed = @unchallenged.speeds.at(@side) + @change
   beside = @unchallenged.speeds.at(@side.other())
-  if protocol.speed_refusal(limits, speed, beside) is not none { return false }
+  if limit_rules.speed_refusal(limits, speed, beside) is not none { return false }
 
   // A change at liftoff counts toward the jolt. A tick's ramp doesn't, since it can catch up later.
   jolt = (speed - stride.motors.speeds.at(@side)).abs()

@@ -1,5 +1,6 @@
 // What a game has asked for, and so what to demand of the motors at each tick.
 import ./challenge { Challenge, Change, Stride }
+import ./limit_rules
 import ./limits { Limits, Slope, Speed }
 import ./motors { Demand, Motors, allowed_speed, gentle }
 import ./promises { Tick }
@@ -78,7 +79,7 @@ pub fn Plan.set_speeds(edit self, order: SpeedOrder, motors: Motors) {
 
   if motors.is_settling() { fail Refusal.settling }
   limits = motors.limits
-  if protocol.speed_refusal(limits, order.left, order.right) is some(refusal) { fail refusal }
+  if limit_rules.speed_refusal(limits, order.left, order.right) is some(refusal) { fail refusal }
   @belts.left.request(order.left, order.at_liftoff)
   @belts.right.request(order.right, order.at_liftoff)
 }

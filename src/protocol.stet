@@ -35,43 +35,6 @@ pub data LimitsOrder {
 
 pub LimitsOrder is Json { null_is_none = false }
 
-pub spec fn LimitsOrder.is_in_range(self, widest: Limits) -> Bool {
-  is_up_to(@max_speed, widest.max_speed)
-    and is_up_to(@max_split, widest.max_split)
-    and is_up_to(@max_jolt, widest.max_jolt)
-    and is_up_to(@max_uphill, widest.max_uphill)
-    and is_up_to(@max_downhill, widest.max_downhill)
-}
-
-spec fn is_up_to(asked: Whole?, top: Int) -> Bool {
-  if asked is some(number) { number.int() is some(limit) and 0 <= limit <= top }
-}
-
-// Whether these are the earlier limits, but for those that it names.
-pub spec fn LimitsOrder.has_set(self, limits: Limits, earlier: Limits) -> Bool {
-  limits.max_speed == (@max_speed?.int() else earlier.max_speed)
-    and limits.max_split == (@max_split?.int() else earlier.max_split)
-    and limits.max_jolt == (@max_jolt?.int() else earlier.max_jolt)
-    and limits.max_uphill == (@max_uphill?.int() else earlier.max_uphill)
-    and limits.max_downhill == (@max_downhill?.int() else earlier.max_downhill)
-}
-
-// Returns none if any limit that it names is out of range.
-pub fn LimitsOrder.applied_to(self, present: Limits, widest: Limits) -> Limits? {
-  Limits {
-    max_speed: try new_limit(@max_speed, present.max_speed, widest.max_speed),
-    max_split: try new_limit(@max_split, present.max_split, widest.max_split),
-    max_jolt: try new_limit(@max_jolt, present.max_jolt, widest.max_jolt),
-    max_uphill: try new_limit(@max_uphill, present.max_uphill, widest.max_uphill),
-    max_downhill: try new_limit(@max_downhill, present.max_downhill, widest.max_downhill),
-  }
-}
-
-fn new_limit(asked: Whole?, present: Int, widest: Int) -> Int? {
-  number = asked else return present
-  if number.int() is some(limit) and 0 <= limit <= widest { limit } else { none }
-}
-
 // Whether the two name the same limits, with the same values.
 pub fn LimitsOrder.asks_same_as(self, other: LimitsOrder) -> Bool {
   is_same(@max_speed, other.max_speed)
@@ -141,17 +104,6 @@ pub type Refusal =
   | halted
   | wrong_key
   | out_of_range
-
-// The motors would keep to the limits anyway. Refusing a request lets the game know.
-pub fn speed_refusal(limits: Limits, one: Int, other: Int) -> Refusal? {
-  if not (0 <= one <= limits.max_speed and 0 <= other <= limits.max_speed) {
-    :over_speed_limit
-  } else if (one - other).abs() > limits.max_split {
-    :over_split_limit
-  } else {
-    none
-  }
-}
 
 pub type ChallengeState = waiting | running | done | canceled | over_limits
 

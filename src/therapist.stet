@@ -1,4 +1,5 @@
 // The therapist's side of a run. No code outside this module can read the key, so no reply has it.
+import ./limit_rules
 import ./limits { Limits }
 import ./protocol { Command, Refusal, Request, Whole, max_exact }
 
@@ -60,7 +61,7 @@ pub fn Therapist.is_repeating(self, request: Request) -> Bool {
 // Whether these limits have all that the latest request set, if it set any.
 pub spec fn Therapist.is_heeded_by(self, limits: Limits) -> Bool {
   if @last_command is some(:set_limits(order)) and @last_refusal is none {
-    order.has_set(limits, limits)
+    limit_rules.is_in_force(order, limits, limits)
   }
 }
 

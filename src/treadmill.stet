@@ -7,6 +7,7 @@ import ./cooldown { Cooldown, Cooldowns }
 import ./deck { Deck, Setup }
 import ./gait { Gait, landings, liftoffs }
 import ./game { Game }
+import ./limit_rules
 import ./limits { Limits, top_speed }
 import ./motors { Demand, Motors, gentle }
 import ./promises { Tick }
@@ -156,7 +157,7 @@ pub fn Treadmill.handle(edit self, caller: Str, request: Request) -> Reply {
 
   // If a `set_limits` gets no error, the limits that it names are in force, whatever its seq.
   claim if command is :set_limits(order) and result.error is none {
-    order.has_set(@motors.limits, old @motors.limits)
+    limit_rules.is_in_force(order, @motors.limits, old @motors.limits)
   }
 
   match request.command.value {

@@ -1,5 +1,8 @@
 // The treadmill's tests are in lab/, by subject. These let them read its private state.
+import ./gait { Gait }
+import ./motors { Motors }
 import ./plan { Plan }
+import ./protocol { Status }
 import ./walker { Walker }
 
 pub fn motors_of(machine: Treadmill) -> read Motors { machine.motors }

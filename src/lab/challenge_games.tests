@@ -2,6 +2,7 @@
 import random
 import ../cooldown { Cooldown }
 import ../deck { Setup }
+import ../limit_rules
 import ../limits { Limits, Speed }
 import ../motors { Motors }
 import ../plan { Plan }
@@ -123,7 +124,7 @@ fn Judge.check_added_speed(edit self, tick: Played) {
   (side, change) = (@trial.side, @trial.change)
   var wanted: Pair<Int> = Pair { left: tick.usual.left, right: tick.usual.right }
   wanted.at(side) += change
-  if protocol.speed_refusal(@limits, wanted.left, wanted.right) is not none {
+  if limit_rules.speed_refusal(@limits, wanted.left, wanted.right) is not none {
     expect tick.was == :running  // It mustn't begin without room.
     @trial.has_had_room = false
   }

@@ -2,6 +2,7 @@
 import random
 import ../cooldown { Cooldown }
 import ../deck { Setup }
+import ../limit_rules
 import ../limits { Limits, Speed }
 import ../protocol { Command }
 import ../sides { Pair, Side, both }
@@ -61,7 +62,7 @@ fn Wishes.check_any_limits(edit self, edit lab: Lab, edit rng: random.Rng, wides
 }
 
 fn Wishes.are_settling(self, speeds: Pair<Speed>) -> Bool {
-  protocol.speed_refusal(@limits, speeds.left, speeds.right) is not none
+  limit_rules.speed_refusal(@limits, speeds.left, speeds.right) is not none
 }
 
 // Has the game send this, or try to join if its session has ended.

@@ -42,7 +42,7 @@ fn Treadmill.obey_therapist(edit self, request: Request) -> Refusal? {
 
 // This isn't a method, since the treadmill's claims hold again only once the request is recorded.
 fn set_limits(order: LimitsOrder, edit motors: Motors, edit in_charge: Game?) -> Refusal? {
-  limits = order.applied_to(motors.limits, motors.widest) else return :out_of_range
+  limits = limit_rules.new_limits(order, motors.limits, motors.widest) else return :out_of_range
   if edit in_charge is some(game) {
     game.plan.set_limits(edit motors, limits)
   } else {
@@ -100,7 +100,7 @@ spec fn Treadmill.has_obeyed_therapist(
     :set_limits(order) if has_new_seq => has_used_seq
       and @therapist.is_repeating(request)
       and @therapist.has_halted == was.has_halted
-      and if order.is_in_range(earlier.motors.widest) {
+      and if limit_rules.is_in_range(order, earlier.motors.widest) {
         error is none and @has_set_limits(earlier, order)
       } else {
         error == :out_of_range and @game == earlier.game and has_same_limits
@@ -117,7 +117,7 @@ spec fn Treadmill.has_obeyed_therapist(
 // Just the limits that are named are set, and any game's plan is cut to fit them.
 spec fn Treadmill.has_set_limits(self, earlier: Treadmill, order: LimitsOrder) -> Bool {
   were = earlier.motors.limits
-  order.has_set(@motors.limits, were)
+  limit_rules.is_in_force(order, @motors.limits, were)
     and @lowered_at == (if @motors.limits.tighten_belts(were) { @time } else { earlier.lowered_at })
     and match earlier.game {
       none => @game is none
