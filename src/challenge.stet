@@ -58,7 +58,7 @@ pub fn Challenge.new(
     side: order.side,
     change: order.change,
     after_step: order.after_step,
-    unchallenged: Motors.new(limits),
+    unchallenged: Motors.new(limits),  // a stand-in, which `begin` replaces before any use
   }
 }
 

@@ -1,4 +1,4 @@
-// The rest that each belt takes from jumping, so that the walker has time to recover from a jolt.
+// How long each belt must wait to jump again, so that the walker has time to recover from a jolt.
 import ./limits { Speed }
 import ./motors { gentle }
 import ./sides { Pair, Side, both }

@@ -34,7 +34,8 @@ pub spec fn Limits.is_within(self, widest: Limits) -> Bool {
     and @max_downhill <= widest.max_downhill
 }
 
-pub fn Limits.tighten_belts(self, earlier: Limits) -> Bool {
+// Whether any limit on the belts is lower than it was, even if another is higher.
+pub fn Limits.is_tighter_on_belts(self, earlier: Limits) -> Bool {
   @max_speed < earlier.max_speed or @max_split < earlier.max_split or @max_jolt < earlier.max_jolt
 }
 

@@ -127,7 +127,7 @@ pub fn Plan.set_limits(edit self, edit motors: Motors, limits: Limits) {
   proved require if @challenge is some(latest) { latest.accounts_for(motors) }
 
   @slope = @slope.clamp(-limits.max_downhill, limits.max_uphill)
-  if limits.tighten_belts(motors.limits) {
+  if limits.is_tighter_on_belts(motors.limits) {
     requested = @requested()
     @belts.left.request(allowed_speed(limits, requested, :left), at_liftoff: false)
     @belts.right.request(allowed_speed(limits, requested, :right), at_liftoff: false)

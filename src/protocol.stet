@@ -18,6 +18,7 @@ pub type Nonce = Int where 1 <= it <= max_exact
 pub type Whole = json.Number
   where not it.source.bytes.any(byte => byte is '.' | 'e' | 'E'), "must be a whole number"
 
+// An order holds the fields of one type of request, whether that's a game's or the therapist's.
 pub data JoinOrder { nonce: Nonce }
 pub data SpeedOrder { left: Int, right: Int, at_liftoff: Bool = false }
 pub data SlopeOrder { slope: Int }

@@ -17,7 +17,7 @@ import ./sides { Pair, Side, both }
 import ./therapist { Key, Therapist }
 import ./ticks
 
-// A game that sends nothing new for this long loses its session.
+// A game that sends nothing new for this many ticks loses its session.
 const patience = ticks.per_second
 
 // Once the belts are at rest, the walker has this long to finish a stride before a game may join.

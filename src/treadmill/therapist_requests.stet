@@ -36,7 +36,8 @@ fn Treadmill.obey_therapist(edit self, request: Request) -> Refusal? {
   }
 
   @therapist.record(request, refusal)
-  @lowered_at = proof_only(if @motors.limits.tighten_belts(were) { @time } else { @lowered_at })
+  @lowered_at =
+    proof_only(if @motors.limits.is_tighter_on_belts(were) { @time } else { @lowered_at })
   refusal
 }
 
@@ -118,7 +119,8 @@ spec fn Treadmill.has_obeyed_therapist(
 spec fn Treadmill.has_set_limits(self, earlier: Treadmill, order: LimitsOrder) -> Bool {
   were = earlier.motors.limits
   limit_rules.is_in_force(order, @motors.limits, were)
-    and @lowered_at == (if @motors.limits.tighten_belts(were) { @time } else { earlier.lowered_at })
+    and @lowered_at
+      == (if @motors.limits.is_tighter_on_belts(were) { @time } else { earlier.lowered_at })
     and match earlier.game {
       none => @game is none
       some(was) => @game is some(game)
