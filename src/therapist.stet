@@ -5,6 +5,9 @@ import ./protocol { Command, Refusal, Request, Whole, max_exact }
 
 pub type Key = Int where 1 <= it <= max_exact
 
+// How to treat a request that has the right key. A repeat comes with its earlier verdict.
+pub type Standing = watching | to_obey | repeat(Refusal?) | stale
+
 pub type Therapist {
   key: Key,
   pub readonly last_seq: Size = 0,
@@ -20,10 +23,6 @@ pub fn Therapist.has_key(self, offered: Whole?) -> Bool { offered?.int() == @key
 pub fn Therapist.halt(edit self) { @has_halted = true }
 
 pub fn Therapist.release(edit self) { @has_halted = false }
-
-// How to treat a request that has the right key. A repeat comes with the verdict that it got
-// before.
-pub type Standing = watching | to_obey | repeat(Refusal?) | stale
 
 pub fn Therapist.classify(self, request: Request) -> Standing {
   match request.command.value {

@@ -23,6 +23,8 @@ fn Treadmill.answer_therapist(edit self, request: Request) -> Reply {
 
 // Carries out a request, or returns why it's refused.
 fn Treadmill.obey_therapist(edit self, request: Request) -> Refusal? {
+  proved require @therapist.classify(request) is :to_obey
+
   spec were = @motors.limits
   var refusal: Refusal? = none
   match request.command.value {
@@ -43,6 +45,8 @@ fn Treadmill.obey_therapist(edit self, request: Request) -> Refusal? {
 
 // This isn't a method, since the treadmill's claims hold again only once the request is recorded.
 fn set_limits(order: LimitsOrder, edit motors: Motors, edit in_charge: Game?) -> Refusal? {
+  proved require if in_charge?.plan.challenge is some(latest) { latest.accounts_for(motors) }
+
   limits = limit_rules.new_limits(order, motors.limits, motors.widest) else return :out_of_range
   if edit in_charge is some(game) {
     game.plan.set_limits(edit motors, limits)
