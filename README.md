@@ -1,17 +1,50 @@
 # Split Belt Treadmill
 
-A UDP server that simulates a two-belt treadmill and a person walking on it, so that a walking game can be tried before anyone steps aboard. A game asks for speeds, slopes and balance challenges. The server finds the footfalls in noisy force readings, saves each sudden change for when that belt's foot is in the air, and answers with step lengths, symmetry and position. A therapist can watch, halt the walk, or change its limits.
+A rehabilitation lab's walking games run on a treadmill with a separate belt under each foot. This UDP server simulates that treadmill and a person walking on it, so that you can try a game before anyone steps aboard.
 
-The walker is a simple model, and not a clinical one. They step unevenly on split belts, adapt over a minute or two, and show an aftereffect. They never fall.
+Your game asks for speeds, slopes and brief balance challenges, within limits that a therapist sets. The server finds the footfalls in noisy force readings, and saves each sudden change for when that belt's foot is in the air. It answers with the walker's step lengths, symmetry and position. The therapist can watch, halt the walk, or change the limits.
 
 ## Running it
+
+Build the server, and start it with a walker who limps a little:
 
     stet build
     tmp/main --max-speed 1200 --limp 40
 
-It listens on 127.0.0.1, at port 7400 unless you give `--port`. With `--port 0` it picks a free one, and prints it. The `--max-` flags are the therapist's limits at startup, and `--mass`, `--limp`, `--noise` and `--seed` make up the walker. `--cooldown` gives the walker time to recover between jolts, as described below. `--help` has their ranges. In another terminal, this plays a game for half a minute, and draws each step:
+It prints `listening on 127.0.0.1:7400`, and then the therapist's key. In another terminal, play the demo game:
 
     python3 demo/game.py
+
+For half a minute, that walks at an even pace, makes the walker stumble, and runs the belts at different speeds. It draws each step, and your figures may differ a little from these:
+
+    step                                                               length symmetry position  left right
+    …
+       8         ######################|                                  550    +3.7%       -2   800   800
+         {"type": "challenge", "side": "right", "change": 400}
+       9                               |###################               498    +4.9%       -1   800  1200
+      10   ############################|                                  714   +17.8%     -109   800  1200
+
+The server listens only on 127.0.0.1, at port 7400 unless you give `--port`. With `--port 0` it picks a free one, and prints it. The `--max-` flags are the therapist's limits at startup, and `--mass`, `--limp`, `--noise` and `--seed` make up the walker. `--cooldown` is explained under "Time to recover". `--help` has their ranges.
+
+## The words used here
+
+- A **liftoff** is the moment when a foot leaves its belt, and a **heel strike** is when it lands.
+- The simulation moves on in **ticks** of 10 ms.
+- A **ramp** is a gentle change of a belt's speed, by 5 mm/s in each tick. That's 0.5 m/s².
+- A **jump** is a sudden change, of more than 5 mm/s in one tick.
+- A **jolt** is a jump as the walker meets it. `max_jolt` is the largest jump that the therapist allows.
+- The **split** is the difference between the belts' speeds, which `max_split` limits. Speeds are written left/right, so 1200/500 has a split of 700.
+- If the belts would get further apart than `max_split`, the faster one **gives way**: it runs slower than was asked. That can happen partway through a change, or during a challenge.
+- A **challenge** makes one belt faster or slower for one footfall. It has an opening jump and a closing jump.
+- A **stop** is a game's request for 0/0. A **halt** is the therapist's, and also ends the game's session. The belts are **at rest** when neither moves.
+
+## Before you rely on it
+
+- **The walker is a simple model, and not a clinical one.** They step unevenly on split belts, and adapt over a minute or two. When the split ends they limp the other way for a while, which is called the aftereffect. They never fall.
+- **The aftereffect outlasts a session, and doesn't fade at rest.** So one game's split shows in the next game's `symmetry`. Restart the server for a fresh walker.
+- **`symmetry` means little for a walk's first two steps.** The first may even be compared with the last game's final step. In 48 prompt changeovers, mostly after slow walks, ten first steps had a `symmetry`, and every second step's was over 400 from even.
+- **After a halt, the deck goes on levelling once the belts have stopped.** It moves by one degree a second, so it may still be tilting as someone steps off.
+- **Another program that's run by the same user can share the port.** It can then receive the therapist's requests, with their key.
 
 ## The protocol
 
@@ -27,7 +60,9 @@ A request is one JSON object in a datagram of at most 1,024 bytes, and gets one 
 | `challenge` | `side`, `change`, optional `after_step` | Adds `change` to that belt's speed when its foot next lifts, and takes off what it added when it lifts again. Ramps carry on meanwhile, so the belt stays `change` away from the speed that it would have had, as far as the limits allow. With `after_step`, it first waits for the step with that number. |
 | `leave` | | Ends the session, which brings the belts to rest. |
 
-While a change waits for its liftoff, the belt goes on toward the earlier speed. A stop, 0/0, is the exception. While that waits, a belt that was slowing goes on slowing, and any other holds its speed, unless it has to give way to keep within `max_split`. A later request doesn't bring back the earlier ramp.
+A change at liftoff waits for up to three seconds, and is ramped if its foot hasn't lifted by then. Another one replaces its speed, but doesn't restart that wait. A running challenge also ends after three seconds without a liftoff.
+
+While a change waits for its liftoff, the belt goes on toward the earlier speed. A stop is the exception. While that waits, a belt that was slowing goes on slowing, and any other holds its speed, unless it has to give way to keep within `max_split`. A later request doesn't bring back the earlier ramp.
 
 With `--cooldown`, a change at liftoff or a challenge may wait for a later liftoff: see "Time to recover".
 
@@ -42,9 +77,9 @@ If a `join`'s reply is lost, send the same `join` again. From the same socket it
 
 The server remembers the `join`s of its latest 1,000 sessions. **It can't recognize one from an older session, or from before its own restart,** and treats that as new.
 
-After joining, send every request from the same socket, with the `session`, and a `seq` that starts at 1 and goes up. If a reply is lost, it's safe to send the same request again. **Send a new one several times a second.** A second of silence ends the session, and the belts slow to rest. That's counted in 10 ms ticks, so just over 990 ms can be enough.
+After joining, send every request from the same socket, with the `session`, and a `seq` that starts at 1 and goes up. If a reply is lost, it's safe to send the same request again. **Send a new one several times a second.** A second of silence ends the session. That's counted in ticks, so just over 990 ms can be enough. Any new `seq` keeps the session alive, even if its request is over a limit. A repeat, a malformed request, `limits` and `join` don't. When a session ends, the belts ramp to rest and the deck returns to level.
 
-Each of those requests is answered with the status. It has up to eight steps, starting after the one that you name in `seen_step`, so a lost reply loses no steps.
+Each of those requests is answered with the status. It has up to eight steps, starting after the one that you name in `seen_step`, so a lost reply loses no steps. The server keeps the latest 1,000, and a game sees only those since it joined.
 
     {"type":"poll","session":2718281828459045,"seq":11,"seen_step":4}
 
@@ -66,7 +101,7 @@ A reply has its request's `seq`, unless it's to `limits` or `join`. A reply to `
 |-|-|
 | `malformed` | A field is missing, unknown or of the wrong type. `detail` says which. The request changes nothing, and its `seq` can be used again. |
 | `busy` | Another session is running, or the belts haven't yet been at rest for 1,500 ms. |
-| `halted` | The therapist has halted the treadmill. The same `join` may be sent again. |
+| `halted` | The therapist has halted the treadmill. This comes ahead of `busy`. The same `join` may be sent again. |
 | `no_session` | The session has ended, or isn't yours. |
 | `stale` | A higher `seq` has already arrived. |
 | `settling` | Until the belts have settled, any `speed` or `challenge` gets this, ahead of the reasons below. A stop, 0/0, is still accepted, and is ramped at once even with `at_liftoff`. |
@@ -91,7 +126,7 @@ The server's second line of output is `therapist key N`. The key is from 1 to 2^
 
     {"seq":1,"last_seq":1,"halted":false,"in_session":true,"status":{…}}
 
-Every well-formed request with the right key gets those fields, even if it's refused. The status has steps from any game, and the running session's `challenge`. To halt the demo from a third terminal, put in your key:
+Every well-formed request with the right key gets those fields, even if it's refused. The status has steps from any game, and the running session's `challenge`. To halt the demo from a third terminal, run this with your own key in place of the number:
 
     python3 demo/halt.py 1618033988749894
 
@@ -111,13 +146,13 @@ New limits cut what the game has asked for: each speed to `max_speed`, then the 
 
 ## Time to recover
 
-A jump is a change of more than 5 mm/s in one tick. With `--cooldown 3000`, a belt that jumps then cools down for 3,000 ms. The flag takes 0 to 10,000, and is 0 by default, which lets a belt jump at every liftoff. Each belt has its own cooldown, which carries on from one session to the next. No request changes it, and no reply shows it.
+A cooldown gives the walker time to recover between jolts. With `--cooldown 3000`, a belt that jumps then cools down for 3,000 ms. The flag takes 0 to 10,000, and is 0 by default, which lets a belt jump at every liftoff. Each belt has its own cooldown, which carries on from one session to the next. No request changes it, and no reply shows it.
 
 While a belt cools down, its foot's liftoffs are passed over, and whatever was due waits for the first liftoff after the cooldown. One that's detected just as the cooldown ends is after it.
 
 - Requests are accepted and refused as usual. A challenge that's held back stays `waiting`, and is checked against the real speeds when its moment does come.
-- A change at liftoff that has waited for three seconds is ramped, even if it was the cooldown that held it back.
-- Ramps, slopes and the counting of steps carry on, and start no cooldown.
+- A change at liftoff that has waited for three seconds is ramped, even if it was the cooldown that held it back. A stop with `at_liftoff` is held back like any other change.
+- Ramps, slopes and the counting of steps carry on. Only a real jump starts a cooldown, so a change of 5 mm/s or less doesn't, and nor does a challenge that's dropped.
 - **A running challenge still ends at its foot's next liftoff,** so that it lasts for one footfall. That jump takes off only what the challenge added, and starts the cooldown afresh. So the steady strides come after a challenge, and not between its two jumps.
 
 ## What's proved, and what's only tested
