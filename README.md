@@ -157,70 +157,65 @@ While a belt cools down, its foot's liftoffs are passed over, and whatever was d
 
 ## What's proved, and what's only tested
 
-Proved, for any requests and any force readings, with time counted in the simulation's 10 ms ticks. A liftoff or a heel strike here is a detected one, and that it's a real one is only tested. If both belts are due to jump in the same tick, it's proved that neither jump is too large, but not the exact speeds that they reach.
+What's proved holds for any requests and any force readings, with time counted in ticks. `stet prove` checks the proofs, and `stet test --scripts` runs the tests. The first four headings are SPEC.md's promises.
 
-The limits and the clock
-- The speeds, the split, each sudden change, the slope and the present limits stay within the limits in the options that the server read at startup.
-- The treadmill catches up with the clock before it handles each request, and never runs ahead of it.
+### A sudden change happens only on a belt with no foot on it
 
-The therapist
-- A `halt` with the key always halts, with no error. Only a new request with the key changes a limit or releases. It's new if its `seq` is above `last_seq`, which never goes down. The key comes from the system's randomness, and never changes. A `watch`, a wrong key, and a `release` or a `set_limits` that isn't new change nothing, and a wrong key is told only its `seq` and `wrong_key`.
-- A new `set_limits` is accepted just when each limit that it names is in range. It then sets just those, and cuts or cancels what the game asked for as described above. Whenever a `set_limits` gets no error, even as a repeat, the limits that it names are in force.
-- No request moves the belts or the deck by itself, and none of the therapist's schedules a jump. No belt jumps while settling, or by more than the present `max_jolt`.
-- Neither belt's speed, nor the split, nor the slope ever moves further outside a limit, or leaves it once inside. The belts are inside in under eight seconds from the latest lowering of `max_speed`, `max_split` or `max_jolt`.
-- A halt ends the session, and there's none until a release. The belts are at rest within four seconds, and stay so until a game joins afresh.
-- A request with the right key is told the true `last_seq`, `halted` and `in_session`, and gets a status as under "Steps". It keeps no session alive.
+It's proved that a belt jumps only in the tick when its foot's liftoff is detected, after eight readings in a row of 30 N or less.
 
-Sessions
-- A second without a new request ends the session, and so do `leave` and `halt`. Nothing else does. Each new request in the session restarts that second, even if it's over a limit, but a `limits` or a repeated `join` doesn't.
-- With no session both belts slow gently, and they're at rest within five seconds of the last new request. The deck returns to level.
-- A repeated or late request in a session changes nothing, and nor does one from another sender or session.
-- A `join` begins a session just when the treadmill is free and not halted, and none of the latest 1,000 sessions had its sender and `nonce`. The belts have then been at rest for 1,500 ms or have never moved, and nothing is scheduled. Any other `join` changes nothing. It gets the running session if it began that, `no_session` if it began another of those 1,000, and otherwise `halted` during a halt, or else `busy`.
-- Session numbers stay below 2^53, and none is used twice in a run. They count up from one of 2^52 numbers, which the system draws at random. That two runs share none is a matter of chance, and not proved.
-- The limits that a game is told are the real ones. A reply in a session has its request's `seq`, and a reply to `join` has its `nonce`.
-- A datagram that can't be decoded as a request changes nothing.
-- A new request is accepted just when it meets the rules in the table of errors. If it doesn't, it changes nothing that's scheduled.
+**That a detected liftoff or heel strike is a real one is only tested,** here and in all that follows. The detector is tried against the worst noise that a plate can give. Random games, up to the widest limits, are also checked against the walker's real feet: no belt jumps under a foot, and the steps match the real footfalls one for one.
 
-Speeds
-- A belt changes by more than 0.5 m/s² only at the tick of its foot's liftoff, after eight readings in a row of 30 N or less.
-- Unless a change at liftoff is waiting on that belt, a belt jumps only for its own challenge, and by no more than that challenge's `change` plus 5 mm/s.
-- Only an accepted `at_liftoff` request starts that wait. It ends at that foot's first liftoff outside a cooldown, or after three seconds without one. Another such request replaces the speed, but doesn't restart the three seconds.
-- If a change at liftoff is waiting, a jump can be larger than that only by the distance to the requested speed. During the other belt's challenge, it can instead be as large as the distance to the speed that this belt would have had.
-- With no challenge running, each belt ramps toward the requested speed at full pace, as far as the split allows, and the deck tilts toward the requested slope. A change at liftoff jumps as far as the limits allow, unless the split is holding that belt below its requested speed.
-- Once a stop is accepted, neither belt speeds up until a game asks for another speed.
-- While a change at liftoff waits, its belt goes on toward the earlier speed. A stop cuts that to the belt's present speed, or to where a challenge was slowing it to, and no later request puts it back.
+### A game can never widen the therapist's limits
 
-Challenges
-- A challenge's moment is the first liftoff of its foot that's after `after_step` and outside a cooldown. It begins then if the limits leave it room, as NOTES.md sets out, and is dropped if they don't. It ends at that foot's next liftoff, or after three seconds if none comes, unless it's canceled first.
-- Its opening jump adds all of its `change` to the speed that the belt would have had, or up to 5 mm/s less where a ramp would take it over the limit on jolts.
-- While the limits leave it room, it keeps that change, and the other belt's ramp carries on.
-- In the tick when its report gets a `step`, it gets `delivered`, which is the belt's real speed less the speed that it would have had. That this is the right step, at its own `time`, is only tested.
-- Its closing jump returns to the speed that the belt would have had, with the same 5 mm/s of slack, as far as the split allows. If a change at liftoff is due, it may go on from there toward that speed, and only the limits stop it short.
+It's proved that only a new request with the therapist's key changes a limit. The speeds, the split, each jump, the slope and the present limits all stay within the limits that the server read at startup. No jump is over the present `max_jolt`, and the limits that a game is told are the real ones.
 
-Cooldowns
-- The cooldown is the one in the options that the server read at startup. Each jump starts its own belt's, and nothing else does. No request changes or shortens it, even a `leave` or a `join`.
-- While a belt cools down, it jumps only to end its running challenge, and by no more than that challenge's `change` plus 5 mm/s.
-- A cooldown never slows a ramp. What's said above of silence, a halt and a lowered limit holds during one too.
+If a limit is lowered under a moving treadmill, it's proved that nothing moves further outside it, or leaves it once inside. No belt jumps while settling. The belts are inside in under eight seconds from the latest lowering of `max_speed`, `max_split` or `max_jolt`.
 
-Steps
-- Each detected heel strike adds one step, for that foot. The numbers go up from 1 with no gap or repeat, and a step never changes.
-- A status has the treadmill's time, speeds, slope and limits, and says whether it's settling. Its `position`, `feet_down` and `challenge` are only tested. Its steps are the first eight after `seen_step`, just as they were logged, of the latest 1,000. A game's has only those taken since it joined.
+### A game's silence brings both belts gently to rest
 
-This program's own code also can't overflow or index out of range, apart from counters that would take millions of years to fill. It stops if it runs out of session numbers, which takes at least 2^52 sessions.
+It's proved that a second without a new request ends the session, and that apart from this only `leave` and `halt` do. Both belts then ramp down, and are at rest within five seconds of the last new request. The deck returns to level.
 
-Apart from the line on datagrams that can't be decoded, the proofs begin once a request has been decoded, and end before its reply is encoded. Only tested:
-- That the detector is right, so that a detected liftoff is a real one. It's tried against the worst noise that a plate can give. Random games are checked against the walker's real feet too, up to the widest limits: no belt jumps under a foot, and the steps match the real footfalls one for one.
-- That the therapist's rules add up as intended. Random games in which a therapist keeps changing the limits and halting are checked against a model, and against the real feet.
-- That cooldowns add up as intended. Random games, with and without a therapist, are checked against a model that counts them down.
-- The cases that are left out above, and how far the limits squeeze a challenge. These have examples, and random games are checked against a twin treadmill that gets no challenges. Two belts that jump in the same tick are tried only on the motors, since the walker never lifts both feet at once.
-- Which error a game's request gets when it's over a limit or the belts are settling.
-- The walker, and how close the step lengths, symmetry and position are to the truth. The position and the step lengths are held to the bounds below.
-- That 1,500 ms is long enough for the walker's last step, so that no game is told of a step from another's walk.
-- That sessions stay apart across a restart of the server. Random runs with two sockets, restarts and repeated datagrams are checked against a model.
-- That the key that's printed is the one that works, and differs after a restart. That no reply has it is tested too, and only a small module can read the treadmill's copy.
-- Just which of the therapist's requests are repeats, and which are `stale`.
-- Which requests are `malformed`, and what that reply says.
-- Parsing the flags, the JSON, telling senders apart, and sending each reply.
+It's also proved that the treadmill catches up with the clock before it handles each request, and never runs ahead of it. So a late request can't hide the silence before it.
+
+### Each detected step is numbered exactly once
+
+It's proved that each detected heel strike adds one step, for that foot. The numbers go up from 1 with no gap or repeat, and a step never changes. A status has just the steps that "The protocol" says, as they were logged.
+
+### What else is proved
+
+**Sessions.** A `join` begins a session just when the treadmill is free and not halted, and none of the latest 1,000 sessions had its sender and `nonce`. Nothing is then scheduled. Any other `join` changes nothing, and is answered as described above. Session numbers stay below 2^53, and none is used twice in a run. They count up from one of 2^52 numbers, drawn at random. That two runs share none is a matter of chance, and isn't proved.
+
+**A game's requests.** A new one is accepted just when it meets the rules in the table of errors, and otherwise changes nothing that's scheduled. A repeated or late request changes nothing at all, and nor does one from another sender or session, or a datagram that can't be decoded. A reply in a session has its request's `seq`, and a reply to `join` has its `nonce`. A status has the true time, speeds, slope, limits and `settling`.
+
+**The therapist's requests.** The key comes from the system's randomness, and never changes. A `halt` with it always halts, and only a new `release` lifts that. The belts are at rest within four seconds, and stay so until a game joins afresh. A new `set_limits` does just what's described above, and whenever one gets no error, even as a repeat, the limits that it names are in force.
+
+A `watch`, a wrong key, and a `release` or a `set_limits` that isn't new change nothing. The right key is told the true `last_seq`, `halted` and `in_session`, and a wrong one only its `seq` and `wrong_key`. None of these requests schedules a jump, or keeps a session alive.
+
+**Speeds.** With no challenge running, each belt ramps toward the requested speed at full pace, as far as the split allows, and the deck tilts toward the requested slope. A change at liftoff waits as "The protocol" says. It then jumps as far as the limits allow, unless its belt is giving way. Once a stop is accepted, neither belt speeds up until a game asks for another speed.
+
+**The size of a jump.** Unless a change at liftoff is waiting on it, a belt jumps only for its own challenge, and by no more than `change` plus 5 mm/s. If one is waiting, the jump can be larger only by the distance to the requested speed. During the other belt's challenge, it can instead be as large as the distance to the speed that this belt would have had. If both belts are due to jump in the same tick, it's proved that neither jump is too large, but not the exact speeds that they reach.
+
+**Challenges.** A challenge's moment is the first liftoff of its foot that's after `after_step` and outside a cooldown. It begins then if the limits leave it room, as NOTES.md sets out, and is dropped if they don't. Unless it's canceled, it ends at that foot's next liftoff, or after three seconds if none comes. Its report gets the true `delivered` in the same tick as its `step`.
+
+The opening jump adds all of `change` to the speed that the belt would have had. While the limits leave room, the belt keeps that change, and the other belt's ramp carries on. The closing jump takes it off again, as far as the split allows. If a change at liftoff is due, that jump may go on toward the new speed, and only the limits stop it short. Either jump may fall 5 mm/s short, where a ramp would take it over `max_jolt`.
+
+**Cooldowns.** The cooldown is the one that the server read at startup. Each jump starts its own belt's, nothing else does, and no request shortens it. While a belt cools down, it jumps only to end its running challenge, and by no more than `change` plus 5 mm/s. A cooldown never slows a ramp, so what's said of silence, a halt and a lowered limit holds during one too.
+
+**Crashes.** This program's own code can't overflow or index out of range, apart from counters that would take millions of years to fill. It stops if it runs out of session numbers, which takes at least 2^52 sessions.
+
+### What else is only tested
+
+**The way in and out.** Apart from datagrams that can't be decoded, the proofs begin once a request has been decoded, and end before its reply is encoded. So only tests cover the flags, the JSON, `malformed` requests and their replies, telling senders apart, and sending each reply. They also show that the printed key works, differs after a restart, and is in no reply. Only a small module can read the treadmill's copy.
+
+**Some parts of a reply.** Only tests cover a status's `position`, `feet_down` and `challenge`, and that a challenge names the right step, with `delivered` taken at that step's own `time`. The same goes for which error a game gets when it's over a limit or the belts are settling, and just which of the therapist's requests are repeats and which are `stale`.
+
+**That the rules add up as intended.** Random games are checked against a model of the cooldowns, and one of a therapist who keeps changing the limits and halting. Random runs with two sockets, restarts and repeated datagrams show that sessions stay apart. Others show that 1,500 ms is long enough for the walker's last step, so that no game is told of a step from another's walk.
+
+**The cases that the proofs leave out,** such as how far the limits squeeze a challenge. These have examples, and random games are checked against a twin treadmill that gets no challenges. Two belts that jump in the same tick are tried only on the motors, since the walker never lifts both feet at once.
+
+### How exact the measurements are
+
+The walker is only tested, and so is how close the step lengths, symmetry and position are to the truth.
 
 The position is an estimate. Tests with sudden stops hold it, at every tick, to **70 mm with the default flags** and any `--seed`, and to **100 mm with any flags.** It's furthest out when the belts start again just as the walker is about to stand. The other random games seldom do that, and are held to 70 mm whatever the flags.
 
@@ -238,12 +233,19 @@ The worst is the lightest walker on the noisiest plates. Five steady walks with 
 | In src/ | |
 |-|-|
 | main, protocol | The socket, the clock and the messages |
-| treadmill | The game in charge, what each request does, and what happens in a tick |
+| treadmill | The machine's state, what always holds of it, and where each request goes |
+| treadmill/joins, treadmill/game_requests, treadmill/therapist_requests | What each kind of request does, beside the rule that's proved of it |
+| treadmill/tick, treadmill/status | What happens in a tick, and what a status shows |
+| game | The game in charge, and its `seq` |
 | therapist | The key, the therapist's `seq`, and the halt |
 | sessions | Session numbers, and the `join`s that are remembered |
-| plan, challenge | What the game wants, and when in the stride |
+| plan, challenge | What the game wants, when in the stride, and what a stop does |
 | cooldown | When each belt last jumped, and whether it may again |
 | promises | What the claims say that the belts do in a tick |
-| limits, motors | The only code that moves the belts, and what it keeps to |
+| limits, limit_rules | The limits, and how requests are judged by them |
+| motors | The only code that moves the belts and the deck |
 | contact, gait, steps | From force readings to numbered steps |
 | deck, walker, plate | The make-believe |
+| sides, ticks | Left and right, and the length of a tick |
+
+A module's own tests are beside it, and main.tests checks what a game sees on the wire. The tests of the whole treadmill are in src/lab/, with a file for each subject. Their helpers are in lab.tests and requests.tests there. test/run.py runs the built server on real sockets.
